@@ -1,0 +1,145 @@
+// Reads an amount as a cook writes it, such as "大さじ1と1/2" or "2〜3枚".
+import scan { Scanner }
+import unicode
+import ./spelling
+
+// This limit, and the one on Grams, keep any weight from overflowing.
+pub type Count = Number where 0 <= it <= 1_000_000
+type Number = Decimal(6)
+
+// A measure is written as one of it would be: "大さじ1", "1パック" or "少々".
+pub data Amount { count: Count, measure: Text }
+
+// The measures whose size is the same for every ingredient.
+pub type Scale = grams(Multiple) | milliliters(Multiple) | other
+pub type Multiple = Int where 1 <= it <= 1000
+
+pub table scale(measure: Str) -> Scale {
+  "1g"      => :grams(1)
+  "1kg"     => :grams(1000)
+  "1ml"     => :milliliters(1)
+  "小さじ1" => :milliliters(5)
+  "大さじ1" => :milliliters(15)
+  "1合"     => :milliliters(180)
+  "1カップ" => :milliliters(200)
+  "1l"      => :milliliters(1000)
+  else      => :other
+}
+
+// "大1" isn't here, since it's a tablespoon of sugar but one large onion.
+table standard_measure(in_hiragana: Str) -> Str? {
+  "1ぐらむ"                             => "1g"
+  "1きろ" or "1きろぐらむ"              => "1kg"
+  "1cc" or "1みりりっとる"              => "1ml"
+  "1りっとる"                           => "1l"
+  "小さじ1" or "小さじ1杯" or "小匙1" or "小匙1杯" or "こさじ1" => "小さじ1"
+  "大さじ1" or "大さじ1杯" or "大匙1" or "大匙1杯" or "おおさじ1" => "大さじ1"
+  "1かっぷ" or "かっぷ1" or "かっぷ1杯" => "1カップ"
+  "1こ" or "1け" or "1ゖ" or "1つ"      => "1個"
+  "1ぱっく"                             => "1パック"
+  "1かけ" or "1片"                      => "1かけ"
+  "1切" or "1きれ"                      => "1切れ"
+  else                                  => none
+}
+
+const digits = ascii_set("0123456789")
+const kanji_digits = ["一", "二", "三", "四", "五", "六", "七", "八", "九"]
+
+// An amount that isn't plainly one number and a unit is never guessed at. The whole phrase becomes
+// a measure of its own, which an editor can weigh.
+pub fn parse(written: Str) -> Amount {
+  text = tidy(written)
+  if text.strip_suffix(")") is some(open) and open.cut('(') is (outside, some(inside)) {
+    for piece in [outside, inside] {
+      amount = parse_plain(piece)
+      if scale(amount.measure) is :grams(_) { return amount }
+    }
+  }
+
+  parse_plain(text)
+}
+
+fn tidy(written: Str) -> Text {
+  // NFKC alone would turn "1½" into "11/2", and dropping spaces would do the same to "1 1/2".
+  var spaced = ""
+  for c in written.chars {
+    if c is '¼'..='¾' | '⅐'..='⅞' { spaced.add(" ") }
+    spaced.push_char(c)
+  }
+
+  var text = ""
+  for word in unicode.words(unicode.lower(unicode.nfkc(spaced))) {
+    if text.bytes.last() is some(last) and last.is_digit() and word[0].is_digit() { text.add("と") }
+    text.add(spelling.without_spaces(word))
+  }
+
+  text.replace("\u{2044}", "/").replace("〜", "~")
+}
+
+fn parse_plain(text: Str) -> Amount {
+  var phrase = text.trim_prefix("約")
+  for roughly in ["くらい", "ぐらい", "位", "程度", "ほど"] { phrase = phrase.trim_suffix(roughly) }
+  parse_counted(phrase) else Amount { count: 1, measure: phrase }
+}
+
+fn parse_counted(phrase: Str) -> Amount? {
+  var scanner = scan.new(phrase)
+  before = scanner.eat_chars_while(c => not is_numeral(c))
+  var count = try read_range(edit scanner)
+  after = scanner.eat_chars_while(c => not is_numeral(c))
+  if scanner.eat("半") { count += 0.5 }
+  if not scanner.is_at_end() { return none }
+
+  // A bare "200" could be grams or pieces.
+  if before.is_empty() and after.is_empty() { return none }
+
+  measure = "{before}1{after}"
+  Amount {
+    count: try Count.of(count),
+    measure: standard_measure(spelling.hiragana(measure)) else measure,
+  }
+}
+
+fn is_numeral(c: Char) -> Bool { "0123456789.一二三四五六七八九十百千半".chars.has(c) }
+
+// A range counts as its middle.
+fn read_range(edit scanner: Scanner) -> Number? {
+  low = try read_fraction(edit scanner)
+  if not scanner.eat("~") and not scanner.eat("-") { return low }
+  high = try read_fraction(edit scanner)
+  if low < high { (low + high).div(2, :half_up) } else { none }
+}
+
+fn read_fraction(edit scanner: Scanner) -> Number? {
+  if scanner.eat("半分") or scanner.eat("半") { return 0.5 }
+  first = try read_number(edit scanner)
+  if scanner.eat("/") { return proper_fraction(first, try read_number(edit scanner)) }
+  if scanner.eat("分の") { return proper_fraction(try read_number(edit scanner), first) }
+  if not scanner.eat("と") and not scanner.eat("・") and not scanner.eat("+") { return first }
+
+  numerator = try read_number(edit scanner)
+  if not scanner.eat("/") { return none }
+  first + try proper_fraction(numerator, try read_number(edit scanner))
+}
+
+// "11/2" is likelier to be a slip for 1と1/2 than to mean five and a half.
+fn proper_fraction(numerator: Count, denominator: Count) -> Number? {
+  if numerator >= denominator { return none }
+  Number.from_ratio(numerator.units, denominator.units, :half_up)
+}
+
+fn read_number(edit scanner: Scanner) -> Count? {
+  for index, kanji in kanji_digits {
+    if scanner.eat(kanji) { return Count.of(Number(index + 1)) }
+  }
+
+  var number = copy scanner.eat_while(digits)
+  while scanner.eat(",") {
+    thousands = scanner.eat_while(digits)
+    if thousands.size != 3 { return none }
+    number.add(thousands)
+  }
+
+  if scanner.eat(".") { number.add(".{scanner.eat_while(digits)}") }
+  Count.of(try Number.read(number))
+}
