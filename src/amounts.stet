@@ -5,7 +5,7 @@ import ./spelling
 
 // This limit, and the one on Grams, keep any weight from overflowing.
 pub type Count = Number where 0 <= it <= 1_000_000
-type Number = Decimal(6)
+pub type Number = Decimal(6)
 
 // A measure is written as one of it would be: "大さじ1", "1パック" or "少々".
 pub data Amount { count: Count, measure: Text }

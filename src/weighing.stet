@@ -1,0 +1,131 @@
+// Turns one line of a recipe into a standard ingredient and a weight, or else into a question.
+// The dictionary is tried first, and the editors' answers only where it's silent.
+import json { Json }
+import ./amounts { Amount, Count, Multiple }
+import ./dictionary { Dictionary, Grams, Weight }
+import ./questions { Answers, Question }
+import ./spelling
+
+// A line as the cook wrote it.
+pub data Line { name: Text, amount: Text }
+
+pub type Resolved = weighed(Weighed) | unmeasurable(Unmeasurable)
+pub data Weighed { name: Text, amount: Text, ingredient: Text, grams: Weight }
+pub data Unmeasurable { name: Text, amount: Text, ingredient: Text? }
+pub Resolved is Json { tag = :member("status") }
+
+// `consulted` has each question that the outcome depends on, whether or not it has been answered.
+pub data Reading { outcome: Outcome, consulted: List<Question> }
+pub type Outcome = resolved(Resolved) | unknown(Question)
+
+// Every volume is asked about as a tablespoon, so one answer also covers teaspoons and cups.
+const tablespoon = "大さじ1"
+const tablespoon_milliliters = 15
+
+pub fn read_line(line: Line, dictionary: Dictionary, answers: Answers) -> Reading {
+  key = spelling.key(line.name)
+  if dictionary.standard_name(key) is some(ingredient) {
+    return weigh(line, ingredient, dictionary, answers)
+  }
+
+  question = Question.name(key)
+  answer = answers.get(question) else return unanswered(question)
+  match answer.ruling {
+    :ingredient(named) => {
+      // The dictionary may have gained a standard name for it since the editor answered.
+      ingredient = dictionary.standard_name(spelling.key(named)) else named
+      reading = weigh(line, ingredient, dictionary, answers)
+      Reading { outcome: reading.outcome, consulted: [question] + reading.consulted }
+    }
+    :unmeasurable => Reading { outcome: line.unmeasurable(none), consulted: [question] }
+    :grams(_) => panic("the desk refuses a weight as the answer to a name")
+  }
+}
+
+fn weigh(line: Line, ingredient: Str, dictionary: Dictionary, answers: Answers) -> Reading {
+  amount = amounts.parse(line.amount)
+  if known_weight(ingredient, amount, dictionary) is some(grams) {
+    return Reading { outcome: line.weighed(ingredient, grams), consulted: [] }
+  }
+
+  if dictionary.is_unmeasurable(amount.measure) {
+    return Reading { outcome: line.unmeasurable(ingredient), consulted: [] }
+  }
+
+  scale = amounts.scale(amount.measure)
+  measure: Str = if scale is :milliliters(_) { tablespoon } else { amount.measure }
+  question = Question.measure(ingredient, measure)
+  answer = answers.get(question) else return unanswered(question)
+  outcome = match answer.ruling {
+    :grams(each) => if scale is :milliliters(size) {
+      line.weighed(ingredient, times(each, amount.count, size, tablespoon_milliliters))
+    } else {
+      line.weighed(ingredient, times(each, amount.count))
+    }
+    :unmeasurable => line.unmeasurable(ingredient)
+    :ingredient(_) => panic("the desk refuses a name as the answer to a measure")
+  }
+
+  Reading { outcome, consulted: [question] }
+}
+
+fn known_weight(ingredient: Str, amount: Amount, dictionary: Dictionary) -> Weight? {
+  scale = amounts.scale(amount.measure)
+  if scale is :grams(size) { return times(1, amount.count, size) }
+  if dictionary.grams(ingredient, amount.measure) is some(each) { return times(each, amount.count) }
+
+  :milliliters(size) = scale else return none
+  density = try dictionary.density(ingredient)
+  times(density.grams, amount.count, size, density.milliliters)
+}
+
+// Returns grams * count * size / per, rounded once.
+fn times(grams: Grams, count: Count, size: Multiple = 1, per: Multiple = 1) -> Weight {
+  one: Count = 1
+  weight: Weight = grams
+  weight.mul_div(count.units * size, one.units * per, :half_up)
+    else panic("the ranges of Grams and Count keep a weight in range")
+}
+
+fn unanswered(question: Question) -> Reading {
+  Reading { outcome: :unknown(question), consulted: [question] }
+}
+
+fn Line.weighed(self, ingredient: Str, grams: Weight) -> Outcome {
+  :resolved(:weighed(Weighed { name: @name, amount: @amount, ingredient, grams }))
+}
+
+fn Line.unmeasurable(self, ingredient: Str?) -> Outcome {
+  :resolved(:unmeasurable(Unmeasurable { name: @name, amount: @amount, ingredient }))
+}
+
+pub proof fn nothing_is_guessed(line: Line, dictionary: Dictionary, answers: Answers) {
+  // A line waits only for a question with no answer, and never gets past one.
+  claim if read_line(line, dictionary, answers) returns reading {
+    match reading.outcome {
+      :unknown(question) => reading.consulted.has(question) and not answers.has(question)
+      :resolved(_) => every question in reading.consulted { answers.has(question) }
+    }
+  }
+
+  // A line is unmeasurable only if the dictionary or an editor says so.
+  claim if read_line(line, dictionary, answers) returns reading {
+    reading.outcome is not :resolved(:unmeasurable(_))
+      or dictionary.is_unmeasurable(amounts.parse(line.amount).measure)
+      or any question in reading.consulted { answers.get(question)?.ruling == :unmeasurable }
+  }
+}
+
+// No answer or correction can change a line that didn't consult it.
+pub proof fn only_consulted_answers_matter(
+  line: Line,
+  dictionary: Dictionary,
+  before: Answers,
+  after: Answers,
+) {
+  require every question in read_line(line, dictionary, before).consulted {
+    before.get(question) == after.get(question)
+  }
+
+  claim read_line(line, dictionary, before) == read_line(line, dictionary, after)
+}
