@@ -1,7 +1,7 @@
 # Notes
 
 ## Open questions
-- **What if a correction leaves a released recipe unresolved?** Correcting a name can lead to a measure that nobody has weighed. The recipe can't be reissued yet, and its old weights are known to be wrong. So it's reissued as a `withdrawn` notice, parked, and released again once it's resolved.
+- **What if a correction leaves a released recipe unresolved?** Correcting a name can lead to a measure that nobody has weighed. The recipe can't be reissued yet, and its old weights are known to be wrong. So a notice withdraws it, and it's parked, and released again once it's resolved.
 - **Do "the questions that would release the most" count one at a time, or together?** Together: two questions that hold up ten recipes go before one that holds up four. A question that holds up few recipes can wait for as long as better ones keep arriving.
 - **Who may mark a line unmeasurable?** An editor, or the dictionary, for amounts such as 適量. The program never does so by itself, even for a blank amount.
 - **Who may correct an answer?** Any editor, on duty or not. Names are taken on trust, so the folder's permissions are the only access control.

@@ -22,7 +22,45 @@ pub type Outcome = resolved(Resolved) | unknown(Question)
 const tablespoon = "大さじ1"
 const tablespoon_milliliters = 15
 
+spec fn agree_on(questions: [Question], first: Answers, second: Answers) -> Bool {
+  every question in questions { first.get(question) == second.get(question) }
+}
+
+// The line reads this way under `answers`, whatever becomes of those that it didn't consult.
+pub spec fn reads_as(
+  line: Line,
+  reading: Reading,
+  dictionary: Dictionary,
+  answers: Answers,
+) -> Bool {
+  every others: Answers {
+    if agree_on(reading.consulted, answers, others) {
+      if resolve(line, dictionary, others) returns fresh { reading == fresh }
+    }
+  }
+}
+
 pub fn read_line(line: Line, dictionary: Dictionary, answers: Answers) -> Reading {
+  // No answer or correction can change a line that didn't consult it.
+  claim reads_as(line, result, dictionary, answers)
+
+  // A line waits only for a question with no answer, and never gets past one.
+  claim match result.outcome {
+    :unknown(question) => result.consulted.has(question) and not answers.has(question)
+    :resolved(_) => every question in result.consulted { answers.has(question) }
+  }
+
+  // A line is unmeasurable only if the dictionary or an editor says so.
+  claim if result.outcome is :resolved(:unmeasurable(_)) {
+    dictionary.is_unmeasurable(amounts.parse(line.amount).measure)
+      or any question in result.consulted { answers.get(question)?.ruling == :unmeasurable }
+  }
+
+  resolve(line, dictionary, answers)
+}
+
+// This is apart from `read_line` so that its first claim can compare two calls.
+fn resolve(line: Line, dictionary: Dictionary, answers: Answers) -> Reading {
   key = spelling.key(line.name)
   if dictionary.standard_name(key) is some(ingredient) {
     return weigh(line, ingredient, dictionary, answers)
@@ -97,35 +135,4 @@ fn Line.weighed(self, ingredient: Str, grams: Weight) -> Outcome {
 
 fn Line.unmeasurable(self, ingredient: Str?) -> Outcome {
   :resolved(:unmeasurable(Unmeasurable { name: @name, amount: @amount, ingredient }))
-}
-
-pub proof fn nothing_is_guessed(line: Line, dictionary: Dictionary, answers: Answers) {
-  // A line waits only for a question with no answer, and never gets past one.
-  claim if read_line(line, dictionary, answers) returns reading {
-    match reading.outcome {
-      :unknown(question) => reading.consulted.has(question) and not answers.has(question)
-      :resolved(_) => every question in reading.consulted { answers.has(question) }
-    }
-  }
-
-  // A line is unmeasurable only if the dictionary or an editor says so.
-  claim if read_line(line, dictionary, answers) returns reading {
-    reading.outcome is not :resolved(:unmeasurable(_))
-      or dictionary.is_unmeasurable(amounts.parse(line.amount).measure)
-      or any question in reading.consulted { answers.get(question)?.ruling == :unmeasurable }
-  }
-}
-
-// No answer or correction can change a line that didn't consult it.
-pub proof fn only_consulted_answers_matter(
-  line: Line,
-  dictionary: Dictionary,
-  before: Answers,
-  after: Answers,
-) {
-  require every question in read_line(line, dictionary, before).consulted {
-    before.get(question) == after.get(question)
-  }
-
-  claim read_line(line, dictionary, before) == read_line(line, dictionary, after)
 }

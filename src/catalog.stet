@@ -1,0 +1,116 @@
+// Every recipe, waiting or released, kept up to date with the editors' answers.
+import ./dictionary { Dictionary }
+import ./questions { Answers, Question }
+import ./recipes { Notice, Recipe, Release }
+import ./weighing { Reading, read_line, reads_as }
+
+data Entry { recipe: Recipe, readings: List<Reading> }
+
+pub type Catalog {
+  dictionary: Dictionary,
+  answers: Answers,
+  entries: List<Entry> = [],
+  positions: Map<Text, Size> = Map(),
+  history: History,
+}
+  // No line is ever left as an earlier answer had it, or waiting for one that has come.
+  claim every entry in @entries { is_current(entry, @dictionary, @answers) }
+
+spec fn is_current(entry: Entry, dictionary: Dictionary, answers: Answers) -> Bool {
+  entry.readings.size == entry.recipe.ingredients.size and every at, reading in entry.readings {
+    reads_as(entry.recipe.ingredients[at], reading, dictionary, answers)
+  }
+}
+
+// The latest notice of each recipe, and the notices that haven't been collected for delivery.
+data History { latest: Map<Text, Notice>, outgoing: List<Notice> = [] }
+
+// `issued` has the latest notice of each recipe from earlier runs.
+pub fn Catalog.new(
+  take dictionary: Dictionary,
+  take answers: Answers = Map(),
+  take issued: Map<Text, Notice> = Map(),
+) -> Catalog {
+  Catalog { dictionary, answers, history: History { latest: issued } }
+}
+
+// Adds a recipe, or replaces the one with its id.
+pub fn Catalog.submit(edit self, take recipe: Recipe) {
+  entry = read_recipe(recipe, @dictionary, @answers)
+  @history.review(entry, @answers)
+  if @positions.get(entry.recipe.id) is some(position) {
+    @entries[position] = entry
+  } else {
+    @positions[entry.recipe.id] = @entries.size
+    @entries.push(entry)
+  }
+}
+
+fn read_recipe(take recipe: Recipe, dictionary: Dictionary, answers: Answers) -> Entry {
+  claim is_current(result, dictionary, answers)
+
+  readings = recipe.ingredients.map(line => read_line(line, dictionary, answers))
+  Entry { recipe, readings }
+}
+
+// Applies whichever of `answers` are new or corrected.
+pub fn Catalog.learn(edit self, take answers: Answers) {
+  claim identical(@answers, old answers)
+
+  for edit entry in @entries {
+    if is_affected(entry, @answers, answers) {
+      entry = read_recipe(entry.recipe, @dictionary, answers)
+      @history.review(entry, answers)
+    } else {
+      proof stays_current(entry, @dictionary, @answers, answers)
+    }
+  }
+
+  @answers = answers
+}
+
+fn is_affected(entry: Entry, before: Answers, after: Answers) -> Bool {
+  entry.readings.any(reading => {
+    reading.consulted.any(question => before.get(question) != after.get(question))
+  })
+}
+
+proof fn stays_current(entry: Entry, dictionary: Dictionary, before: Answers, after: Answers) {
+  require is_current(entry, dictionary, before), not is_affected(entry, before, after)
+  claim is_current(entry, dictionary, after)
+}
+
+fn History.review(edit self, entry: Entry, answers: Answers) {
+  @issue(entry.recipe.id, recipes.release(entry.recipe.title, entry.readings, answers))
+}
+
+fn History.issue(edit self, id: Str, take release: Release?) {
+  notice = next_notice(id, @latest.get(id), release) else return
+  @latest[id] = notice
+  @outgoing.push(notice)
+}
+
+// Returns none if the last notice, or the lack of one, already says the right thing.
+fn next_notice(id: Str, last: read Notice?, take release: Release?) -> Notice? {
+  claim (result is none) == (last?.recipe == old release)
+  claim if result is some(notice) {
+    notice.id == id
+      and notice.recipe == old release
+      and notice.revision == if last is some(earlier) { earlier.revision + 1 } else { 1 }
+  }
+
+  if last?.recipe == release { return none }
+  Notice { id, revision: (last?.revision else 0) + 1, recipe: release }
+}
+
+pub fn Catalog.take_notices(edit self) -> List<Notice> { replace(edit @history.outgoing, []) }
+
+pub data Waiting { id: Text, questions: List<Question> }
+
+// Returns the parked recipes, oldest first.
+pub fn Catalog.waiting(self) -> List<Waiting> {
+  @entries.filter_map(entry => {
+    unknowns = recipes.unknowns(entry.readings)
+    if unknowns.is_empty() { none } else { Waiting { id: entry.recipe.id, questions: unknowns } }
+  })
+}
