@@ -1,0 +1,134 @@
+// What the worker and the editors share: who is on duty, who has which question, and the answers.
+import json { Json }
+import ./questions { Answer, Answers, Question, Ruling, fits }
+
+// A question gets a new number each time that it's asked, so a late answer can't match.
+pub data Assignment { number: Int, question: Question, wording: Text, editor: Text, due: Moment }
+
+// The editors who skipped a question or left it unanswered, and when the last one did.
+data Passes { editors: Set<Text>, latest: Moment }
+
+pub type Desk {
+  pub readonly on_duty: Set<Text> = Set(),
+  pub readonly open: List<Assignment> = [],
+  pub readonly answers: Answers = Map(),
+  passes: Map<Question, Passes> = Map(),
+  last_number: Int = 0,
+}
+  // The same question is never open with two editors at once.
+  // allow(slow-guard): a few editors have a few questions each.
+  claim every one in @open { @open.count(other => other.question == one.question) == 1 }
+
+  // Nobody is asked a question that has its answer.
+  claim every assignment in @open { not @answers.has(assignment.question) }
+  claim every question, answer in @answers { fits(question, answer.ruling) }
+
+  // Only a correction changes an answer.
+  claim every method except [correct] {
+    every question, answer in old @answers { @answers.get(question) == answer }
+  }
+
+pub Desk is Json { is_saved = true }
+
+pub table Refusal | message: LogLine {
+  not_yours       | "that question isn't open with you; it may have been taken back"
+  not_answered    | "no answer has that number"
+  wrong_kind      | "a name takes an ingredient, and a measure takes --grams"
+}
+
+pub Refusal is Shown {
+  fn text(self) -> LogLine { @message }
+}
+
+pub fn Desk.new() -> Desk { Desk {} }
+
+pub fn Desk.sign_on(edit self, editor: Str) { @on_duty.add(editor) }
+
+pub fn Desk.sign_off(edit self, editor: Str) {
+  claim every assignment in @open { assignment.editor != editor }
+
+  @on_duty.retain(other => other != editor)
+  @open.retain(assignment => assignment.editor != editor)
+}
+
+pub fn Desk.load_of(self, editor: Str) -> Int {
+  @open.count(assignment => assignment.editor == editor)
+}
+
+pub fn Desk.has_passed(self, editor: Str, question: Question) -> Bool {
+  @passes.get(question) is some(passes) and passes.editors.has(editor)
+}
+
+// Returns false, and does nothing, if this editor mustn't be asked this question.
+pub fn Desk.ask(edit self, editor: Str, question: Question, wording: Str, due: Moment) -> Bool {
+  if not @on_duty.has(editor) or @has_passed(editor, question) { return false }
+  if @answers.has(question) or @open.any(other => other.question == question) { return false }
+
+  @last_number += 1
+  @open.push(Assignment { number: @last_number, question, wording, editor, due })
+  true
+}
+
+fn Desk.question_held(self, editor: Str, number: Int) -> Question {
+  held = @open.first_where(each => each.number == number and each.editor == editor)
+    else fail Refusal.not_yours
+  held.question
+}
+
+pub fn Desk.answer(edit self, editor: Str, number: Int, ruling: Ruling) {
+  // Only the editor who has a question can answer it.
+  claim identical(@answers, old @answers)
+    or any held in old @open { held.number == number and held.editor == editor }
+
+  // An editor who never saw the confirmation may send the same answer again.
+  answer = Answer { number, version: 1, ruling, editor }
+  if @answers.any((_, given) => given == answer) { return }
+
+  question = @question_held(editor, number)
+  if not fits(question, ruling) { fail Refusal.wrong_kind }
+  @open.retain(assignment => assignment.question != question)
+  @answers[question] = answer
+  _ = @passes.swap_remove(question)
+}
+
+pub fn Desk.correct(edit self, editor: Str, number: Int, ruling: Ruling) {
+  claim every question, answer in old @answers {
+    answer.number == number or @answers.get(question) == answer
+  }
+
+  question = @answers.keys().first_where(each => @answers[each].number == number)
+    else fail Refusal.not_answered
+  if not fits(question, ruling) { fail Refusal.wrong_kind }
+  earlier = @answers[question]
+  if earlier.ruling == ruling { return }
+  @answers[question] = Answer { number, version: earlier.version + 1, ruling, editor }
+}
+
+pub fn Desk.skip(edit self, editor: Str, number: Int, now: Moment) {
+  question = @question_held(editor, number)
+  @open.retain(assignment => assignment.question != question)
+  note_pass(edit @passes, question, editor, now)
+}
+
+// Takes back each question whose time is up.
+pub fn Desk.take_back(edit self, now: Moment) {
+  claim @open == (old @open).filter(assignment => assignment.due > now)
+
+  for late in @open {
+    if late.due <= now { note_pass(edit @passes, late.question, late.editor, now) }
+  }
+
+  @open.retain(assignment => assignment.due > now)
+}
+
+// Once everyone on duty has passed on a question, it rests and then goes round again. Waiting for
+// all of them stops two absent editors from handing it back and forth.
+pub fn Desk.forget_passes(edit self, now: Moment, rest: Duration) {
+  @passes.retain((_, passes) => now < passes.latest + rest or not passes.editors.has_all(@on_duty))
+}
+
+fn note_pass(edit all: Map<Question, Passes>, question: Question, editor: Str, now: Moment) {
+  edit passes = all.get_or_insert(question, Passes { editors: Set(), latest: now })
+  passes.editors.add(editor)
+  passes.latest = now
+}

@@ -1,0 +1,71 @@
+const kale = Question.name("けーる")
+const pack = Question.measure("しめじ", "1パック")
+
+fn at(time: Duration) -> Moment { Moment.epoch() + time }
+
+// Aki and Ben are on duty, and Aki has question 1 for ten minutes.
+fn busy_desk() -> Desk {
+  var desk = Desk()
+  for editor in ["aki", "ben"] { desk.sign_on(editor) }
+  expect desk.ask("aki", pack, "", at(10m))
+  desk
+}
+
+test "a question goes to one editor on duty, until it's answered" {
+  var desk = busy_desk()
+  expect not desk.ask(each("aki", "ben"), pack, "", at(10m))
+  expect not desk.ask("cho", kale, "", at(10m))
+  expect desk.answer("ben", 1, :grams(100)) fails :not_yours
+  expect desk.answer("aki", 1, :ingredient("しめじ")) fails :wrong_kind
+
+  desk.answer("aki", 1, :grams(100))
+  desk.answer("aki", 1, :grams(100))
+  expect desk.answer("aki", 1, :grams(90)) fails :not_yours
+  expect desk.open.is_empty() and not desk.ask("ben", pack, "", at(10m))
+}
+
+test "a question that's taken back goes to someone else, and a late answer is refused" {
+  var desk = busy_desk()
+  desk.take_back(at(10m - 1ms))
+  expect desk.load_of("aki") == 1
+  desk.take_back(at(10m))
+  expect not desk.ask("aki", pack, "", at(20m)) and desk.ask("ben", pack, "", at(20m))
+  expect desk.answer("aki", each(1, 2), :grams(100)) fails :not_yours
+}
+
+test "a question goes round again only after everyone has passed and it has rested" {
+  var desk = busy_desk()
+  desk.skip("aki", 1, at(1m))
+  desk.forget_passes(at(1h), 10m)
+  expect desk.has_passed("aki", pack) and desk.ask("ben", pack, "", at(2h))
+
+  desk.take_back(at(2h))
+  desk.forget_passes(at(2h + 9m), 10m)
+  expect desk.has_passed("aki", pack)
+  desk.forget_passes(at(2h + 10m), 10m)
+  expect desk.ask("aki", pack, "", at(3h))
+}
+
+test "going off duty frees an editor's questions" {
+  var desk = busy_desk()
+  desk.sign_off("aki")
+  expect desk.ask("ben", pack, "", at(10m))
+}
+
+test "a correction makes a new version only if it changes the answer" {
+  var desk = busy_desk()
+  expect desk.correct("ben", 1, :grams(90)) fails :not_answered
+  desk.answer("aki", 1, :grams(100))
+  expect desk.correct("ben", 1, :ingredient("卵")) fails :wrong_kind
+  desk.correct("ben", 1, :grams(90))
+  desk.correct("cho", 1, :grams(90))
+  expect desk.answers[pack] == Answer { number: 1, version: 2, ruling: :grams(90), editor: "ben" }
+}
+
+test "a saved desk that has a question open twice is refused" {
+  var desk = busy_desk()
+  expect desk.ask("ben", :measure("しめじ", "1袋"), "", at(10m))
+  saved = json.encode(desk)
+  expect json.decode_saved<Desk>(saved) == desk
+  expect json.decode_saved<Desk>(saved.replace("1袋", "1パック")) fails json.Error { .. }
+}
