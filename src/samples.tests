@@ -1,6 +1,9 @@
 // Values that several modules' tests use.
+import io
+import json
 import ./dictionary { Dictionary }
 import ./questions { Answer, Answers, Question, Ruling }
+import ./workspace { Workspace }
 
 pub const dictionary_json: [u8] = embed "../demo/dictionary.json"
 
@@ -13,4 +16,16 @@ pub fn rule(edit answers: Answers, question: Question, ruling: Ruling) {
   } else {
     Answer { number: answers.size + 1, version: 1, ruling, editor: "aki" }
   }
+}
+
+pub fn demo_workspace() -> Workspace {
+  io.make_folders("site")
+  io.save("site/dictionary.json", dictionary_json)
+  Workspace.open("site")
+}
+
+// Returns a line of JSON for a recipe with one ingredient.
+pub fn submission(id: Str, name: Str, amount: Str) -> Text {
+  line = json.object().put("name", name).put("amount", amount).finish()
+  "\{\"id\":{json.quote(id)},\"ingredients\":[{line}]}\n"
 }

@@ -1,0 +1,82 @@
+// Takes in submissions. A file moves from inbox/ through state/taking/ to state/accepted/, which is
+// the only record of the recipes. Each move is atomic, so a crash can't lose one.
+import io
+import json
+import printf
+import tasks
+import ./recipes { Recipe }
+import ./workspace { Workspace, batch_name }
+
+pub type Inbox { last_batch: Int, last_seen: Map<Text, io.Stat> = Map() }
+
+// Also accepts any file that an earlier run was partway through.
+pub fn Inbox.open(workspace: Workspace) -> Inbox {
+  var inbox = Inbox { last_batch: workspace.last_batch(:accepted) }
+  for file in workspace.files(:taking) { _ = inbox.accept(workspace, file.name) }
+  inbox
+}
+
+// Returns the files that haven't changed since the last call, oldest first. The others may still be
+// being copied in.
+pub fn Inbox.settled_files(edit self, workspace: Workspace) -> List<Text> {
+  files = workspace.files(:inbox).sorted_by(file => file.stat.modified)
+  settled = files.filter(file => @last_seen.get(file.name) == file.stat)
+  @last_seen = Map.of(files, file => (file.name, file.stat))
+  settled.map(file => file.name)
+}
+
+pub fn Inbox.collect(edit self, workspace: Workspace, name: Str) -> List<Recipe> {
+  // It's moved before it's read, since its sender may put another file at the same name.
+  io.rename(workspace.file(:inbox, name), workspace.file(:taking, name)) catch e {
+    if e.reason is :missing and not io.exists(workspace.file(:inbox, name)) { return [] }
+    fail e
+  }
+
+  @accept(workspace, name)
+}
+
+fn Inbox.accept(edit self, workspace: Workspace, name: Str) -> List<Recipe> {
+  file = workspace.file(:taking, name)
+  contents = io.read(file) catch io.Error { reason: :denied, .. } {
+    io.rename(file, workspace.file(:rejected, name))
+    Log.line("{name} can't be read, and was moved to rejected/")
+    return []
+  }
+
+  batch = parse(contents)
+  number = @last_batch + 1
+  if not batch.problems.is_empty() {
+    report = batch.problems.map(problem => printf.replace_control_chars("{name}:{problem}") + "\n")
+    io.save(workspace.file(:rejected, "{number.zero_pad(8)}.txt"), report.join(""))
+  }
+
+  io.rename(file, workspace.file(:accepted, batch_name(number)))
+  @last_batch = number
+  Log.line("{name}: {batch.recipes.size} accepted, {batch.problems.size} rejected")
+  batch.recipes
+}
+
+data Batch { recipes: List<Recipe> = [], problems: List<Text> = [] }
+
+fn parse(contents: [u8]) -> Batch {
+  var batch = Batch {}
+  for index, line in contents.split('\n').list() {
+    if line.trim().is_empty() { continue }
+    batch.recipes.push(json.decode_strict<Recipe>(line, ignores_unknown_names: true)) catch e {
+      batch.problems.push("{index + 1}: {e}: {line.trim().utf8_lossy()}")
+    }
+  }
+
+  batch
+}
+
+// Returns the latest form of every recipe that has been accepted, in order of first arrival.
+pub fn accepted_recipes(workspace: Workspace) -> List<Recipe> {
+  var latest = Map<Text, Recipe>()
+  for number in 1..=workspace.last_batch(:accepted) {
+    batch = parse(io.read(workspace.file(:accepted, batch_name(number))))
+    for recipe in take batch.recipes { latest[recipe.id] = recipe }
+  }
+
+  latest.values()
+}

@@ -1,0 +1,50 @@
+import system { FakeDisk, FakeLog }
+import ./samples { demo_workspace, submission }
+
+with Fs, Disk, FileInfo, FileControl = FakeDisk.new(), Log = FakeLog.new()
+
+test "a file is left alone while it grows or has a temporary name" {
+  workspace = demo_workspace()
+  var inbox = Inbox.open(workspace)
+  io.make_folders("site/inbox/folder")
+  for name in ["a", "b", ".c", "d~"] { io.save("site/inbox/{name}", "") }
+  expect inbox.settled_files(workspace).is_empty()
+  io.save("site/inbox/b", "more")
+  expect inbox.settled_files(workspace) == ["a"]
+}
+
+test "bad lines are reported, and the others are kept" {
+  workspace = demo_workspace()
+  var inbox = Inbox.open(workspace)
+  empty = `{"id":"b","ingredients":[]}`
+  io.save(
+    "site/inbox/in",
+    "oops\r\n\n{submission("a", "卵", "1個")}{submission(" ", "卵", "")}{empty}",
+  )
+  expect inbox.collect(workspace, "in").map(recipe => recipe.id) == ["a"]
+  report = io.read_text("site/rejected/00000001.txt")
+  expect report.lines().map(line => line.first_bytes(4)) == ["in:1", "in:4", "in:5"]
+  expect report.contains("can't be empty: {empty}")
+}
+
+test "a file that vanishes or can't be read holds nothing up" {
+  workspace = demo_workspace()
+  var inbox = Inbox.open(workspace)
+  expect inbox.collect(workspace, "gone").is_empty()
+  io.save("site/inbox/private", submission("a", "卵", "1個"))
+  Fs.read.answer_next(:failed(:denied))
+  expect inbox.collect(workspace, "private").is_empty() and io.exists("site/rejected/private")
+}
+
+test "a restart finds the latest form of each recipe, and notices a lost batch" {
+  workspace = demo_workspace()
+  var inbox = Inbox.open(workspace)
+  io.save("site/inbox/in", submission("a", "卵", "1個") + submission("b", "卵", "2個"))
+  _ = inbox.collect(workspace, "in")
+  io.save("site/state/taking/in", submission("a", "卵", "3個"))
+
+  _ = Inbox.open(workspace)
+  expect accepted_recipes(workspace).map(recipe => recipe.ingredients[0].amount) == ["3個", "2個"]
+  io.remove("site/state/accepted/00000001.jsonl")
+  expect accepted_recipes(workspace) fails io.Error { reason: :missing, .. }
+}

@@ -1,0 +1,50 @@
+// Delivers notices. A batch is saved in state/sending/, copied to outbox/, and then moved to
+// state/issued/. After a crash it may be delivered again, with the same name and contents.
+import error
+import io
+import json
+import ./recipes { Notice }
+import ./workspace { Workspace, batch_name }
+
+pub type Outbox { last_batch: Int }
+
+// Also delivers any batch that an earlier run was partway through.
+pub fn Outbox.open(workspace: Workspace) -> Outbox {
+  for file in workspace.files(:sending) { deliver(workspace, file.name) }
+  Outbox { last_batch: workspace.last_batch(:issued) }
+}
+
+pub fn Outbox.send(edit self, workspace: Workspace, notices: [Notice]) {
+  @last_batch += 1
+  name = batch_name(@last_batch)
+  io.save_with(workspace.file(:sending, name), add => {
+    for notice in notices { add("{json.encode(notice)}\n") }
+  })
+
+  deliver(workspace, name)
+
+  withdrawn = notices.count(notice => notice.recipe is none)
+  Log.line("outbox/{name}: {notices.size - withdrawn} released, {withdrawn} withdrawn")
+}
+
+fn deliver(workspace: Workspace, name: Str) {
+  io.copy_file(workspace.file(:sending, name), workspace.file(:outbox, name))
+  io.rename(workspace.file(:sending, name), workspace.file(:issued, name))
+}
+
+// Returns the latest notice that was delivered for each recipe.
+pub fn issued_notices(workspace: Workspace) -> Map<Text, Notice> {
+  var latest = Map<Text, Notice>()
+  for number in 1..=workspace.last_batch(:issued) {
+    name = batch_name(number)
+    io.reader(workspace.file(:issued, name)).each_line(line => {
+      notice = json.decode_saved<Notice>(line) catch e {
+        fail error.other("state/issued/{name} is damaged: {e}")
+      }
+
+      latest[notice.id] = notice
+    })
+  }
+
+  latest
+}

@@ -1,0 +1,22 @@
+import system { FakeDisk, FakeLog }
+import ./samples { demo_workspace }
+
+with Fs, Disk, FileInfo, FileControl = FakeDisk.new(), Log = FakeLog.new()
+
+test "a delivery that failed is made at the next start, and its reader may remove it" {
+  workspace = demo_workspace()
+  first = Notice { id: "a", revision: 2, recipe: none }
+  var outbox = Outbox.open(workspace)
+  io.remove("site/outbox")
+  expect outbox.send(workspace, [first]) fails io.Error { reason: :missing, .. }
+
+  outbox = Outbox.open(demo_workspace())
+  expect io.read_text("site/outbox/00000001.jsonl")
+    == `{"id":"a","revision":2,"recipe":null}` + "\n"
+  io.remove("site/outbox/00000001.jsonl")
+
+  second = Notice { ..first, id: "b" }
+  outbox.send(workspace, [second])
+  expect io.list_names("site/outbox") == ["00000002.jsonl"]
+  expect issued_notices(workspace).values() == [first, second]
+}
