@@ -7,13 +7,16 @@ import tasks
 import ./recipes { Recipe }
 import ./workspace { Workspace, batch_name }
 
-pub type Inbox { last_batch: Int, last_seen: Map<Text, io.Stat> = Map() }
+pub unique type Inbox { last_batch: Int, last_seen: Map<Text, io.Stat> = Map() }
 
-// Also accepts any file that an earlier run was partway through.
 pub fn Inbox.open(workspace: Workspace) -> Inbox {
-  var inbox = Inbox { last_batch: workspace.last_batch(:accepted) }
+  Inbox { last_batch: workspace.last_batch(:accepted) }
+}
+
+// Accepts any file that an earlier run was partway through.
+pub fn recover(workspace: Workspace) {
+  var inbox = Inbox.open(workspace)
   for file in workspace.files(:taking) { _ = inbox.accept(workspace, file.name) }
-  inbox
 }
 
 // Returns the files that haven't changed since the last call, oldest first. The others may still be

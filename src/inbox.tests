@@ -43,7 +43,7 @@ test "a restart finds the latest form of each recipe, and notices a lost batch" 
   _ = inbox.collect(workspace, "in")
   io.save("site/state/taking/in", submission("a", "卵", "3個"))
 
-  _ = Inbox.open(workspace)
+  recover(workspace)
   expect accepted_recipes(workspace).map(recipe => recipe.ingredients[0].amount) == ["3個", "2個"]
   io.remove("site/state/accepted/00000001.jsonl")
   expect accepted_recipes(workspace) fails io.Error { reason: :missing, .. }

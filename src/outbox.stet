@@ -6,11 +6,14 @@ import json
 import ./recipes { Notice }
 import ./workspace { Workspace, batch_name }
 
-pub type Outbox { last_batch: Int }
+pub unique type Outbox { last_batch: Int }
 
-// Also delivers any batch that an earlier run was partway through.
-pub fn Outbox.open(workspace: Workspace) -> Outbox {
+// Delivers any batch that an earlier run was partway through.
+pub fn recover(workspace: Workspace) {
   for file in workspace.files(:sending) { deliver(workspace, file.name) }
+}
+
+pub fn Outbox.open(workspace: Workspace) -> Outbox {
   Outbox { last_batch: workspace.last_batch(:issued) }
 }
 

@@ -10,7 +10,8 @@ test "a delivery that failed is made at the next start, and its reader may remov
   io.remove("site/outbox")
   expect outbox.send(workspace, [first]) fails io.Error { reason: :missing, .. }
 
-  outbox = Outbox.open(demo_workspace())
+  recover(demo_workspace())
+  outbox = Outbox.open(workspace)
   expect io.read_text("site/outbox/00000001.jsonl")
     == `{"id":"a","revision":2,"recipe":null}` + "\n"
   io.remove("site/outbox/00000001.jsonl")

@@ -1,4 +1,5 @@
 // The layout of the folder that the worker and the editors share.
+import error
 import io
 import ./dictionary { Dictionary }
 
@@ -35,4 +36,10 @@ pub fn batch_name(number: Int) -> Text { "{number.zero_pad(8)}.jsonl" }
 pub fn Workspace.last_batch(self, place: Place) -> Int {
   names = io.list_names(@folder(place))
   names.filter_map(name => (try name.strip_suffix(".jsonl")).to_int()).max() else 0
+}
+
+pub fn Workspace.lock_for_worker(self) -> io.Lock {
+  io.lock("{@top}/", 0s) catch io.Error { reason: :busy, .. } {
+    fail error.other("another worker is using this folder")
+  }
 }
