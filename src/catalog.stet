@@ -12,6 +12,7 @@ pub type Catalog {
   entries: List<Entry> = [],
   positions: Map<Text, Size> = Map(),
   history: History,
+  submissions: Int = 0,
 }
   // No line is ever left as an earlier answer had it, or waiting for one that has come.
   claim every entry in @entries { is_current(entry, @dictionary, @answers) }
@@ -38,6 +39,7 @@ pub fn Catalog.new(
 pub fn Catalog.submit(edit self, take recipe: Recipe) {
   entry = read_recipe(recipe, @dictionary, @answers)
   @history.review(entry, @answers)
+  @submissions += 1
   if @positions.get(entry.recipe.id) is some(position) {
     @entries[position] = entry
   } else {
@@ -45,6 +47,8 @@ pub fn Catalog.submit(edit self, take recipe: Recipe) {
     @entries.push(entry)
   }
 }
+
+pub fn Catalog.submission_count(self) -> Int { @submissions }
 
 fn read_recipe(take recipe: Recipe, dictionary: Dictionary, answers: Answers) -> Entry {
   claim is_current(result, dictionary, answers)
@@ -113,4 +117,24 @@ pub fn Catalog.waiting(self) -> List<Waiting> {
     unknowns = recipes.unknowns(entry.readings)
     if unknowns.is_empty() { none } else { Waiting { id: entry.recipe.id, questions: unknowns } }
   })
+}
+
+// Puts a question into words, with the first line that waits for it as an example.
+pub fn Catalog.wording(self, question: Question) -> Text? {
+  for entry in @entries {
+    at = entry.readings.find_where(
+      reading => reading.outcome is :unknown(asked) and asked == question
+    ) else continue
+    line = entry.recipe.ingredients[at]
+    asking = match question {
+      :name(_) => "Which ingredient is 「{line.name}」?"
+      :measure(ingredient, "") => "How many grams is {ingredient} when no amount is given?"
+      :measure(ingredient, measure) => "How many grams is {ingredient} 「{measure}」?"
+    }
+
+    source = if entry.recipe.title.is_blank() { entry.recipe.id } else { entry.recipe.title }
+    return "{asking} In {source}: {line.name} {line.amount}"
+  }
+
+  none
 }

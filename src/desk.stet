@@ -127,6 +127,12 @@ pub fn Desk.forget_passes(edit self, now: Moment, rest: Duration) {
   @passes.retain((_, passes) => now < passes.latest + rest or not passes.editors.has_all(@on_duty))
 }
 
+// Returns when `take_back` or `forget_passes` may next have something to do.
+pub fn Desk.next_timer(self, now: Moment, rest: Duration) -> Moment? {
+  rests = @passes.map((_, passes) => passes.latest + rest).filter(end => end > now)
+  (@open.map(assignment => assignment.due) + rests).min()
+}
+
 fn note_pass(edit all: Map<Question, Passes>, question: Question, editor: Str, now: Moment) {
   edit passes = all.get_or_insert(question, Passes { editors: Set(), latest: now })
   passes.editors.add(editor)

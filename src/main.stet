@@ -2,6 +2,8 @@
 import cli
 import io
 import sockets
+import unicode { name_key }
+import ./editors { Name, Reply }
 import ./worker
 import ./workspace { Workspace }
 
@@ -14,11 +16,17 @@ data Options {
 Options is cli.Cli { folder as "FOLDER", command as "COMMAND" }
 
 type Command =
-  | work  // run the worker until it's stopped
+  | work(worker.Settings)                      // run the worker until it's stopped
+  | on(editor: Name)                           // go on duty
+  | off(editor: Name)                          // go off duty
+  | questions(editor: Name)                    // list your open questions
+  | answer(editor: Name, number: Int, Reply)   // answer one of them
+  | skip(editor: Name, number: Int)            // leave one for another editor
+  | correct(editor: Name, number: Int, Reply)  // change an earlier answer
 
-fn work(workspace: Workspace) {
+fn work(workspace: Workspace, settings: worker.Settings) {
   _ = sockets.until_signal([:int, :term, :hup], 10s, () => {
-    worker.run(workspace) catch io.Error { reason: :canceled, .. } {}
+    worker.run(workspace, settings) catch io.Error { reason: :canceled, .. } {}
   })
 }
 
@@ -31,6 +39,12 @@ fn main() -> u8 {
 fn run(options: Options) {
   workspace = Workspace.open(options.folder.path())
   match options.command {
-    :work => work(workspace)
+    :work(settings) => work(workspace, settings)
+    :on(editor) => editors.sign_on(workspace, name_key(editor))
+    :off(editor) => editors.sign_off(workspace, name_key(editor))
+    :questions(editor) => editors.list_questions(workspace, name_key(editor))
+    :answer(editor, number, reply) => editors.answer(workspace, name_key(editor), number, reply)
+    :skip(editor, number) => editors.skip(workspace, name_key(editor), number)
+    :correct(editor, number, reply) => editors.correct(workspace, name_key(editor), number, reply)
   }
 }

@@ -84,3 +84,83 @@ test "a second worker, or one with no dictionary, refuses to start" with scenari
     stop(process)
   })
 }
+
+// Runs an editor's command that has to succeed, and gives the worker time to react.
+fn command(words: Str) -> Text {
+  outcome = run_command("site {words}")
+  expect outcome.stderr == "" and outcome.exit_code == 0
+  wait(1s)
+  outcome.stdout
+}
+
+test "answers release every waiting recipe, and a correction reissues those that used it"
+    with scenarios {
+  with_site(() => {
+    process = start_worker("--per-editor 1")
+    submit(
+      submission("a", "ブナピー", "1パック")
+        + submission("b", "しめじ", "1/2パック")
+        + submission("c", "シメジ", "2ぱっく")
+        + submission("d", "しめじ", "70g")
+    )
+    for editor in ["aki", "Ben"] { _ = command("on {editor}") }
+    expect command("questions aki")
+      == "1. How many grams is しめじ 「1パック」? In b: しめじ 1/2パック (10 min left)\n"
+    expect command("questions ben").starts_with("2. Which ingredient is 「ブナピー」?")
+
+    _ = command("answer aki 1 --grams 100")
+    expect delivered() == ["d1 70", "b1 50", "c1 200"]
+    _ = command("answer ben 2 --is ブナシメジ")
+    _ = command("correct ben 1 --grams 90.5")
+    expect delivered()[3..] == ["a1 100", "a2 90.5", "b2 45.25", "c2 181"]
+
+    _ = command("correct aki 2 --new 白しめじ")
+    expect delivered()[7..] == ["a3 withdrawn"]
+    _ = command("answer aki 3 --unmeasurable")
+    expect delivered()[8..] == ["a4 -"]
+    stop(process)
+  })
+}
+
+test "an unanswered question is taken back on time, even across a restart" with scenarios {
+  with_site(() => {
+    var process = start_worker("--timeout 20s")
+    for editor in ["aki", "ben"] { _ = command("on {editor}") }
+    submit(submission("a", "ケール", "30g"))
+    stop(process)
+    process = start_worker("--timeout 20s")
+    expect command("questions aki").starts_with("1. ") and command("questions ben") == ""
+
+    wait(16s)
+    expect command("questions aki") == "" and command("questions ben").starts_with("2. ")
+    late = run_command("site answer aki 1 --is 卵")
+    expect late.exit_code == 1 and late.stderr.contains("taken back")
+
+    _ = command("skip ben 2")
+    expect command("questions aki") == "" and command("questions ben") == ""
+    wait(20s)
+    expect command("questions aki").starts_with("3. ")
+    _ = command("off aki")
+    _ = command("answer ben 4 --new ケール")
+    expect delivered() == ["a1 30"]
+    stop(process)
+  })
+}
+
+test "a mistaken answer is refused, and a cook's control characters aren't printed" with scenarios {
+  with_site(() => {
+    process = start_worker()
+    submit(submission("a", "ケール\u{1b}[2J", "30g"))
+    expect run_command("site questions aki").exit_code == 1
+    _ = command("on aki")
+    expect run_command("site answer aki 1 --is ケール").stderr.contains("use --new")
+    expect run_command("site answer aki 1 --grams 5").stderr.contains("a name takes an ingredient")
+    for reply in ["", "--is 卵 --unmeasurable", "--grams 0", "--grams -1", "--grams 1000001"] {
+      expect run_command("site answer aki 1 {reply}").exit_code == 2
+    }
+
+    expect command("questions aki").starts_with("1. Which ingredient is 「ケール\u{fffd}[2J」?")
+    expect delivered().is_empty()
+    stop(process)
+  })
+}

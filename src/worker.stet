@@ -1,18 +1,30 @@
 // The worker. Its tasks run side by side and share only the catalog, which is rebuilt from the
 // workspace at each start. If one task fails, they all stop.
+import cli
 import io
 import tasks
 import ./catalog { Catalog }
+import ./desk { Desk }
+import ./desk_file
 import ./inbox { Inbox }
 import ./outbox { Outbox }
+import ./planner
 import ./workspace { Place, Workspace }
 
 const poll_interval = 250ms
 
-shared port Recipes = Catalog { submit, take_notices }
+pub data Settings {
+  timeout: Timeout = 10m,        // how long an editor may keep a question
+  per_editor: planner.Load = 3,  // how many questions an editor has at once
+}
+
+pub Settings is cli.Cli
+pub type Timeout = Duration where 1s <= it <= 8760h, "must be from a second to a year"
+
+shared port Recipes = Catalog { submit, submission_count, learn, waiting, wording, take_notices }
 
 // Runs until it's canceled.
-pub fn run(workspace: Workspace) {
+pub fn run(workspace: Workspace, settings: Settings) {
   _lock = workspace.lock_for_worker()
 
   // A run that was killed may have left moves that a power failure could still undo.
@@ -21,14 +33,19 @@ pub fn run(workspace: Workspace) {
   outbox.recover(workspace)
   with Recipes = restore(workspace) {
     Log.line("ready")
-    _ = tasks.all(() => take_in(workspace), () => send_out(workspace))
+    _ = tasks.all(
+      () => take_in(workspace),
+      () => run_desk(workspace, settings),
+      () => send_out(workspace),
+    )
   }
 }
 
 // Whatever now differs from its last notice is queued, which catches up on any work that was cut
 // short, and on changes to the dictionary.
 fn restore(workspace: Workspace) -> Catalog {
-  var catalog = Catalog(workspace.dictionary, Map(), outbox.issued_notices(workspace))
+  answers = desk_file.load(workspace).answers
+  var catalog = Catalog(workspace.dictionary, answers, outbox.issued_notices(workspace))
   for recipe in take inbox.accepted_recipes(workspace) { catalog.submit(recipe) }
   catalog
 }
@@ -45,6 +62,41 @@ fn take_in(workspace: Workspace) {
       }
     }
   }
+}
+
+// Holds a round whenever an editor has acted, a recipe has arrived or a question's time is up.
+fn run_desk(workspace: Workspace, settings: Settings) {
+  var seen: List<u8>? = none, submissions = 0, timer: Moment? = none
+  while tasks.sleep(poll_interval) is :woke {
+    is_due = timer is some(time) and time <= Clock.now()
+    if is_due
+        or Recipes.submission_count() != submissions
+        or desk_file.contents(workspace) != seen {
+      seen = desk_file.update(workspace, (edit desk) => {
+        now = Clock.now()
+        hold_round(edit desk, settings, now)
+        submissions = Recipes.submission_count()
+        timer = desk.next_timer(now, settings.timeout)
+      })
+    }
+  }
+}
+
+// Nothing here waits, so no other task changes the catalog meanwhile.
+fn hold_round(edit desk: Desk, settings: Settings, now: Moment) {
+  Recipes.learn(desk.answers)
+  desk.take_back(now)
+  desk.forget_passes(now, settings.timeout)
+  if planner.free_editors(desk, settings.per_editor).is_empty() { return }
+  planner.hand_out(
+    edit desk,
+    Recipes.waiting(),
+    settings.per_editor,
+    now + settings.timeout,
+    question => {
+      Recipes.wording(question) else panic("only a waiting recipe's questions are asked")
+    },
+  )
 }
 
 fn send_out(workspace: Workspace) {

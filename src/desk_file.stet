@@ -1,0 +1,31 @@
+// The saved desk. The worker and the editors' commands take turns to change it.
+import error
+import io
+import json
+import ./desk { Desk }
+import ./workspace { Workspace }
+
+fn path(workspace: Workspace) -> Path { workspace.file(:state, "desk.json") }
+
+// Returns none if nothing has been saved yet. Comparing this is a cheap way to notice a change.
+pub fn contents(workspace: Workspace) -> List<u8>? {
+  io.read(path(workspace)) catch io.Error { reason: :missing, .. } { return none }
+}
+
+pub fn load(workspace: Workspace) -> Desk {
+  saved = contents(workspace) else return Desk()
+
+  // Its writer may not have synced it, and nobody should act on what a power failure could undo.
+  io.sync_parent(path(workspace))
+  json.decode_saved<Desk>(saved) catch e { fail error.other("state/desk.json is damaged: {e}") }
+}
+
+// Returns the desk's contents after the change.
+pub fn update<E>(workspace: Workspace, change: fn(edit Desk) fails E) -> List<u8>? {
+  _lock = io.lock(workspace.folder(:state))
+  before = load(workspace)
+  var after = copy before
+  change(edit after)
+  if after != before { io.save(path(workspace), json.encode(after)) }
+  contents(workspace)
+}

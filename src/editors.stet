@@ -1,0 +1,91 @@
+// The editors' commands. They only use saved files, so they work whether or not the worker runs.
+import cli
+import error
+import printf
+import unicode
+import ./desk_file
+import ./dictionary { Dictionary, Grams }
+import ./questions { Answers, Ruling }
+import ./spelling
+import ./workspace { Workspace }
+
+pub type Name = Text where not unicode.trim(it).is_empty(), "can't be blank"
+
+pub data Reply {
+  known: Name?,        // it's this known ingredient, in any of its spellings
+  new: Name?,          // it's an ingredient that the dictionary lacks
+  grams: Grams?,       // one of the measure weighs this much
+  unmeasurable: Bool,  // such a line has no weight
+}
+  where [known is not none, new is not none, grams is not none, unmeasurable].count(given => given)
+      == 1, "give one of --is, --new, --grams and --unmeasurable"
+
+pub Reply is cli.Cli {
+  known as "--is NAME", new as "--new NAME", grams as "--grams GRAMS"
+}
+
+fn Reply.ruling(self, dictionary: Dictionary, answers: Answers) -> Ruling {
+  if @grams is some(grams) { return :grams(grams) }
+  name = (@known else @new) else return :unmeasurable
+  if find_ingredient(name, dictionary, answers) is some(standard) { return :ingredient(standard) }
+
+  // Without this, a slip of the keyboard would become an ingredient.
+  if @new is none {
+    fail error.other("{name} isn't a known ingredient; to add it, use --new")
+  }
+
+  :ingredient(unicode.trim(name))
+}
+
+fn find_ingredient(name: Str, dictionary: Dictionary, answers: Answers) -> Text? {
+  key = spelling.key(name)
+  if dictionary.standard_name(key) is some(standard) { return standard }
+  for _, answer in answers {
+    if answer.ruling is :ingredient(added) and spelling.key(added) == key { return added }
+  }
+
+  none
+}
+
+pub fn sign_on(workspace: Workspace, editor: Str) {
+  _ = desk_file.update(workspace, (edit desk) => desk.sign_on(editor))
+}
+
+pub fn sign_off(workspace: Workspace, editor: Str) {
+  _ = desk_file.update(workspace, (edit desk) => desk.sign_off(editor))
+}
+
+pub fn answer(workspace: Workspace, editor: Str, number: Int, reply: Reply) {
+  _ = desk_file.update(workspace, (edit desk) => {
+    desk.answer(editor, number, reply.ruling(workspace.dictionary, desk.answers))
+  })
+}
+
+pub fn correct(workspace: Workspace, editor: Str, number: Int, reply: Reply) {
+  _ = desk_file.update(workspace, (edit desk) => {
+    desk.correct(editor, number, reply.ruling(workspace.dictionary, desk.answers))
+  })
+}
+
+pub fn skip(workspace: Workspace, editor: Str, number: Int) {
+  _ = desk_file.update(workspace, (edit desk) => desk.skip(editor, number, Clock.now()))
+}
+
+pub fn list_questions(workspace: Workspace, editor: Str) {
+  desk = desk_file.load(workspace)
+  if not desk.on_duty.has(editor) { fail error.other("{editor} isn't on duty") }
+  now = Clock.now()
+  for held in desk.open {
+    if held.editor != editor { continue }
+    left = if held.due > now {
+      "{(held.due - now).ms().ceil_div(60_000)} min left"
+    } else {
+      "overdue"
+    }
+
+    print("{held.number}. {held.wording} ({left})")
+  }
+}
+
+// Cooks write these texts, so they mustn't reach a terminal as they are.
+fn print(line: Str) { Console.print(printf.replace_control_chars(line)) }
