@@ -5,8 +5,11 @@ import printf
 import unicode
 import ./desk_file
 import ./dictionary { Dictionary, Grams }
-import ./questions { Answers, Ruling }
+import ./inbox
+import ./questions { Answers, Question, Ruling }
+import ./recipes
 import ./spelling
+import ./weighing { read_line }
 import ./workspace { Workspace }
 
 pub type Name = Text where not unicode.trim(it).is_empty(), "can't be blank"
@@ -84,6 +87,41 @@ pub fn list_questions(workspace: Workspace, editor: Str) {
     }
 
     print("{held.number}. {held.wording} ({left})")
+  }
+}
+
+pub fn list_answers(workspace: Workspace) {
+  for question, given in desk_file.load(workspace).answers {
+    ruling = match given.ruling {
+      :ingredient(name) => name
+      :grams(grams) => "{grams.text().without_trailing_zeros()} g"
+      :unmeasurable => "unmeasurable"
+    }
+
+    print(
+      "{given.number}. {subject(question)} = {ruling} ({given.editor}, version {given.version})"
+    )
+  }
+}
+
+pub fn list_waiting(workspace: Workspace) {
+  desk = desk_file.load(workspace)
+  holders = Map.of(desk.open, held => (held.question, held.editor))
+  for recipe in inbox.accepted_recipes(workspace) {
+    readings = recipe.ingredients.map(line => read_line(line, workspace.dictionary, desk.answers))
+    needs = recipes.unknowns(readings).map(question => {
+      editor = holders.get(question) else return subject(question)
+      "{subject(question)} (with {editor})"
+    })
+
+    if not needs.is_empty() { print("{recipe.id}: {needs.join(", ")}") }
+  }
+}
+
+fn subject(question: Question) -> Text {
+  match question {
+    :name(key) => "「{key}」"
+    :measure(ingredient, measure) => "{ingredient} 「{measure}」"
   }
 }
 

@@ -23,6 +23,8 @@ type Command =
   | answer(editor: Name, number: Int, Reply)   // answer one of them
   | skip(editor: Name, number: Int)            // leave one for another editor
   | correct(editor: Name, number: Int, Reply)  // change an earlier answer
+  | answers                                    // list the answers, with their numbers
+  | waiting                                    // list the parked recipes, and what they wait for
 
 fn work(workspace: Workspace, settings: worker.Settings) {
   _ = sockets.until_signal([:int, :term, :hup], 10s, () => {
@@ -45,6 +47,8 @@ fn run(options: Options) {
     :questions(editor) => editors.list_questions(workspace, name_key(editor))
     :answer(editor, number, reply) => editors.answer(workspace, name_key(editor), number, reply)
     :skip(editor, number) => editors.skip(workspace, name_key(editor), number)
+    :answers => editors.list_answers(workspace)
+    :waiting => editors.list_waiting(workspace)
     :correct(editor, number, reply) => editors.correct(workspace, name_key(editor), number, reply)
   }
 }

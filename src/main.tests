@@ -164,3 +164,25 @@ test "a mistaken answer is refused, and a cook's control characters aren't print
     stop(process)
   })
 }
+
+test "editors can answer, and see what's answered and waiting, while the worker is down"
+    with scenarios {
+  with_site(() => {
+    process = start_worker()
+    submit(
+      submission("a", "ケール", "1枚")
+        + submission("b", "みそ", "小さじ1")
+        + submission("c", "豚肉", "1枚")
+    )
+    _ = command("on aki")
+    stop(process)
+
+    _ = command("answer aki 1 --new ケール")
+    _ = command("answer aki 2 --grams 18")
+    expect command("answers").lines()
+      == ["1. 「けーる」 = ケール (aki, version 1)", "2. 味噌 「大さじ1」 = 18 g (aki, version 1)"]
+    expect command("waiting").lines() == ["a: ケール 「1枚」", "c: 豚肉 「1枚」 (with aki)"]
+    stop(start_worker())
+    expect delivered() == ["b1 6"]
+  })
+}
