@@ -1,7 +1,10 @@
 // These tests run the real main on a simulated machine.
 import json
+import sim
+import tasks
 import server/scenarios {
-  CommandResult, HostProcess, read_file, run_command, start_command, wait, write_file,
+  CommandResult, HostProcess, check_all_or_nothing, check_concurrent, power_loss, read_file,
+  run_command, start_command, wait, write_file,
 }
 import ./recipes { Notice }
 import ./samples { dictionary_json, submission }
@@ -184,5 +187,97 @@ test "editors can answer, and see what's answered and waiting, while the worker 
     expect command("waiting").lines() == ["a: ケール 「1枚」", "c: 豚肉 「1枚」 (with aki)"]
     stop(start_worker())
     expect delivered() == ["b1 6"]
+  })
+}
+
+// Aki has question 1, about recipe a, and Ben has question 2, about b.
+fn start_with_open_questions() -> HostProcess {
+  process = start_worker("--timeout 10s")
+  for editor in ["aki", "ben"] { _ = command("on {editor}") }
+  submit(submission("a", "しめじ", "1パック") + submission("b", "豚肉", "1枚"))
+  process
+}
+
+table Action   | words: Str {
+  answer       | "site answer aki 1 --grams 100"
+  other_answer | "site answer aki 1 --grams 90"
+  colleague    | "site answer ben 2 --grams 20"
+  correct      | "site correct ben 1 --grams 80"
+  leave        | "site off aki"
+}
+
+const listings: List<Text> = ["site answers", "site waiting"]
+
+test "two editors' commands at once act as if one ran after the other" (
+  first: Action,
+  second: Action,
+) with scenarios {
+  with_site(() => {
+    stop(start_with_open_questions())
+    check_concurrent(first.words, second.words, reads: listings)
+  })
+}
+
+test "whatever fails, an answer is saved whole or not at all" with scenarios {
+  with_site(() => {
+    stop(start_with_open_questions())
+    check_all_or_nothing(Action.answer.words, reads: listings)
+  })
+}
+
+test "an answer that races its deadline either counts or is refused" with scenarios {
+  with_site(() => {
+    process = start_with_open_questions()
+    wait(8s)
+    var codes = List<Int>()
+
+    // By default a wait may end seconds late, and the checks below need the worker to have caught
+    // up.
+    sim.set_max_delay(100ms)
+    simulate(only: [], () => {
+      wait(Duration.from_ms(250 * Sim.below(6)))
+      write_file("site/inbox/more", submission("c", "しめじ", "2パック"))
+      codes =
+        tasks.map([Action.answer, Action.colleague], action => run_command(action.words).exit_code)
+      wait(1s)
+    })
+
+    wait(2s)
+    var expected = List<Text>()
+    if codes[0] == 0 { expected += ["a1 100", "c1 200"] }
+    if codes[1] == 0 { expected.push("b1 20") }
+    expect delivered().sorted() == expected.sorted()
+    expect command("questions ben").contains("しめじ") == (codes[0] != 0)
+    expect not command("questions aki").contains("しめじ")
+    stop(process)
+  })
+}
+
+test "whatever befalls the worker, each notice is delivered and none ever changes" with scenarios {
+  with_site(() => {
+    first = start_with_open_questions()
+    _ = command("answer aki 1 --grams 100")
+    stop(first)
+    _ = command("correct aki 1 --grams 90")
+    write_file(
+      "site/inbox/more",
+      "oops\n" + submission("c", "しめじ", "2パック") + submission("d", "卵", ""),
+    )
+
+    simulate(() => {
+      process = start_command("site work")
+      wait(2s)
+      process.signal(:term)
+      _ = process.wait_for_exit(1m)
+    })
+
+    seen = delivered()
+    stop(start_worker())
+    power_loss()
+    stop(start_worker())
+    expect delivered() == ["a1 100", "a2 90", "c1 180"]
+      and delivered().first_items(seen.size) == seen
+    expect read_file("site/rejected/00000002.txt") is some(report) and report.starts_with("more:1:")
+    expect command("waiting").lines().map(line => line.first_bytes(2)) == ["b:", "d:"]
   })
 }
