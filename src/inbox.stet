@@ -19,11 +19,15 @@ pub fn recover(workspace: Workspace) {
   for file in workspace.files(:taking) { _ = inbox.accept(workspace, file.name) }
 }
 
-// Returns the files that haven't changed since the last call, oldest first. The others may still be
-// being copied in.
+// Returns the files that are complete, oldest first. The system can't always say whether one is
+// still being written, so it also has to be unchanged since the last call.
 pub fn Inbox.settled_files(edit self, workspace: Workspace) -> List<Text> {
   files = workspace.files(:inbox).sorted_by(file => file.stat.modified)
-  settled = files.filter(file => @last_seen.get(file.name) == file.stat)
+  settled = files.filter(file => {
+    @last_seen.get(file.name) == file.stat
+      and io.is_open_for_writing(workspace.file(:inbox, file.name)) != true
+  })
+
   @last_seen = Map.of(files, file => (file.name, file.stat))
   settled.map(file => file.name)
 }

@@ -22,5 +22,13 @@ trap 'kill $worker 2> /dev/null || true' EXIT
 echo '{"id":"a","ingredients":[{"name":"卵","amount":"２コ"}]}' > site/inbox/a
 await_notice '"grams":100.00'
 
+# A sender that pauses partway through a file loses nothing.
+{
+  echo '{"id":"b","ingredients":[{"name":"卵","amount":"1個"}]}'
+  sleep 2
+  echo '{"id":"c","ingredients":[{"name":"卵","amount":"3個"}]}'
+} > site/inbox/slow
+await_notice '"id":"c"'
+
 kill -TERM $worker
 wait $worker
