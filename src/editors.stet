@@ -66,7 +66,9 @@ pub fn answer(workspace: Workspace, editor: Str, number: Int, reply: Reply) {
 
 pub fn correct(workspace: Workspace, editor: Str, number: Int, reply: Reply) {
   _ = desk_file.update(workspace, (edit desk) => {
-    desk.correct(editor, number, reply.ruling(workspace.dictionary, desk.answers))
+    // The spelling of a new ingredient may be the very thing that's being corrected.
+    precedents: Answers = if reply.new is none { desk.answers } else { Map() }
+    desk.correct(editor, number, reply.ruling(workspace.dictionary, precedents))
   })
 }
 

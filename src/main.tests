@@ -190,6 +190,21 @@ test "editors can answer, and see what's answered and waiting, while the worker 
   })
 }
 
+test "an ingredient that an editor added can be named again, and respelled" with scenarios {
+  with_site(() => {
+    process = start_worker()
+    submit(submission("a", "kale", "10g") + submission("b", "羽衣甘藍", "20g"))
+    _ = command("on aki")
+    _ = command("answer aki 1 --new けーる")
+    _ = command("correct aki 1 --new ケール")
+    _ = command("answer aki 2 --is ｹｰﾙ")
+    expect command("answers").lines()
+      == ["1. 「kale」 = ケール (aki, version 2)", "2. 「羽衣甘藍」 = ケール (aki, version 1)"]
+    expect delivered() == ["a1 10", "a2 10", "b1 20"]
+    stop(process)
+  })
+}
+
 // Aki has question 1, about recipe a, and Ben has question 2, about b.
 fn start_with_open_questions() -> HostProcess {
   process = start_worker("--timeout 10s")
