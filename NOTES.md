@@ -13,3 +13,19 @@
 4. An answer reaches every recipe that waits for it, and its question isn't asked again.
 5. A question that's left unanswered is taken back, and a late answer can't overwrite anyone's.
 6. A crash loses no recipe and no confirmed answer, and never gives one revision two meanings.
+
+## Other rules
+- Names match whatever their width, case, spaces, kana or group marks (★, 【A】). A note in brackets makes another name, since dried and fresh don't weigh the same.
+- A range counts as its middle, and a weight in brackets, as in 2パック(400g), is the whole line's.
+- An amount that isn't plainly one number and a unit is asked about as a whole phrase. So are a bare number and a count above a million. 大1 isn't taken for 大さじ1.
+- 小さじ is 5 ml, 大さじ 15, 合 180 and カップ 200. A volume that the dictionary doesn't list for an ingredient is scaled from the first one that it does. If there's none, editors are asked about 大さじ1, which then covers them all.
+- Weights are rounded to 0.01 g, and one of a measure weighs from 0.01 g to a tonne.
+- The dictionary comes before an editor's answer, and an ingredient's own measure before the `unmeasurable` list. A new dictionary reissues the recipes that it changes. One that gives a spelling two meanings is refused.
+- Recipes that lack the same answers form a group, and the group with the most recipes for each answer is asked about first. Ties go to the group that needs fewer answers, then the commoner question, then the older. This is greedy, so it may miss the best set of questions, and it can't foresee a measure behind an unknown name.
+- A question goes to the least busy editor, and stays there even if a better one arrives. It has a new number each time it's asked.
+- An editor who skipped a question or let it lapse doesn't get it again until everyone on duty has passed on it and another timeout has gone by. Going off duty frees questions at once.
+- Deadlines follow the system's date, and outlast a restart. An overdue question can be answered until the worker takes it back.
+- A correction that changes nothing reissues nothing. Any other reissues each released recipe that used the answer, even if its weights come out the same.
+- A recipe that's sent again under its id replaces the earlier one, and is reissued only if it changed. If it now has an unknown line, it's withdrawn and parked.
+- The inbox ignores folders, links, and names that begin with a dot or end in ~. Its files are taken oldest first.
+- The worker exits with 1 if the disk fails, and its next run carries on from there.
