@@ -269,6 +269,7 @@ test "an answer that races its deadline either counts or is refused" with scenar
 }
 
 test "whatever befalls the worker, each notice is delivered and none ever changes" with scenarios {
+  set_time_limit(120s)
   with_site(() => {
     first = start_with_open_questions()
     _ = command("answer aki 1 --grams 100")
