@@ -1,6 +1,6 @@
 // What the worker and the editors share: who is on duty, who has which question, and the answers.
 import json { Json }
-import ./questions { Answer, Answers, Question, Ruling, fits }
+import ./questions { Answer, Answers, Question, Ruling, are_numbered_apart, fits }
 
 // A question gets a new number each time that it's asked, so a late answer can't match.
 pub data Assignment { number: Int, question: Question, wording: Text, editor: Text, due: Moment }
@@ -23,12 +23,57 @@ pub type Desk {
   claim every assignment in @open { not @answers.has(assignment.question) }
   claim every question, answer in @answers { fits(question, answer.ruling) }
 
+  // No two open questions or answers share a number.
+  // allow(slow-guard): a few editors have a few questions each.
+  claim every one in @open {
+    every other in @open { other.number != one.number or other == one }
+  }
+
+  // allow(slow-guard): as above.
+  claim every assignment in @open {
+    every _, answer in @answers { answer.number != assignment.number }
+  }
+
+  // The second follows from the first, which is quick enough to test each time the desk is loaded.
+  claim has_no_repeated_number(@answers)
+  claim are_numbered_apart(@answers)
+
+  // A number is never used again: an assignment is either an earlier one, unchanged, or has a
+  // higher number than any before it.
+  claim every assignment in @open { assignment.number <= @last_number }
+  claim every _, answer in @answers { answer.number <= @last_number }
+  claim every method {
+    @last_number >= old @last_number and every assignment in @open {
+      (old @open).has(assignment) or assignment.number > old @last_number
+    }
+  }
+
   // Only a correction changes an answer.
   claim every method except [correct] {
     every question, answer in old @answers { @answers.get(question) == answer }
   }
 
 pub Desk is Json { is_saved = true }
+
+fn has_no_repeated_number(answers: Answers) -> Bool {
+  claim result == are_numbered_apart(answers)
+  claim never panics
+  claim terminates
+
+  var seen = Map<Int, Question>()
+  for question, answer in answers {
+    invariant seen.size + _rest.size() <= answers.size
+    invariant every other, given in answers { _rest.has(other) or seen.get(given.number) == other }
+    invariant every number, other in seen {
+      not _rest.has(other) and answers.get(other)?.number == number
+    }
+
+    if seen.has(answer.number) { return false }
+    seen[answer.number] = question
+  }
+
+  true
+}
 
 pub table Refusal | message: LogLine {
   not_yours       | "that question isn't open with you; it may have been taken back"

@@ -69,3 +69,30 @@ test "a saved desk that has a question open twice is refused" {
   expect json.decode_saved<Desk>(saved) == desk
   expect json.decode_saved<Desk>(saved.replace("1袋", "1パック")) fails json.Error { .. }
 }
+
+test "a saved desk that has used a number twice, or would use one again, is refused" {
+  var desk = busy_desk()
+  desk.answer("aki", 1, :grams(100))
+  for name in ["a", "b", "c"] { expect desk.ask("ben", :name(name), "", at(10m)) }
+  desk.answer("ben", 2, :unmeasurable)
+  saved = json.encode(desk)
+  expect json.decode_saved<Desk>(saved) == desk
+
+  (right, wrong) = each(
+    (`"number":2`, `"number":1`),
+    (`"number":3`, `"number":1`),
+    (`"number":3`, `"number":4`),
+    (`"number":2`, `"number":5`),
+    (`"last_number":4`, `"last_number":3`),
+  )
+  expect json.decode_saved<Desk>(saved.replace(right, wrong)) fails json.Error { .. }
+}
+
+test "an editor who is asked a question again can't answer it by its earlier number" {
+  var desk = busy_desk()
+  desk.sign_off("aki")
+  desk.sign_on("aki")
+  expect desk.ask("aki", kale, "", at(10m)) and desk.ask("aki", pack, "", at(10m))
+  expect desk.answer("aki", 1, :unmeasurable) fails :not_yours
+  expect desk.open.map(assignment => assignment.number) == [2, 3]
+}

@@ -12,6 +12,14 @@ pub data Answer { number: Int, version: Int, ruling: Ruling, editor: Text }
 
 pub type Answers = Map<Question, Answer>
 
+pub spec fn are_numbered_apart(answers: Answers) -> Bool {
+  every question: Question {
+    every other, answer in answers {
+      if answers.get(question)?.number == answer.number { other == question }
+    }
+  }
+}
+
 pub table fits(question: Question, ruling: Ruling) -> Bool {
   _              | :unmeasurable  => true
   :name(_)       | :ingredient(_) => true
