@@ -1,6 +1,8 @@
 // What the worker and the editors share: who is on duty, who has which question, and the answers.
 import json { Json }
-import ./questions { Answer, Answers, Question, Ruling, are_numbered_apart, fits }
+import ./questions {
+  Answer, Answers, Question, Ruling, are_numbered_apart, fits, follows, same_except,
+}
 
 // A question gets a new number each time that it's asked, so a late answer can't match.
 pub data Assignment { number: Int, question: Question, wording: Text, editor: Text, due: Moment }
@@ -48,10 +50,15 @@ pub type Desk {
     }
   }
 
-  // Only a correction changes an answer.
+  // Only a correction changes an answer, and only an editor's reply adds one.
   claim every method except [correct] {
     every question, answer in old @answers { @answers.get(question) == answer }
   }
+
+  claim every method except [answer, correct] { identical(@answers, old @answers) }
+
+  // The catalog relies on this to tell what has been corrected.
+  claim every method { follows(old @answers, @answers) }
 
 pub Desk is Json { is_saved = true }
 
@@ -91,6 +98,7 @@ pub fn Desk.sign_on(edit self, editor: Str) { @on_duty.add(editor) }
 
 pub fn Desk.sign_off(edit self, editor: Str) {
   claim every assignment in @open { assignment.editor != editor }
+  claim @open == (old @open).filter(assignment => assignment.editor != editor)
 
   @on_duty.retain(other => other != editor)
   @open.retain(assignment => assignment.editor != editor)
@@ -106,6 +114,15 @@ pub fn Desk.has_passed(self, editor: Str, question: Question) -> Bool {
 
 // Returns false, and does nothing, if this editor mustn't be asked this question.
 pub fn Desk.ask(edit self, editor: Str, question: Question, wording: Str, due: Moment) -> Bool {
+  // The question that's opened is the one that was given, with that editor and that deadline.
+  claim if result {
+    @open.last() is some(asked)
+      and (asked.question, asked.editor, asked.due) == (question, editor, due)
+      and @open == old @open + [asked]
+  } else {
+    identical(self, old self)
+  }
+
   if not @on_duty.has(editor) or @has_passed(editor, question) { return false }
   if @answers.has(question) or @open.any(other => other.question == question) { return false }
 
@@ -122,16 +139,38 @@ fn Desk.question_held(self, editor: Str, number: Int) -> Question {
 
 pub fn Desk.answer(edit self, editor: Str, number: Int, ruling: Ruling) {
   // Only the editor who has a question can answer it.
-  claim identical(@answers, old @answers)
+  claim identical(self, old self)
     or any held in old @open { held.number == number and held.editor == editor }
+
+  // A confirmed answer is on record, and a refused one changes nothing.
+  spec given = Answer { number, version: 1, ruling, editor }
+  claim if succeeds {
+    any _, recorded in @answers { recorded == given }
+  }
+
+  claim if fails { identical(self, old self) }
+
+  // The holder's answer is accepted if it's of the right kind. It's filed under the question that
+  // they were asked and no other, and closes just that one.
+  claim every held in old @open {
+    if held.number == number and held.editor == editor {
+      succeeds == fits(held.question, ruling)
+        and if succeeds {
+          @answers.get(held.question) == given
+            and same_except(held.question, old @answers, @answers)
+            and @open == (old @open).filter(other => other.question != held.question)
+        }
+    }
+  }
 
   // An editor who never saw the confirmation may send the same answer again.
   answer = Answer { number, version: 1, ruling, editor }
-  if @answers.any((_, given) => given == answer) { return }
+  if @answers.any((_, earlier) => earlier == answer) { return }
 
   question = @question_held(editor, number)
   if not fits(question, ruling) { fail Refusal.wrong_kind }
   @open.retain(assignment => assignment.question != question)
+  prove every one in @open { @open.count(other => other.question == one.question) == 1 }
   @answers[question] = answer
   _ = @passes.swap_remove(question)
 }
@@ -139,6 +178,29 @@ pub fn Desk.answer(edit self, editor: Str, number: Int, ruling: Ruling) {
 pub fn Desk.correct(edit self, editor: Str, number: Int, ruling: Ruling) {
   claim every question, answer in old @answers {
     answer.number == number or @answers.get(question) == answer
+  }
+
+  // A correction is accepted exactly when an answer has that number and the ruling suits it.
+  claim succeeds
+    == any question, earlier in old @answers { earlier.number == number and fits(question, ruling) }
+
+  claim if fails { identical(self, old self) }
+  claim @open == old @open
+
+  // That answer then has the ruling, in a new version if it differs. No other answer changes.
+  claim every question, earlier in old @answers {
+    if succeeds and earlier.number == number {
+      same_except(question, old @answers, @answers)
+        and @answers.get(question) is some(now)
+        and if earlier.ruling == ruling {
+          now == earlier
+        } else {
+          now.number == number
+            and now.version == earlier.version + 1
+            and now.ruling == ruling
+            and now.editor == editor
+        }
+    }
   }
 
   question = @answers.keys().first_where(each => @answers[each].number == number)
@@ -150,6 +212,13 @@ pub fn Desk.correct(edit self, editor: Str, number: Int, ruling: Ruling) {
 }
 
 pub fn Desk.skip(edit self, editor: Str, number: Int, now: Moment) {
+  // An editor can give up their own question, and nobody else's.
+  claim succeeds == any held in old @open { held.number == number and held.editor == editor }
+  claim if fails { identical(self, old self) }
+  claim if succeeds {
+    every held in old @open { @open.has(held) == (held.number != number) }
+  }
+
   question = @question_held(editor, number)
   @open.retain(assignment => assignment.question != question)
   note_pass(edit @passes, question, editor, now)

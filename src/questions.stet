@@ -20,6 +20,19 @@ pub spec fn are_numbered_apart(answers: Answers) -> Bool {
   }
 }
 
+// No answer is lost or renumbered on the way to `later`, and one that changed has a higher version.
+pub spec fn follows(earlier: Answers, later: Answers) -> Bool {
+  every question, was in earlier {
+    later.get(question) is some(now)
+      and now.number == was.number
+      and (now == was or now.version > was.version)
+  }
+}
+
+pub spec fn same_except(question: Question, first: Answers, second: Answers) -> Bool {
+  every other: Question { other == question or first.get(other) == second.get(other) }
+}
+
 pub table fits(question: Question, ruling: Ruling) -> Bool {
   _              | :unmeasurable  => true
   :name(_)       | :ingredient(_) => true
