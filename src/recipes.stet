@@ -1,6 +1,6 @@
 // A recipe as it arrives, and as it goes out.
 import json { Json }
-import ./questions { Answers, Question }
+import ./questions { Answer, Answers, Question }
 import ./weighing { Line, Reading, Resolved }
 
 pub type Id = Text where not it.is_blank(), "can't be blank"
@@ -16,6 +16,42 @@ pub data Release { title: Text, ingredients: List<Resolved>, answers: List<Citat
 // An answer that a release relied on.
 pub data Citation { question: Int, version: Int }
 
+pub spec fn Citation.is_of(self, answer: Answer) -> Bool {
+  @question == answer.number and @version == answer.version
+}
+
+// The citations are those of the answers that the lines consulted, all of them and no others.
+pub spec fn cites_exactly(cited: [Citation], readings: [Reading], answers: Answers) -> Bool {
+  (every reading in readings { cites_all(cited, reading.consulted, answers) })
+    and every citation in cited { was_consulted(citation, readings, answers) }
+}
+
+spec fn cites_all(cited: [Citation], questions: [Question], answers: Answers) -> Bool {
+  every question in questions {
+    answers.get(question) is some(answer) and any citation in cited { citation.is_of(answer) }
+  }
+}
+
+spec fn was_consulted(citation: Citation, readings: [Reading], answers: Answers) -> Bool {
+  any reading in readings {
+    any question in reading.consulted {
+      answers.get(question) is some(answer) and citation.is_of(answer)
+    }
+  }
+}
+
+// What a notice has to say about a recipe. It's released exactly when all of its lines are
+// resolved, and then with every one of them, and with the answers that they used.
+pub spec fn describes(said: Release?, title: Str, readings: [Reading], answers: Answers) -> Bool {
+  released = said else return any reading in readings { reading.outcome is :unknown(_) }
+  released.title == title
+    and released.ingredients.size == readings.size
+    and (every at, reading in readings {
+      reading.outcome is :resolved(line) and released.ingredients[at] == line
+    })
+    and cites_exactly(released.answers, readings, answers)
+}
+
 // `readings` has one item for each of the recipe's lines.
 pub fn release(title: Str, readings: [Reading], answers: Answers) -> Release? {
   // A recipe is released exactly when all of its lines are resolved, and none is left out.
@@ -25,6 +61,8 @@ pub fn release(title: Str, readings: [Reading], answers: Answers) -> Release? {
       reading.outcome is :resolved(line) and released.ingredients[at] == line
     }
   }
+
+  claim describes(result, title, readings, answers)
 
   var ingredients = List<Resolved>()
   for reading in readings {
@@ -36,9 +74,24 @@ pub fn release(title: Str, readings: [Reading], answers: Answers) -> Release? {
 }
 
 fn citations(readings: [Reading], answers: Answers) -> List<Citation> {
+  claim cites_exactly(result, readings, answers)
+
   var cited = Set<Citation>()
-  for reading in readings {
-    for question in reading.consulted {
+  for done, reading in readings {
+    invariant every earlier in readings[..done] {
+      cites_all(cited.keys(), earlier.consulted, answers)
+    }
+
+    invariant every citation in cited { was_consulted(citation, readings, answers) }
+
+    for at, question in reading.consulted {
+      invariant every earlier in readings[..done] {
+        cites_all(cited.keys(), earlier.consulted, answers)
+      }
+
+      invariant cites_all(cited.keys(), reading.consulted[..at], answers)
+      invariant every citation in cited { was_consulted(citation, readings, answers) }
+
       answer = answers.get(question) else panic("a resolved line has no unanswered question")
       cited.add(Citation { question: answer.number, version: answer.version })
     }

@@ -3,7 +3,7 @@
 import json { Json }
 import ./amounts { Amount, Count, Multiple }
 import ./dictionary { Dictionary, Grams, Weight }
-import ./questions { Answers, Question }
+import ./questions { Answers, Question, same_except }
 import ./spelling
 
 // A line as the cook wrote it.
@@ -57,6 +57,20 @@ pub fn read_line(line: Line, dictionary: Dictionary, answers: Answers) -> Readin
   }
 
   resolve(line, dictionary, answers)
+}
+
+// A line consults no answer idly: without that one answer, it would be waiting for it.
+pub proof fn needs_what_it_consults(
+  line: Line,
+  dictionary: Dictionary,
+  answers: Answers,
+  question: Question,
+  fewer: Answers,
+) {
+  require same_except(question, answers, fewer), not fewer.has(question)
+  claim if resolve(line, dictionary, answers) returns reading and reading.consulted.has(question) {
+    if resolve(line, dictionary, fewer) returns without { without.outcome == :unknown(question) }
+  }
 }
 
 // This is apart from `read_line` so that its first claim can compare two calls.
