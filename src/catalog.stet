@@ -1,7 +1,7 @@
 // Every recipe, waiting or released, kept up to date with the editors' answers.
 import ./dictionary { Dictionary }
 import ./questions { Answers, Question }
-import ./recipes { Notice, Recipe, Release }
+import ./recipes { Notice, Recipe, Release, describes }
 import ./weighing { Reading, read_line, reads_as }
 
 data Entry { recipe: Recipe, readings: List<Reading> }
@@ -16,6 +16,23 @@ pub type Catalog {
 }
   // No line is ever left as an earlier answer had it, or waiting for one that has come.
   claim every entry in @entries { is_current(entry, @dictionary, @answers) }
+  claim every method except [learn] { identical(@answers, old @answers) }
+
+  // Each id has one recipe.
+  claim every at, entry in @entries { @positions.get(entry.recipe.id) == at }
+  claim every id, at in @positions { at < @entries.size and @entries[at].recipe.id == id }
+
+  // Each recipe's latest notice says what its lines come to now.
+  claim every entry in @entries { is_announced(entry, @history.latest, @answers) }
+
+  // A notice is queued exactly when it becomes the latest of a recipe that's here. So with the
+  // claim above, each one was true of that recipe's lines when it was queued.
+  claim every method except [take_notices] {
+    every id: Text {
+      is_quiet(id, old @history, @history)
+        or (is_sent_once(id, old @history, @history) and @positions.has(id))
+    }
+  }
 
 spec fn is_current(entry: Entry, dictionary: Dictionary, answers: Answers) -> Bool {
   entry.readings.size == entry.recipe.ingredients.size and every at, reading in entry.readings {
@@ -23,8 +40,28 @@ spec fn is_current(entry: Entry, dictionary: Dictionary, answers: Answers) -> Bo
   }
 }
 
+spec fn is_announced(entry: Entry, latest: Map<Text, Notice>, answers: Answers) -> Bool {
+  describes(latest.get(entry.recipe.id)?.recipe, entry.recipe.title, entry.readings, answers)
+}
+
 // The latest notice of each recipe, and the notices that haven't been collected for delivery.
 data History { latest: Map<Text, Notice>, outgoing: List<Notice> = [] }
+
+spec fn History.queued(self, id: Str) -> [Notice] { @outgoing.filter(notice => notice.id == id) }
+
+// Nothing has been issued for this id.
+spec fn is_quiet(id: Str, before: History, after: History) -> Bool {
+  after.latest.get(id) == before.latest.get(id) and after.queued(id) == before.queued(id)
+}
+
+// One notice has been issued for this id. It has the next revision, and says something new.
+spec fn is_sent_once(id: Str, before: History, after: History) -> Bool {
+  notice = after.latest.get(id) else return false
+  last = before.latest.get(id)
+  after.queued(id) == before.queued(id) + [notice]
+    and notice.revision == (last?.revision else 0) + 1
+    and notice.recipe != last?.recipe
+}
 
 // `issued` has the latest notice of each recipe from earlier runs.
 pub fn Catalog.new(
@@ -32,11 +69,21 @@ pub fn Catalog.new(
   take answers: Answers = Map(),
   take issued: Map<Text, Notice> = Map(),
 ) -> Catalog {
+  claim result.history.outgoing.is_empty() and result.history.latest == issued
+
   Catalog { dictionary, answers, history: History { latest: issued } }
 }
 
 // Adds a recipe, or replaces the one with its id.
 pub fn Catalog.submit(edit self, take recipe: Recipe) {
+  // The recipe is kept as it came, and no other is lost or gets a notice.
+  claim any entry in @entries { entry.recipe == recipe }
+  claim every at, entry in old @entries {
+    entry.recipe.id == recipe.id or @entries.get(at) == entry
+  }
+
+  claim every id: Text { id == recipe.id or is_quiet(id, old @history, @history) }
+
   entry = read_recipe(recipe, @dictionary, @answers)
   @history.review(entry, @answers)
   @submissions += 1
@@ -52,6 +99,7 @@ pub fn Catalog.submission_count(self) -> Int { @submissions }
 
 fn read_recipe(take recipe: Recipe, dictionary: Dictionary, answers: Answers) -> Entry {
   claim is_current(result, dictionary, answers)
+  claim result.recipe == recipe
 
   readings = recipe.ingredients.map(line => read_line(line, dictionary, answers))
   Entry { recipe, readings }
@@ -60,13 +108,28 @@ fn read_recipe(take recipe: Recipe, dictionary: Dictionary, answers: Answers) ->
 // Applies whichever of `answers` are new or corrected.
 pub fn Catalog.learn(edit self, take answers: Answers) {
   claim identical(@answers, old answers)
+  claim @entries.size == old @entries.size
+    and every at, entry in old @entries { @entries[at].recipe == entry.recipe }
 
-  for edit entry in @entries {
+  for done, edit entry in @entries {
+    invariant @entries.size == old @entries.size
+    invariant every at in 0..@entries.size { @entries[at].recipe == (old @entries)[at].recipe }
+    invariant every at in done..@entries.size { @entries[at] == (old @entries)[at] }
+    invariant every at in 0..done { is_current(@entries[at], @dictionary, answers) }
+    invariant every at in 0..done { is_announced(@entries[at], @history.latest, answers) }
+    invariant every id: Text {
+      is_quiet(id, old @history, @history)
+        or (is_sent_once(id, old @history, @history)
+          and @positions.get(id) is some(at)
+          and at < done)
+    }
+
     if is_affected(entry, @answers, answers) {
       entry = read_recipe(entry.recipe, @dictionary, answers)
       @history.review(entry, answers)
     } else {
       proof stays_current(entry, @dictionary, @answers, answers)
+      proof stays_announced(entry, @history.latest, @answers, answers)
     }
   }
 
@@ -84,7 +147,16 @@ proof fn stays_current(entry: Entry, dictionary: Dictionary, before: Answers, af
   claim is_current(entry, dictionary, after)
 }
 
+proof fn stays_announced(entry: Entry, latest: Map<Text, Notice>, before: Answers, after: Answers) {
+  require is_announced(entry, latest, before), not is_affected(entry, before, after)
+  claim is_announced(entry, latest, after)
+}
+
 fn History.review(edit self, entry: Entry, answers: Answers) {
+  claim is_announced(entry, @latest, answers)
+  claim is_quiet(entry.recipe.id, old self, self) or is_sent_once(entry.recipe.id, old self, self)
+  claim every id: Text { id == entry.recipe.id or is_quiet(id, old self, self) }
+
   @issue(entry.recipe.id, recipes.release(entry.recipe.title, entry.readings, answers))
 }
 
@@ -107,7 +179,13 @@ fn next_notice(id: Str, last: read Notice?, take release: Release?) -> Notice? {
   Notice { id, revision: (last?.revision else 0) + 1, recipe: release }
 }
 
-pub fn Catalog.take_notices(edit self) -> List<Notice> { replace(edit @history.outgoing, []) }
+pub fn Catalog.take_notices(edit self) -> List<Notice> {
+  // Each notice is handed over once, as it was queued.
+  claim result == old @history.outgoing and @history.outgoing.is_empty()
+  claim identical(@history.latest, old @history.latest) and @entries == old @entries
+
+  replace(edit @history.outgoing, [])
+}
 
 pub data Waiting { id: Text, questions: List<Question> }
 
