@@ -1,6 +1,6 @@
 // Every recipe, waiting or released, kept up to date with the editors' answers.
 import ./dictionary { Dictionary }
-import ./questions { Answers, Question }
+import ./questions { Answers, Question, are_numbered_apart, follows }
 import ./recipes { Notice, Recipe, Release, describes }
 import ./weighing { Reading, read_line, reads_as }
 
@@ -48,6 +48,8 @@ spec fn is_announced(entry: Entry, latest: Map<Text, Notice>, answers: Answers) 
 data History { latest: Map<Text, Notice>, outgoing: List<Notice> = [] }
 
 spec fn History.queued(self, id: Str) -> [Notice] { @outgoing.filter(notice => notice.id == id) }
+
+spec fn History.is_released(self, id: Str) -> Bool { @latest.get(id)?.recipe is not none }
 
 // Nothing has been issued for this id.
 spec fn is_quiet(id: Str, before: History, after: History) -> Bool {
@@ -111,7 +113,32 @@ pub fn Catalog.learn(edit self, take answers: Answers) {
   claim @entries.size == old @entries.size
     and every at, entry in old @entries { @entries[at].recipe == entry.recipe }
 
+  // A released recipe is reissued, once, if it used an answer that has been corrected. Otherwise it
+  // gets no notice. The desk's claims say that its answers meet this condition.
+  spec is_from_desk = follows(old @answers, old answers) and are_numbered_apart(old answers)
+  claim if is_from_desk {
+    every entry in old @entries {
+      if (old @history).is_released(entry.recipe.id) {
+        if used_corrected(entry, old @answers, @answers) {
+          is_sent_once(entry.recipe.id, old @history, @history)
+        } else {
+          is_quiet(entry.recipe.id, old @history, @history)
+        }
+      }
+    }
+  }
+
   for done, edit entry in @entries {
+    invariant if is_from_desk {
+      every at in 0..done {
+        if (old @history).is_released((old @entries)[at].recipe.id) {
+          (@history.latest.get((old @entries)[at].recipe.id)
+              != (old @history).latest.get((old @entries)[at].recipe.id))
+            == used_corrected((old @entries)[at], @answers, answers)
+        }
+      }
+    }
+
     invariant @entries.size == old @entries.size
     invariant every at in 0..@entries.size { @entries[at].recipe == (old @entries)[at].recipe }
     invariant every at in done..@entries.size { @entries[at] == (old @entries)[at] }
@@ -125,8 +152,13 @@ pub fn Catalog.learn(edit self, take answers: Answers) {
     }
 
     if is_affected(entry, @answers, answers) {
+      spec was = entry
+      spec before = @history
       entry = read_recipe(entry.recipe, @dictionary, answers)
       @history.review(entry, answers)
+      proof if is_from_desk and before.is_released(was.recipe.id) {
+        is_outdated(was, entry, before.latest, @answers, answers)
+      }
     } else {
       proof stays_current(entry, @dictionary, @answers, answers)
       proof stays_announced(entry, @history.latest, @answers, answers)
@@ -134,6 +166,28 @@ pub fn Catalog.learn(edit self, take answers: Answers) {
   }
 
   @answers = answers
+}
+
+spec fn used_corrected(entry: Entry, before: Answers, after: Answers) -> Bool {
+  any reading in entry.readings {
+    any question in reading.consulted {
+      before.get(question) is some(used) and after.get(question)?.version != used.version
+    }
+  }
+}
+
+// A release that used a corrected answer cites a version that no current release can.
+proof fn is_outdated(
+  was: Entry,
+  now: Entry,
+  latest: Map<Text, Notice>,
+  before: Answers,
+  after: Answers,
+) {
+  require follows(before, after), are_numbered_apart(after), now.recipe.id == was.recipe.id
+  require latest.get(was.recipe.id)?.recipe is not none
+  require is_announced(was, latest, before), is_affected(was, before, after)
+  claim used_corrected(was, before, after) and not is_announced(now, latest, after)
 }
 
 fn is_affected(entry: Entry, before: Answers, after: Answers) -> Bool {

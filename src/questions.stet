@@ -29,6 +29,12 @@ pub spec fn follows(earlier: Answers, later: Answers) -> Bool {
   }
 }
 
+// So it doesn't matter how many commands there are between two of the worker's looks at the desk.
+pub proof fn follows_in_steps(first: Answers, second: Answers, third: Answers) {
+  require follows(first, second), follows(second, third)
+  claim follows(first, third)
+}
+
 pub spec fn same_except(question: Question, first: Answers, second: Answers) -> Bool {
   every other: Question { other == question or first.get(other) == second.get(other) }
 }
