@@ -3,9 +3,16 @@ import cli
 import io
 import sockets
 import unicode { name_key }
+import ./catalog
 import ./editors { Name, Reply }
+import ./outbox
 import ./worker
 import ./workspace { Workspace }
+
+// Notices only go from the catalog to the outbox, by one task.
+claim never uses outbox.Outbox.send except [worker.send_out]
+claim never uses catalog.Catalog.take_notices except [worker.send_out]
+claim never uses outbox.deliver except [outbox.Outbox.send, outbox.recover]
 
 // Weighs the ingredients of arriving recipes, and asks editors about those that it doesn't know.
 data Options {

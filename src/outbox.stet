@@ -18,6 +18,10 @@ pub fn Outbox.open(workspace: Workspace) -> Outbox {
 }
 
 pub fn Outbox.send(edit self, workspace: Workspace, notices: [Notice]) {
+  // Nothing is delivered before it's on record, or a crash could give a revision two meanings.
+  claim before deliver(_, _) { io.save_with returned _ }
+  claim if succeeds { deliver returned _ }
+
   @last_batch += 1
   name = batch_name(@last_batch)
   io.save_with(workspace.file(:sending, name), add => {
@@ -31,6 +35,8 @@ pub fn Outbox.send(edit self, workspace: Workspace, notices: [Notice]) {
 }
 
 fn deliver(workspace: Workspace, name: Str) {
+  claim before io.rename(_, _, _) { io.copy_file returned _ }
+
   io.copy_file(workspace.file(:sending, name), workspace.file(:outbox, name))
   io.rename(workspace.file(:sending, name), workspace.file(:issued, name))
 }

@@ -100,6 +100,18 @@ fn hold_round(edit desk: Desk, settings: Settings, now: Moment) {
 }
 
 fn send_out(workspace: Workspace) {
+  // What's sent is what the catalog has just handed over, and nothing that it hands over is
+  // dropped.
+  claim before Outbox.send(_, _, notices) {
+    last Recipes.take_notices returned taken and taken == notices
+  }
+
+  claim after Recipes.take_notices returned taken {
+    taken.is_empty() or Outbox.send(notices: taken) called
+  }
+
+  claim if succeeds { Outbox.send never failed }
+
   var outgoing = Outbox.open(workspace)
   while tasks.sleep(poll_interval) is :woke {
     notices = Recipes.take_notices()
