@@ -40,6 +40,40 @@ pub spec fn reads_as(
   }
 }
 
+// `weight` is count * hundredths / per, to the nearest hundredth of a gram. A half rounds up.
+spec fn is_rounded(weight: Weight, count: Count, hundredths: Int, per: Int) -> Bool {
+  exact = count.units * hundredths
+  step = 1_000_000 * per
+  (2 * weight.units - 1) * step <= 2 * exact < (2 * weight.units + 1) * step
+}
+
+// The weight comes from the first of these that applies: a measure in grams, the ingredient's own
+// measure, its first listed volume, and an editor's answer.
+spec fn is_weight_of(
+  line: Weighed,
+  amount: Amount,
+  dictionary: Dictionary,
+  answers: Answers,
+) -> Bool {
+  scale = amounts.scale(amount.measure)
+  if scale is :grams(size) { return is_rounded(line.grams, amount.count, 100 * size, 1) }
+  if dictionary.grams(line.ingredient, amount.measure) is some(each) {
+    return is_rounded(line.grams, amount.count, each.units, 1)
+  }
+
+  if scale is :milliliters(size) {
+    if dictionary.density(line.ingredient) is some(listed) {
+      return is_rounded(line.grams, amount.count, listed.grams.units * size, listed.milliliters)
+    }
+
+    return answers.get(:measure(line.ingredient, "大さじ1"))?.ruling is some(:grams(spoonful))
+      and is_rounded(line.grams, amount.count, spoonful.units * size, 15)
+  }
+
+  answers.get(:measure(line.ingredient, amount.measure))?.ruling is some(:grams(each))
+    and is_rounded(line.grams, amount.count, each.units, 1)
+}
+
 pub fn read_line(line: Line, dictionary: Dictionary, answers: Answers) -> Reading {
   // No answer or correction can change a line that didn't consult it.
   claim reads_as(line, result, dictionary, answers)
@@ -54,6 +88,15 @@ pub fn read_line(line: Line, dictionary: Dictionary, answers: Answers) -> Readin
   claim if result.outcome is :resolved(:unmeasurable(_)) {
     dictionary.is_unmeasurable(amounts.parse(line.amount).measure)
       or any question in result.consulted { answers.get(question)?.ruling == :unmeasurable }
+  }
+
+  // A resolved line is the cook's own, and a weight is its count times what its measure weighs.
+  claim match result.outcome {
+    :resolved(:weighed(weighed)) => weighed.name == line.name
+      and weighed.amount == line.amount
+      and is_weight_of(weighed, amounts.parse(line.amount), dictionary, answers)
+    :resolved(:unmeasurable(marked)) => marked.name == line.name and marked.amount == line.amount
+    :unknown(_) => true
   }
 
   resolve(line, dictionary, answers)
@@ -133,6 +176,12 @@ fn known_weight(ingredient: Str, amount: Amount, dictionary: Dictionary) -> Weig
 
 // Returns grams * count * size / per, rounded once.
 fn times(grams: Grams, count: Count, size: Multiple = 1, per: Multiple = 1) -> Weight {
+  claim is_rounded(result, count, grams.units * size, per)
+
+  // No amount, however large, overflows or weighs less than nothing.
+  claim never panics
+  claim result >= 0
+
   one: Count = 1
   weight: Weight = grams
   weight.mul_div(count.units * size, one.units * per, :half_up)

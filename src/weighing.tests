@@ -51,3 +51,71 @@ test "the answer to a name can lead to a question about its measure" {
   rule(edit answers, :name("ぶなぴー"), :unmeasurable)
   expect outcome("ブナピー", "2パック", answers) == "nothing unmeasurable"
 }
+
+// The volumes as NOTES.md gives them. The code's own table mustn't be used here.
+table Volume | prefix: Str | suffix: Str | milliliters: Int {
+  milliliter | ""          | "ml"        | 1
+  teaspoon   | "小さじ"    | ""          | 5
+  tablespoon | "大さじ"    | ""          | 15
+  go         | ""          | "合"        | 180
+  cup        | ""          | "カップ"    | 200
+  liter      | ""          | "L"         | 1000
+}
+
+fn Volume.written(self, number: Str) -> Text { "{@prefix}{number}{@suffix}" }
+
+// A count or a weight, in hundredths, up to the largest that's allowed.
+type Hundredths = Int where 1 <= it <= 100_000_000
+
+fn decimal(hundredths: Int) -> Text { "{hundredths / 100}.{(hundredths % 100).zero_pad(2)}" }
+
+fn nearest(numerator: i128, denominator: i128) -> Text {
+  is_half_or_more = 2 * (numerator % denominator) >= denominator
+  decimal(Int(numerator / denominator) + if is_half_or_more { 1 } else { 0 })
+}
+
+test "a volume is weighed by its own entry, or else the first one, or else an editor's spoonful" (
+  entries: List<(Volume, Hundredths)>,
+  spoonful: Hundredths,
+  count: Hundredths,
+) {
+  listed = Map.of_pairs(entries)
+  members =
+    [`"1個":7`] + listed.map((volume, grams) => "\"{volume.written("1")}\":{decimal(grams)}")
+  dictionary =
+    Dictionary.parse(`{"ingredients":[{"name":"粉","grams":{` + members.join(",") + "}}]}")
+  var answers: Answers = Map()
+  rule(edit answers, :measure("粉", "大さじ1"), :grams(Weight.units(spoonful)))
+
+  for volume in Volume.all {
+    basis = if listed.has(volume) { volume } else { listed.keys().first() else :tablespoon }
+    grams = listed.get(basis) else spoonful
+    reading =
+      read_line(Line { name: "粉", amount: volume.written(decimal(count)) }, dictionary, answers)
+    expect reading.outcome is :resolved(:weighed(line))
+      and "{line.grams}"
+        == nearest(i128(count) * grams * volume.milliliters, 100 * basis.milliliters)
+    expect reading.consulted.is_empty() == not listed.is_empty()
+  }
+}
+
+test "grams, kilograms, pieces and packs are multiplied out" (pack: Hundredths, count: Hundredths) {
+  var answers: Answers = Map()
+  rule(edit answers, :measure("卵", "1パック"), :grams(Weight.units(pack)))
+  for (unit, each) in [("g", 100), ("kg", 100_000), ("個", 5000), ("パック", pack)] {
+    expect outcome("卵", "{decimal(count)}{unit}", answers)
+      == "卵 {nearest(i128(count) * each, 100)}"
+  }
+}
+
+test "half a hundredth of a gram rounds up, and less rounds down" {
+  expect outcome("卵", "0.005g") == "卵 0.01"
+  expect outcome("卵", "0.004999g") == "卵 0.00"
+  expect outcome("卵", "0.025g") == "卵 0.03"
+}
+
+test "a dictionary that gains an editor's new ingredient gives it its standard name" {
+  var answers: Answers = Map()
+  rule(edit answers, :name("egg"), :ingredient("タマゴ"))
+  expect outcome("egg", "2個", answers) == "卵 100.00"
+}
