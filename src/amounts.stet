@@ -110,7 +110,7 @@ fn read_range(edit scanner: Scanner) -> Number? {
   if low < high { (low + high).div(2, :half_up) } else { none }
 }
 
-fn read_fraction(edit scanner: Scanner) -> Number? {
+fn read_fraction(edit scanner: Scanner) -> Count? {
   if scanner.eat("半分") or scanner.eat("半") { return 0.5 }
   first = try read_number(edit scanner)
   if scanner.eat("/") { return proper_fraction(first, try read_number(edit scanner)) }
@@ -119,11 +119,17 @@ fn read_fraction(edit scanner: Scanner) -> Number? {
 
   numerator = try read_number(edit scanner)
   if not scanner.eat("/") { return none }
-  first + try proper_fraction(numerator, try read_number(edit scanner))
+  Count.of(first + try proper_fraction(numerator, try read_number(edit scanner)))
 }
 
 // "11/2" is likelier to be a slip for 1と1/2 than to mean five and a half.
-fn proper_fraction(numerator: Count, denominator: Count) -> Number? {
+fn proper_fraction(numerator: Count, denominator: Count) -> Count? {
+  // Every proper fraction is read, to the nearest millionth, and nothing else is.
+  claim (result is not none) == (numerator < denominator)
+  claim if result is some(value) {
+    2 * (value.units * denominator.units - 1_000_000 * numerator.units).abs() <= denominator.units
+  }
+
   if numerator >= denominator { return none }
   Number.from_ratio(numerator.units, denominator.units, :half_up)
 }

@@ -52,7 +52,10 @@ test "anything doubtful stays whole, for an editor to weigh" {
     "十二枚",
     "2枚(各100g)",
     "大さじ1+小さじ1",
+    "1と2個",
     "1000001g",
+    "1~1000001g",
+    "1~1000000と1/2g",
     "99999999999999999999g",
   )
   expect reading(written) == "1 x {written}"
@@ -66,4 +69,152 @@ const pieces = [
 test "no jumble of an amount's parts panics" (choices: List<u8>, other: Text) {
   _ = parse(choices.map(choice => pieces[Int(choice) % pieces.size]).join(""))
   _ = parse(other)
+}
+
+// The tests below write a known number in each way that a cook might, and read it back.
+type Whole = Int where 0 <= it <= 1_000_000
+type Digit = Int where 1 <= it <= 9
+type Thousandths = Int where 0 <= it <= 999
+
+// This is always a proper fraction: `part` / (`part` + `rest`).
+data Fraction { part: Digit, rest: Digit }
+
+table Joiner | mark: Str {
+  and_word   | "と"
+  dot        | "・"
+  plus       | "+"
+  space      | " "
+}
+
+table Dash | mark: Str {
+  tilde    | "~"
+  wave     | "〜"
+  hyphen   | "-"
+}
+
+type Numeral =
+  | plain(Whole)
+  | grouped(Whole)
+  | kanji(Digit)
+  | decimal(Whole, Thousandths)
+  | slashed(Fraction)
+  | spoken(Fraction)
+  | mixed(Whole, Joiner, Fraction)
+  | half
+
+fn Fraction.slashed(self) -> Text { "{@part}/{@part + @rest}" }
+
+fn Fraction.millionths(self) -> Int { (10_000_000 * @part / (@part + @rest) + 5) / 10 }
+
+fn Numeral.written(self) -> Text {
+  match self {
+    :plain(whole) => "{whole}"
+    :grouped(whole) => whole.with_commas()
+    :kanji(digit) => "{"一二三四五六七八九".char_list()[digit - 1]}"
+    :decimal(whole, thousandths) => "{whole}.{thousandths.zero_pad(3)}"
+    :slashed(fraction) => fraction.slashed()
+    :spoken(fraction) => "{fraction.part + fraction.rest}分の{fraction.part}"
+    :mixed(whole, joiner, fraction) => "{whole}{joiner.mark}{fraction.slashed()}"
+    :half => "半"
+  }
+}
+
+fn Numeral.millionths(self) -> Int {
+  match self {
+    :plain(whole) | :grouped(whole) => 1_000_000 * whole
+    :kanji(digit) => 1_000_000 * digit
+    :decimal(whole, thousandths) => 1_000_000 * whole + 1000 * thousandths
+    :slashed(fraction) | :spoken(fraction) => fraction.millionths()
+    :mixed(whole, _, fraction) => 1_000_000 * whole + fraction.millionths()
+    :half => 500_000
+  }
+}
+
+// Each measure, with the ways to write it. The number goes in place of the #.
+const units = [
+  ("1g", "#g #G #グラム"),
+  ("1kg", "#kg #キロ #キログラム"),
+  ("1ml", "#ml #mL #cc #ミリリットル"),
+  ("1l", "#L #リットル"),
+  ("小さじ1", "小さじ# 小さじ#杯 小匙# 小匙#杯 こさじ#"),
+  ("大さじ1", "大さじ# 大さじ#杯 大匙# 大匙#杯 おおさじ#"),
+  ("1合", "#合"),
+  ("1カップ", "#カップ カップ# カップ#杯"),
+  ("1個", "#個 #コ #ケ #ヶ #つ"),
+  ("1パック", "#パック #ぱっく"),
+  ("1かけ", "#かけ #カケ #片"),
+  ("1切れ", "#切れ #切 #きれ"),
+  ("1枚", "#枚"),
+]
+
+table Manner | prefix: Str | suffix: Str {
+  exact      | ""          | ""
+  about      | "約"        | ""
+  kurai      | "約 "       | "くらい"
+  gurai      | ""          | " ぐらい"
+  kanji      | ""          | "位"
+  teido      | ""          | "程度"
+  hodo       | ""          | "ほど"
+}
+
+fn widened(text: Str) -> Text {
+  text.chars
+    .map(c => "{if c is '!'..='~' { Char.of(u32(Int(c) + 0xfee0)) else c } else { c }}")
+    .join("")
+}
+
+// `millionths` is none if the number is doubtful, and then the whole phrase has to be the measure.
+fn check_units(number: Str, millionths: Int?, manner: Manner, is_wide: Bool) {
+  for (measure, patterns) in units {
+    for pattern in patterns.words() {
+      phrase = pattern.replace("#", number)
+      written = "{manner.prefix}{phrase}{manner.suffix}"
+      amount = parse(if is_wide { widened(written) } else { written })
+      if millionths is some(exact) {
+        expect amount.count.units == exact and amount.measure == measure
+      } else {
+        expect amount.count == 1 and amount.measure == tidy(phrase)
+      }
+    }
+  }
+}
+
+const max_millionths = 1_000_000 * 1_000_000
+
+test "a number keeps its value, however it's written and whatever its unit" (
+  numeral: Numeral,
+  manner: Manner,
+  is_wide: Bool,
+) {
+  value = numeral.millionths()
+  check_units(
+    numeral.written(),
+    if value <= max_millionths { value } else { none },
+    manner,
+    is_wide,
+  )
+}
+
+test "a rising range counts as its middle, and any other is left for an editor" (
+  low: Numeral,
+  dash: Dash,
+  high: Numeral,
+  manner: Manner,
+  is_wide: Bool,
+) {
+  (from, to) = (low.millionths(), high.millionths())
+  middle = (from + to + 1) / 2
+  is_plain = from < to and to <= max_millionths
+  written = "{low.written()}{dash.mark}{high.written()}"
+  check_units(written, if is_plain { middle } else { none }, manner, is_wide)
+}
+
+test "a weight in brackets is read in place of the count outside them" (
+  pieces_count: Numeral,
+  grams: Whole,
+) {
+  counted = "{pieces_count.written()}パック"
+  for written in ["{counted}({grams}g)", "{counted}（約{grams}ｇ）", "{grams}g({counted})"] {
+    expect reading(written) == "{grams} x 1g"
+  }
 }
