@@ -75,3 +75,123 @@ test "where each recipe lacks one answer, no other two questions would release m
     }
   }
 }
+
+// From here on, a recipe may lack several answers.
+type Topic = p | q | r | s | t | u
+type Needs = List<Topic> where 1 <= it.size <= 4
+
+fn word(needs: [Topic]) -> Text { Set.of(needs).map(topic => topic.name).join("") }
+
+fn released_by(asked: Str, recipes: [Text]) -> Int {
+  recipes.count(recipe => recipe.chars.all(c => asked.chars.has(c)))
+}
+
+// The greedy choice is exact in this case, so it can be compared with every possible choice.
+test "where groups share no question, none of as many questions would release more" (
+  recipes: List<Topic>,
+  links: [Bool; 5],
+) {
+  // Neighboring topics that are linked are only ever needed together.
+  var groups: List<Text> = ["p"]
+  for at, is_linked in links {
+    if not is_linked { groups.push("") }
+    groups[groups.size - 1].add(Topic.all[at + 1].name)
+  }
+
+  words = recipes.flat_map(topic => groups.filter(group => group.contains(topic.name)))
+  var asked = ""
+  for next in order(words.join(" ")).words() {
+    asked.add(next)
+    if groups.any(group => group.contains(next) and released_by(asked, [copy group]) == 0) {
+      continue
+    }
+
+    for mask in 0..64 {
+      other = word(Topic.all.filter(topic => ((mask >> Int(topic)) & 1) == 1))
+      if other.size <= asked.size {
+        expect released_by(other, words) <= released_by(asked, words)
+      }
+    }
+  }
+
+  expect released_by(asked, words) == words.size
+}
+
+// NOTES.md raises this as an open question: a and b together would release ten recipes.
+test "recipes that lack only part of a group's answers don't count toward it" {
+  expect order("a a a b b b ab ab ab ab c c c c") == "c a b"
+}
+
+// A model of the rules in NOTES.md. It counts everything afresh for each question that it asks.
+fn model_deal(edit desk: Desk, recipes: [Waiting], max_load: Int) {
+  loop {
+    lacking = recipes.map(recipe => recipe.questions.filter(question => {
+      not desk.answers.has(question) and desk.open.all(held => held.question != question)
+    }))
+
+    // Every group's size divides 12, so the recipes for each answer are counted in twelfths.
+    var options = List<((Int, Int, Int, Int, Int), Question, Text)>()
+    for group in lacking {
+      is_stuck =
+        group.any(question => desk.on_duty.all(editor => desk.has_passed(editor, question)))
+      released = if is_stuck { 0 } else { lacking.count(other => Set.of(other) == Set.of(group)) }
+      for question in group {
+        commonness = lacking.count(other => other.has(question))
+        arrival = lacking.flat_map(other => other).find(question) else panic("it's in this group")
+        for editor in desk.on_duty {
+          load = desk.open.count(held => held.editor == editor)
+          if load >= max_load or desk.has_passed(editor, question) { continue }
+          cost = (-12 * released / group.size, group.size, -commonness, arrival, load)
+          options.push((cost, question, editor))
+        }
+      }
+    }
+
+    (_, question, editor) = options.min_by(option => option.0) else return
+    expect desk.ask(editor, question, "", Moment.epoch())
+  }
+}
+
+type Person = aki | ben | cho
+type Event = arrive(Needs) | answer(u8) | skip(u8) | sign_on(Person) | sign_off(Person)
+type SmallLoad = Int where 1 <= it <= 3
+
+test "whatever the editors do, the questions go out as a plain model says" (
+  backlog: List<Needs>,
+  events: List<Event>,
+  max_load: SmallLoad,
+) {
+  var desk = desk_with(["aki", "ben"]), words = backlog.map(needs => word(needs))
+  for event in [Event.sign_on(:aki)] + events {
+    match event {
+      :arrive(needs) => words.push(word(needs))
+      :sign_on(person) => desk.sign_on(person.name)
+      :sign_off(person) => desk.sign_off(person.name)
+      :answer(choice) | :skip(choice) => if not desk.open.is_empty() {
+        held = desk.open[Int(choice) % desk.open.size]
+        if event is :skip(_) {
+          desk.skip(held.editor, held.number, Moment.epoch())
+        } else {
+          desk.answer(held.editor, held.number, :unmeasurable)
+        }
+      }
+    }
+
+    recipes = waiting(words.join(" "))
+    var model = copy desk
+    model_deal(edit model, recipes, max_load)
+    hand_out(edit desk, recipes, max_load, Moment.epoch(), _ => "")
+    expect desk.open == model.open
+
+    // Nobody is overloaded, and nobody has room while there's a question that they could take.
+    for editor in desk.on_duty {
+      expect desk.load_of(editor) <= max_load
+      if desk.load_of(editor) == max_load { continue }
+      expect recipes.flat_map(recipe => recipe.questions).all(question => {
+        desk.answers.has(question)
+          or desk.has_passed(editor, question)
+          or desk.open.any(held => held.question == question)
+      })
+    }
+  }
+}
