@@ -1,3 +1,4 @@
+import ./model { Choice, Dish, Item, Items, Model, summary }
 import ./samples { demo_dictionary, rule }
 import ./weighing { Line }
 
@@ -63,83 +64,74 @@ test "a recipe that's sent again is reissued only if it changed, even after a re
   expect catalog.news() == ["a2 100", "a3 withdrawn"]
 }
 
-// A small world for a model that's written from the spec: two names and two measures to ask about.
-table Item | written: Str | amount: Str {
-  egg      | "たまご"     | "1個"
-  shimeji  | "しめじ"     | "1パック"
-  pork     | "豚肉"       | "1パック"
-  x        | "x"          | "1パック"
-  y        | "y"          | "1パック"
+fn order(dish: Dish, items: [Item]) -> Recipe {
+  recipe(dish.name, items.map(item => (item.written, item.amount)))
 }
 
-type Dish = a | b | c
-type Choice = first | second | unmeasurable
-type Step = submit(Dish, Item, Item?) | decide(Item, Choice)
-
-// Returns a line's weight, if it has one yet, and adds the answers that it used to `used`.
-fn model_line(item: Item, choices: Map<Item, Choice>, edit used: Set<Item>) -> Text? {
-  if item is :egg { return "50" }
-  choice = try choices.get(item)
-  used.add(item)
-  match (item, choice) {
-    (_, :unmeasurable) => "-"
-    (:x | :y, :first) => model_line(:shimeji, choices, edit used)
-    (:x | :y, :second) => model_line(:pork, choices, edit used)
-    (_, :first) => "100"
-    (_, :second) => "200"
+// Returns the answer's number.
+fn decide(edit answers: Answers, item: Item, choice: Choice) -> Int {
+  question: Question = if item.is_name() {
+    :name(item.written)
+  } else {
+    :measure(item.written, "1パック")
   }
-}
 
-fn model_recipe(items: [Item], choices: Map<Item, Choice>) -> (Text, Set<Item>)? {
-  var weights = List<Text>(), used = Set<Item>()
-  for item in items { weights.push(try model_line(item, choices, edit used)) }
-  (weights.join(" "), used)
-}
-
-fn decide(edit answers: Answers, item: Item, choice: Choice) {
-  is_name = item is :x | :y
-  question: Question = if is_name { :name(item.written) } else { :measure(item.written, "1パック") }
   rule(edit answers, question, match choice {
-    :first => if is_name { :ingredient("しめじ") } else { :grams(100) }
-    :second => if is_name { :ingredient("豚肉") } else { :grams(200) }
+    :first => if item.is_name() { :ingredient("しめじ") } else { :grams(100) }
+    :second => if item.is_name() { :ingredient("豚肉") } else { :grams(200) }
     :unmeasurable => :unmeasurable
   })
+
+  answers[question].number
 }
 
-test "after every step, exactly the right recipes go out" (steps: List<Step>) {
-  var catalog = Catalog(demo_dictionary()), answers: Answers = Map()
-  var dishes = Map<Dish, List<Item>>(), choices = Map<Item, Choice>()
-  var relied_on = Map<Dish, Set<Item>>(), revisions = Map<Dish, Int>()
-  for step in steps {
-    before = copy dishes
-    match step {
-      :submit(dish, item, another) => {
-        dishes[dish] = if another is some(second) { [item, second] } else { [item] }
-        catalog.submit(recipe(dish.name, dishes[dish].map(each => (each.written, each.amount))))
+// The worker may find several answers and corrections at once.
+type Change = submit(Dish, Items) | decide((Item, Choice), Extra)
+type Extra = List<(Item, Choice)> where it.size <= 2
+
+// A change is always saved, but the worker may stop before or after it has sent the notices.
+type Fate = carries_on | stops_before_sending | stops_after_sending
+
+fn restarted(model: Model, answers: Answers, issued: Map<Text, Notice>) -> Catalog {
+  var catalog = Catalog(demo_dictionary(), answers, issued)
+  for dish, items in model.dishes { catalog.submit(order(dish, items)) }
+  catalog
+}
+
+fn check_steps(steps: [(Change, Fate)]) {
+  var catalog = Catalog(demo_dictionary()), model = Model(), is_running = true
+  var answers: Answers = Map(), issued = Map<Text, Notice>()
+  for (change, fate) in steps {
+    match change {
+      :submit(dish, items) => {
+        model.submit(dish, items)
+        catalog.submit(order(dish, items))
       }
-      :decide(item, choice) => {
-        choices[item] = choice
-        decide(edit answers, item, choice)
+      :decide(first, others) => {
+        for (item, choice) in [first] + others {
+          model.decide(item, decide(edit answers, item, choice), choice)
+        }
+
         catalog.learn(answers)
       }
     }
 
-    var expected = List<Text>()
-    for dish, items in dishes {
-      now = model_recipe(items, choices)
-      is_due = if relied_on.get(dish) is some(used) {
-        before.get(dish) != items or (step is :decide(item, _) and used.has(item))
-      } else {
-        now is not none
-      }
-
-      if not is_due { continue }
-      revisions.increment(dish)
-      expected.push("{dish.name}{revisions[dish]} {now?.0 else "withdrawn"}")
-      if now is some((_, used)) { relied_on[dish] = used } else { _ = relied_on.swap_remove(dish) }
+    if fate is :stops_before_sending {
+      is_running = false
+      continue
     }
 
-    expect catalog.news() == expected
-    expect catalog.waiting().size == dishes.size - relied_on.size
+    if not is_running { catalog = restarted(model, answers, issued) }
+    notices = catalog.take_notices()
+    expect notices.map(notice => summary(notice)) == model.notices()
+    expect catalog.waiting().size == model.parked_count()
+    for notice in notices { issued[notice.id] = notice }
+    is_running = fate is :carries_on
   }
 }
+
+test "after every step, exactly the right recipes go out" (changes: List<Change>) {
+  check_steps(changes.map(change => (change, Fate.carries_on)))
+}
+
+test "restarts lose no notice and add none" (steps: List<(Change, Fate)>) { check_steps(steps) }
