@@ -1,14 +1,12 @@
 // These tests run the real main on a simulated machine.
-import json
 import sim
 import tasks
 import server/scenarios {
   CommandResult, HostProcess, check_all_or_nothing, check_concurrent, power_loss, read_file,
   run_command, start_command, wait, write_file,
 }
-import ./recipes { Notice }
+import ./day { outbox_notices }
 import ./samples { dictionary_json, submission }
-import ./workspace { batch_name }
 
 fn with_site(scene: fn()) {
   scenarios.run(main, autostart: false, files: [("site/dictionary.json", dictionary_json)], scene)
@@ -32,23 +30,15 @@ fn submit(lines: Str) {
 
 // Returns each notice in the outbox as its id and revision, and the weight of its first line.
 fn delivered() -> List<Text> {
-  var found = List<Text>(), number = 1
-  while read_file("site/outbox/{batch_name(number)}") is some(batch) {
-    for line in batch.lines() {
-      notice = json.decode<Notice>(line)
-      weight = match notice.recipe?.ingredients.first() {
-        some(:weighed(weighed)) => weighed.grams.text().without_trailing_zeros()
-        some(:unmeasurable(_)) => "-"
-        none => "withdrawn"
-      }
-
-      found.push("{notice.id}{notice.revision} {weight}")
+  outbox_notices().map(notice => {
+    weight = match notice.recipe?.ingredients.first() {
+      some(:weighed(weighed)) => weighed.grams.text().without_trailing_zeros()
+      some(:unmeasurable(_)) => "-"
+      none => "withdrawn"
     }
 
-    number += 1
-  }
-
-  found
+    "{notice.id}{notice.revision} {weight}"
+  })
 }
 
 test "a known recipe comes out with weights, and an unknown one is parked" with scenarios {
@@ -296,4 +286,11 @@ test "whatever befalls the worker, each notice is delivered and none ever change
     expect read_file("site/rejected/00000002.txt") is some(report) and report.starts_with("more:1:")
     expect command("waiting").lines().map(line => line.first_bytes(2)) == ["b:", "d:"]
   })
+}
+
+test "through a day of answers, corrections and outages, the outbox has just what it should" (
+  events: day.Events,
+) with scenarios {
+  set_time_limit(120s)
+  with_site(() => day.check_day(events))
 }

@@ -1,0 +1,178 @@
+// Takes the whole program through a drawn day at work, and compares it with the model.
+import json
+import server/scenarios {
+  HostProcess, power_loss, read_file, run_command, start_command, wait, write_file,
+}
+import ./model { Choice, Decision, Dish, Item, Items, Model, summary }
+import ./recipes { Notice }
+import ./workspace { batch_name }
+
+type Editor = aki | ben
+pub type Outage = signal | kill | power_cut
+
+// A u8 picks one of the questions that have been asked or answered so far.
+pub type Event =
+  | send(Dish, Items)
+  | reply(u8, Choice)
+  | amend(u8, Choice)
+  | pass(u8)
+  | lapse
+  | restart(Outage)
+  | stop(Outage)
+
+pub type Events = List<Event> where it.size <= 12
+
+data Asked { number: Int, item: Item, editor: Editor }
+
+type Day {
+  model: Model = Model(),
+  worker: HostProcess? = none,
+  unread: List<(Dish, List<Item>)> = [],
+  open: List<Asked> = [],
+  ever_asked: List<Asked> = [],
+  expected: List<Text> = [],
+}
+
+pub fn outbox_notices() -> List<Notice> {
+  var found = List<Notice>(), number = 1
+  while read_file("site/outbox/{batch_name(number)}") is some(batch) {
+    for line in batch.lines() { found.push(json.decode<Notice>(line)) }
+    number += 1
+  }
+
+  found
+}
+
+fn reply_words(item: Item, choice: Choice) -> Text {
+  (some(ingredient), some(grams)) = (choice.ingredient, choice.grams) else return "--unmeasurable"
+  if item.is_name() { "--is {ingredient.written}" } else { "--grams {grams}" }
+}
+
+fn order(dish: Dish, items: [Item]) -> Text {
+  lines =
+    items.map(item => json.object().put("name", item.written).put("amount", item.amount).finish())
+  "\{\"id\":\"{dish.name}\",\"ingredients\":[{lines.join(",")}]}\n"
+}
+
+fn subject(item: Item) -> Text {
+  if item.is_name() { "「{item.written}」" } else { "{item.written} 「{item.amount}」" }
+}
+
+fn open_with(editor: Editor) -> List<Asked> {
+  run_command("site questions {editor.name}").stdout.lines().map(line => {
+    number = line.cut('.').0.to_int() else panic("a question begins with its number")
+    asking = line.cut('?').0
+    item = Item.all.first_where(each => asking.ends_with(subject(each)))
+      else panic("a question is about one of the items")
+    Asked { number, item, editor }
+  })
+}
+
+fn Day.send(edit self, dish: Dish, items: [Item]) {
+  @unread.push((dish, copy items))
+  write_file("site/inbox/orders", @unread.map(((id, lines)) => order(id, lines)).join(""))
+}
+
+// The latest questions come first, so most replies are in time and some are late.
+fn Day.pick_asked(self, pick: u8) -> Asked? {
+  if @ever_asked.is_empty() { none } else { @ever_asked.reversed()[Int(pick) % @ever_asked.size] }
+}
+
+fn Day.reply(edit self, asked: Asked, choice: Choice) {
+  words = "site answer {asked.editor.name} {asked.number} {reply_words(asked.item, choice)}"
+  is_repeat = @model.decisions.get(asked.item)
+    == Decision { number: asked.number, version: 1, choice }
+  expect run_command(words).exit_code == if @open.has(asked) or is_repeat { 0 } else { 1 }
+  if @open.has(asked) { @model.decide(asked.item, asked.number, choice) }
+}
+
+fn Day.amend(edit self, pick: u8, choice: Choice) {
+  if @model.decisions.is_empty() { return }
+  item = @model.decisions.keys()[Int(pick) % @model.decisions.size]
+  earlier = @model.decisions[item]
+  expect run_command("site correct cho {earlier.number} {reply_words(item, choice)}").exit_code == 0
+  if choice != earlier.choice { @model.decide(item, earlier.number, choice) }
+}
+
+fn Day.stop(edit self, outage: Outage) {
+  if @worker.take() is some(process) {
+    process.signal(if outage is :signal { :term } else { :kill })
+    _ = process.wait_for_exit(5s)
+  }
+
+  // A file that's still in the inbox hasn't been synced, and is its sender's to keep.
+  if outage is :power_cut and @unread.is_empty() { power_loss() }
+}
+
+fn Day.start(edit self) { @worker = start_command("site work --timeout 1m") }
+
+fn Day.check(edit self) {
+  if @worker is not none {
+    wait(2s)
+    @expected += @model.notices()
+    for (dish, items) in replace(edit @unread, []) {
+      @model.submit(dish, items)
+      @expected += @model.notices()
+    }
+  }
+
+  expect outbox_notices().map(notice => summary(notice)) == @expected
+
+  @open = Editor.all.flat_map(editor => open_with(editor))
+  for asked in @open {
+    expect @open.count(other => other.item == asked.item) == 1
+    expect not @model.decisions.has(asked.item)
+    @ever_asked.push_unique(asked)
+    expect @ever_asked.count(other => other.number == asked.number) == 1
+  }
+}
+
+fn Day.live(edit self, event: Event) {
+  match event {
+    :send(dish, items) => @send(dish, items)
+    :reply(pick, choice) => if @pick_asked(pick) is some(asked) { @reply(asked, choice) }
+    :amend(pick, choice) => @amend(pick, choice)
+    :pass(pick) => if @pick_asked(pick) is some(asked) {
+      outcome = run_command("site skip {asked.editor.name} {asked.number}")
+      expect outcome.exit_code == if @open.has(asked) { 0 } else { 1 }
+    }
+    :lapse => if @worker is not none {
+      overdue = copy @open
+      wait(1m)
+      @check()
+      expect overdue.all(asked => not @open.has(asked))
+    }
+    :stop(outage) => @stop(outage)
+    :restart(outage) => {
+      @stop(outage)
+      @start()
+    }
+  }
+
+  @check()
+}
+
+pub fn check_day(events: [Event]) {
+  var day = Day {}
+  for editor in Editor.all { expect run_command("site on {editor.name}").exit_code == 0 }
+  day.send(:a, [:shimeji, :egg])
+  day.send(:b, [:x])
+  day.send(:c, [:pork, :y])
+  day.live(:restart(:signal))
+  day.live(:reply(3, :first))
+  for event in events { day.live(event) }
+
+  // Once the editors have answered all that they're asked, nothing is left waiting.
+  day.live(:restart(:signal))
+  for _ in 0..6 {
+    if day.model.parked_count() == 0 { break }
+    if day.open.is_empty() { day.live(:lapse) }
+    for asked in copy day.open {
+      day.reply(asked, :first)
+      day.check()
+    }
+  }
+
+  expect day.model.parked_count() == 0 and run_command("site waiting").stdout == ""
+  day.stop(:signal)
+}
