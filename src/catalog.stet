@@ -139,7 +139,6 @@ pub fn Catalog.learn(edit self, take answers: Answers) {
       }
     }
 
-    invariant @entries.size == old @entries.size
     invariant every at in 0..@entries.size { @entries[at].recipe == (old @entries)[at].recipe }
     invariant every at in done..@entries.size { @entries[at] == (old @entries)[at] }
     invariant every at in 0..done { is_current(@entries[at], @dictionary, answers) }

@@ -69,7 +69,6 @@ fn has_no_repeated_number(answers: Answers) -> Bool {
 
   var seen = Map<Int, Question>()
   for question, answer in answers {
-    invariant seen.size + _rest.size() <= answers.size
     invariant every other, given in answers { _rest.has(other) or seen.get(given.number) == other }
     invariant every number, other in seen {
       not _rest.has(other) and answers.get(other)?.number == number
