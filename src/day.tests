@@ -3,7 +3,7 @@ import json
 import server/scenarios {
   HostProcess, power_loss, read_file, run_command, start_command, wait, write_file,
 }
-import ./model { Choice, Decision, Dish, Item, Items, Model, summary }
+import ./model { Choice, Decision, Dish, Item, Model, summary }
 import ./recipes { Notice }
 import ./workspace { batch_name }
 
@@ -12,7 +12,7 @@ pub type Outage = signal | kill | power_cut
 
 // A u8 picks one of the questions that have been asked or answered so far.
 pub type Event =
-  | send(Dish, Items)
+  | send(Dish, Item, Item?)
   | reply(u8, Choice)
   | amend(u8, Choice)
   | pass(u8)
@@ -21,6 +21,9 @@ pub type Event =
   | stop(Outage)
 
 pub type Events = List<Event> where it.size <= 12
+
+// This is longer than all the rest of a day takes, so a question only runs out during a lapse.
+const timeout = 5m
 
 data Asked { number: Int, item: Item, editor: Editor }
 
@@ -104,7 +107,7 @@ fn Day.stop(edit self, outage: Outage) {
   if outage is :power_cut and @unread.is_empty() { power_loss() }
 }
 
-fn Day.start(edit self) { @worker = start_command("site work --timeout 1m") }
+fn Day.start(edit self) { @worker = start_command("site work --timeout {timeout}") }
 
 fn Day.check(edit self) {
   if @worker is not none {
@@ -129,7 +132,8 @@ fn Day.check(edit self) {
 
 fn Day.live(edit self, event: Event) {
   match event {
-    :send(dish, items) => @send(dish, items)
+    :send(dish, item, none) => @send(dish, [item])
+    :send(dish, item, some(another)) => @send(dish, [item, another])
     :reply(pick, choice) => if @pick_asked(pick) is some(asked) { @reply(asked, choice) }
     :amend(pick, choice) => @amend(pick, choice)
     :pass(pick) => if @pick_asked(pick) is some(asked) {
@@ -138,7 +142,7 @@ fn Day.live(edit self, event: Event) {
     }
     :lapse => if @worker is not none {
       overdue = copy @open
-      wait(1m)
+      wait(timeout)
       @check()
       expect overdue.all(asked => not @open.has(asked))
     }

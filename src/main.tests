@@ -294,3 +294,8 @@ test "through a day of answers, corrections and outages, the outbox has just wha
   set_time_limit(120s)
   with_site(() => day.check_day(events))
 }
+
+test "a day of many lapses" with scenarios {
+  lapses = List.filled(7, day.Event.lapse)
+  with_site(() => day.check_day(lapses + [day.Event.send(:a, :shimeji, none)] + lapses[..4]))
+}
