@@ -93,6 +93,11 @@ pub Refusal is Shown {
 
 pub fn Desk.new() -> Desk { Desk {} }
 
+pub fn Desk.has_sound_counters(self) -> Bool {
+  questions.is_countable(@last_number)
+    and @answers.all((_, answer) => questions.is_countable(answer.version))
+}
+
 pub fn Desk.sign_on(edit self, editor: Str) { @on_duty.add(editor) }
 
 pub fn Desk.sign_off(edit self, editor: Str) {

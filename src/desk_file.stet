@@ -17,7 +17,15 @@ pub fn load(workspace: Workspace) -> Desk {
 
   // Its writer may not have synced it, and nobody should act on what a power failure could undo.
   io.sync_parent(path(workspace))
-  json.decode_saved<Desk>(saved) catch e { fail error.other("state/desk.json is damaged: {e}") }
+  loaded = json.decode_saved<Desk>(saved) catch e {
+    fail error.other("state/desk.json is damaged: {e}")
+  }
+
+  if not loaded.has_sound_counters() {
+    fail error.other("state/desk.json is damaged: a number or a version is out of range")
+  }
+
+  loaded
 }
 
 // Returns the desk's contents after the change.

@@ -203,6 +203,27 @@ fn start_with_open_questions() -> HostProcess {
   process
 }
 
+test "a damaged record stops the worker, before it can reuse a number or a revision"
+    with scenarios {
+  with_site(() => {
+    process = start_with_open_questions()
+    _ = command("answer aki 1 --grams 100")
+    stop(process)
+
+    (name, right, wrong) = each(
+      ("desk.json", `"last_number":2`, `"last_number":1`),
+      ("desk.json", `"last_number":2`, `"last_number":9223372036854775807`),
+      ("desk.json", `"version":1`, `"version":9223372036854775807`),
+      ("issued/00000001.jsonl", `"revision":1`, `"revision":9223372036854775807`),
+      ("issued/00000001.jsonl", `"revision":1`, `"revision":`),
+    )
+    saved = read_file("site/state/{name}") else panic("the worker has saved it")
+    write_file("site/state/{name}", saved.replace(right, wrong))
+    outcome = run_command("site work")
+    expect outcome.exit_code == 1 and outcome.stderr.contains("state/{name} is damaged")
+  })
+}
+
 table Action   | words: Str {
   answer       | "site answer aki 1 --grams 100"
   other_answer | "site answer aki 1 --grams 90"

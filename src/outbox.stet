@@ -3,6 +3,7 @@
 import error
 import io
 import json
+import ./questions
 import ./recipes { Notice }
 import ./workspace { Workspace, batch_name }
 
@@ -49,6 +50,10 @@ pub fn issued_notices(workspace: Workspace) -> Map<Text, Notice> {
     io.reader(workspace.file(:issued, name)).each_line(line => {
       notice = json.decode_saved<Notice>(line) catch e {
         fail error.other("state/issued/{name} is damaged: {e}")
+      }
+
+      if not questions.is_countable(notice.revision) {
+        fail error.other("state/issued/{name} is damaged: a revision is out of range")
       }
 
       latest[notice.id] = notice

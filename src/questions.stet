@@ -12,6 +12,10 @@ pub data Answer { number: Int, version: Int, ruling: Ruling, editor: Text }
 
 pub type Answers = Map<Question, Answer>
 
+// Counting never gets near the end of an Int, so a saved number, version or revision that has is
+// damaged, and would overflow.
+pub fn is_countable(counter: Int) -> Bool { 0 <= counter <= Int.max_value() / 2 }
+
 pub spec fn are_numbered_apart(answers: Answers) -> Bool {
   every question: Question {
     every other, answer in answers {
