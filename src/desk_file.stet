@@ -13,6 +13,8 @@ pub fn contents(workspace: Workspace) -> List<u8>? {
 }
 
 pub fn load(workspace: Workspace) -> Desk {
+  claim before json.decode_saved(_) { io.sync_parent returned _ }
+
   saved = contents(workspace) else return Desk()
 
   // Its writer may not have synced it, and nobody should act on what a power failure could undo.

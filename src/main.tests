@@ -224,6 +224,28 @@ test "a damaged record stops the worker, before it can reuse a number or a revis
   })
 }
 
+test "a notice that went out just before a crash keeps its revision, whatever is corrected next"
+    with scenarios {
+  with_site(() => {
+    process = start_with_open_questions()
+    _ = command("answer aki 1 --grams 100")
+    stop(process)
+
+    // This is what's left if the worker dies between delivering a batch and filing it as issued.
+    _ = command("correct aki 1 --grams 90")
+    first = read_file("site/outbox/00000001.jsonl") else panic("recipe a was released")
+    second = first
+      .replace(`"revision":1`, `"revision":2`)
+      .replace(`"version":1`, `"version":2`)
+      .replace("100.00", "90.00")
+    for folder in ["state/sending", "outbox"] { write_file("site/{folder}/00000002.jsonl", second) }
+
+    _ = command("correct aki 1 --grams 80")
+    stop(start_worker())
+    expect delivered() == ["a1 100", "a2 90", "a3 80"]
+  })
+}
+
 table Action   | words: Str {
   answer       | "site answer aki 1 --grams 100"
   other_answer | "site answer aki 1 --grams 90"

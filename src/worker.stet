@@ -25,6 +25,14 @@ shared port Recipes = Catalog { submit, submission_count, learn, waiting, wordin
 
 // Runs until it's canceled.
 pub fn run(workspace: Workspace, settings: Settings) {
+  // The catalog is only rebuilt once what an earlier run left half done is finished and durable.
+  claim before restore(_) {
+    Workspace.lock_for_worker returned _
+      and io.sync_all returned _
+      and inbox.recover returned _
+      and outbox.recover returned _
+  }
+
   _lock = workspace.lock_for_worker()
 
   // A run that was killed may have left moves that a power failure could still undo.
