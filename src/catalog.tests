@@ -64,6 +64,16 @@ test "a recipe that's sent again is reissued only if it changed, even after a re
   expect catalog.news() == ["a2 100", "a3 withdrawn"]
 }
 
+test "a question shows the first line that waits for it, in its recipe" {
+  var catalog = Catalog(demo_dictionary())
+  catalog.submit(Recipe { ..recipe("a", [("卵", "1個"), ("シメジ", "2ぱっく")]), title: "鍋" })
+  catalog.submit(recipe("b", [("しめじ", "1パック"), ("卵", "")]))
+  expect catalog.wording(pack) == "How many grams is しめじ 「1パック」? In 鍋: シメジ 2ぱっく"
+  expect catalog.wording(:measure("卵", ""))
+    == "How many grams is 卵 when no amount is given? In b: 卵 "
+  expect catalog.wording(bunapi) is none
+}
+
 fn order(dish: Dish, items: [Item]) -> Recipe {
   recipe(dish.name, items.map(item => (item.written, item.amount)))
 }

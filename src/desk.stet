@@ -247,6 +247,9 @@ pub fn Desk.forget_passes(edit self, now: Moment, rest: Duration) {
 
 // Returns when `take_back` or `forget_passes` may next have something to do.
 pub fn Desk.next_timer(self, now: Moment, rest: Duration) -> Moment? {
+  // The worker never sleeps past a question's deadline.
+  claim every assignment in @open { result is some(time) and time <= assignment.due }
+
   rests = @passes.map((_, passes) => passes.latest + rest).filter(end => end > now)
   (@open.map(assignment => assignment.due) + rests).min()
 }

@@ -13,6 +13,23 @@ test "a file is left alone while it grows or has a temporary name" {
   expect inbox.settled_files(workspace) == ["a"]
 }
 
+test "files are taken oldest first, so that a later form of a recipe wins" {
+  workspace = demo_workspace()
+  var inbox = Inbox.open(workspace)
+  for name in ["b", "c", "a"] {
+    io.save("site/inbox/{name}", "")
+    _ = tasks.sleep(1s)
+  }
+
+  _ = inbox.settled_files(workspace)
+  expect inbox.settled_files(workspace) == ["b", "c", "a"]
+}
+
+test "a byte-order mark, or a field that the program has no use for, loses no recipe" {
+  line = `{"id":"a","cook":"x","ingredients":[{"name":"卵","amount":"1個","note":"L"}]}`
+  expect parse("\u{feff}{line}").recipes.map(recipe => recipe.id) == ["a"]
+}
+
 test "bad lines are reported, and the others are kept" {
   workspace = demo_workspace()
   var inbox = Inbox.open(workspace)

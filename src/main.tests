@@ -140,6 +140,40 @@ test "an unanswered question is taken back on time, even across a restart" with 
   })
 }
 
+test "each question runs out at its own deadline, and can be answered until it's taken back"
+    with scenarios {
+  with_site(() => {
+    process = start_worker("--timeout 30s")
+    _ = command("on aki")
+    submit(submission("a", "しめじ", "1パック"))
+    wait(15s)
+    submit(submission("b", "豚肉", "1枚"))
+    wait(15s)
+    expect command("questions aki").starts_with("2. ")
+
+    stop(process)
+    wait(30s)
+    expect command("questions aki").ends_with("(overdue)\n")
+    _ = command("answer aki 2 --grams 20")
+    stop(start_worker())
+    expect delivered() == ["b1 20"]
+  })
+}
+
+test "an editor is the same person in every command, whatever the case of the name" with scenarios {
+  with_site(() => {
+    process = start_with_open_questions()
+    expect command("questions AKI").starts_with("1. ")
+    for words in ["answer Aki 1 --grams 100", "correct AKI 1 --grams 90", "skip Ben 2", "off AKI"] {
+      _ = command(words)
+    }
+
+    expect command("answers").ends_with("(aki, version 2)\n")
+    expect command("waiting") == "b: 豚肉 「1枚」\n"
+    stop(process)
+  })
+}
+
 test "a mistaken answer is refused, and a cook's control characters aren't printed" with scenarios {
   with_site(() => {
     process = start_worker()
