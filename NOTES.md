@@ -3,6 +3,7 @@
 ## Open questions
 - **What if a correction leaves a released recipe unresolved?** Correcting a name can lead to a measure that nobody has weighed. The recipe can't be reissued yet, and its old weights are known to be wrong. So a notice withdraws it, and it's parked, and released again once it's resolved.
 - **Do "the questions that would release the most" count one at a time, or together?** Together: two questions that hold up ten recipes go before one that holds up four. A question that holds up few recipes can wait for as long as better ones keep arriving.
+- **Should a recipe that lacks only one of two answers count toward the pair?** Today it doesn't. If three recipes lack only A, three only B, four both, and four only C, then C is asked first, though A and B together would release ten. Counting them would choose better here, and take longer on a large backlog.
 - **Who may mark a line unmeasurable?** An editor, or the dictionary, for amounts such as 適量. The program never does so by itself, even for a blank amount.
 - **Who may correct an answer?** Any editor, on duty or not. Names are taken on trust, so the folder's permissions are the only access control.
 
@@ -19,13 +20,16 @@
 - A range counts as its middle, and a weight in brackets, as in 2パック(400g), is the whole line's.
 - An amount that isn't plainly one number and a unit is asked about as a whole phrase. So are a bare number and a count above a million. 大1 isn't taken for 大さじ1.
 - 小さじ is 5 ml, 大さじ 15, 合 180 and カップ 200. A volume that the dictionary doesn't list for an ingredient is scaled from the first one that it does. If there's none, editors are asked about 大さじ1, which then covers them all.
-- Weights are rounded to 0.01 g, and one of a measure weighs from 0.01 g to a tonne.
+- A count is kept to six decimal places, so a third is 0.333333. A range has to rise, and neither end may be above a million.
+- Weights are rounded to 0.01 g, with a half going up, and one of a measure weighs from 0.01 g to a tonne.
 - The dictionary comes before an editor's answer, and an ingredient's own measure before the `unmeasurable` list. A new dictionary reissues the recipes that it changes. One that gives a spelling two meanings is refused.
 - Recipes that lack the same answers form a group, and the group with the most recipes for each answer is asked about first. Ties go to the group that needs fewer answers, then the commoner question, then the older. This is greedy, so it may miss the best set of questions, and it can't foresee a measure behind an unknown name.
+- An editor's name matches whatever its case, but not its width: Aki is aki, and ａｋｉ is someone else.
 - A question goes to the least busy editor, and stays there even if a better one arrives. It has a new number each time it's asked.
 - An editor who skipped a question or let it lapse doesn't get it again until everyone on duty has passed on it and another timeout has gone by. Going off duty frees questions at once.
 - Deadlines follow the system's date, and outlast a restart. An overdue question can be answered until the worker takes it back.
 - A correction that changes nothing reissues nothing. Any other reissues each released recipe that used the answer, even if its weights come out the same.
 - A recipe that's sent again under its id replaces the earlier one, and is reissued only if it changed. If it now has an unknown line, it's withdrawn and parked.
+- Fields of a recipe that the program has no use for are ignored.
 - The inbox ignores folders, links, and names that begin with a dot or end in ~. Its files are taken oldest first.
-- The worker exits with 1 if the disk fails, and its next run carries on from there.
+- The worker exits with 1 if the disk fails, and its next run carries on from there. It also exits with 1 if it finds the desk or an issued notice damaged.

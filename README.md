@@ -48,8 +48,30 @@ A notice replaces the lower revisions of its recipe, and `"recipe":null` withdra
 The worker keeps every recipe in memory, and rereads state/ when it starts. 200,000 recipes of about ten lines take 750 MB, and 3 seconds to start.
 
 ## What's proved
-- The desk never has one question open twice, or open after it's answered. Only the editor who holds a question's number can answer, and only a correction changes an answer. Taking questions back removes exactly the overdue ones. The lock that makes commands take turns at the desk, and the timer, are only tested.
-- A release is made only when every line is weighed or unmeasurable, and it leaves no line out. A line is unmeasurable only if the dictionary or an editor said so.
-- Once the worker has read the answers, every line of every recipe in its memory agrees with them, and an answer changes no line that didn't consult it. That notices then go out for exactly the recipes that used a corrected answer is only tested, against a model.
+**Questions and answers**
+- The desk never has one question open twice, or open after it's answered, and never uses a number twice.
+- Only the editor who holds a question's number can answer or skip it. The desk accepts that editor's answer if it's of the right kind, and files it under that question alone.
+- Only a correction changes an answer. The desk accepts one that names an answer and is of the right kind. That answer then has the new ruling, in a new version if it differs, and no other changes. A refused answer, skip or correction changes nothing.
+- Taking questions back removes exactly the overdue ones, and the time that the desk gives for the next check is never after a deadline.
 
-Also only tested are the reading of names and amounts, the arithmetic of weights, the choice of questions, and recovery from kills, power cuts and disk failures.
+These are about the desk in memory. Reading an editor's command line, saving the desk, the lock that makes commands take turns, and the worker's waking on time are only tested. A saved desk that has a question or a number twice is refused, which is checked each time it's read.
+
+**Recipes and notices**
+- Every line of every recipe in the worker's memory agrees with the answers that it has read. A line is unmeasurable only if the dictionary or an editor said so.
+- A recipe's latest notice releases it exactly when all of its lines are weighed or unmeasurable. It then has every line as it now stands, and lists exactly the answers that they used, which are those that they couldn't be resolved without.
+- When the worker reads corrections, each released recipe that used a corrected answer gets one notice, and no other released recipe gets any. This holds for answers that the desk's own operations led to, so not if someone puts back an older desk.json.
+- Each notice that's queued was true of its recipe at that moment, has the next revision, and differs from the one before. The outbox is handed just the queued notices, and all that are taken from the queue. It delivers a batch only after saving it.
+
+Only tested are that the worker reads each change to the desk, that it writes the notices it's handed correctly as JSON, and that a restart rebuilds the same recipes and latest notices from state/, and so reissues nothing needlessly. The proofs about lines cover the runs in which reading a line doesn't panic.
+
+**Weights**
+- A weight is the line's count times what its measure weighs by the dictionary or an editor, rounded once to 0.01 g, and working it out can't overflow. Dividing out a proper fraction gives the nearest millionth.
+
+Finding a line's ingredient, count and measure in what the cook wrote, the sizes of spoons and cups, and reading the dictionary are only tested.
+
+## What's only tested
+Besides the above:
+- **The choice of questions** is compared with a plain model of the greedy rule, for recipes that lack up to four answers and editors who answer, skip, come and go. Where groups share no question, it's also compared with every other choice.
+- **Amounts and weights** are compared with exact arithmetic, for drawn numbers in each written form and unit, and drawn dictionaries.
+- **The whole program** is compared with a model of its notices, through drawn days of answers, late answers, corrections, kills and power cuts.
+- **Recovery** is simulated with kills, power cuts and disk failures partway through the work. The built program is also run on 20,000 recipes, with three editors at once and a kill.

@@ -131,10 +131,10 @@ pub fn Catalog.learn(edit self, take answers: Answers) {
   for done, edit entry in @entries {
     invariant if is_from_desk {
       every at in 0..done {
-        if (old @history).is_released((old @entries)[at].recipe.id) {
-          (@history.latest.get((old @entries)[at].recipe.id)
-              != (old @history).latest.get((old @entries)[at].recipe.id))
-            == used_corrected((old @entries)[at], @answers, answers)
+        id = (old @entries)[at].recipe.id
+        has_changed = @history.latest.get(id) != (old @history).latest.get(id)
+        if (old @history).is_released(id) {
+          has_changed == used_corrected((old @entries)[at], @answers, answers)
         }
       }
     }
