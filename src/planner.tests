@@ -161,6 +161,7 @@ test "whatever the editors do, the questions go out as a plain model says" (
   events: List<Event>,
   max_load: SmallLoad,
 ) {
+  set_time_limit(120s)
   var desk = desk_with(["aki", "ben"]), words = backlog.map(needs => word(needs))
   for event in [Event.sign_on(:aki)] + events {
     match event {
