@@ -61,6 +61,11 @@ test "anything doubtful stays whole, for an editor to weigh" {
   expect reading(written) == "1 x {written}"
 }
 
+test "a number that's in none of the usual forms is left for an editor" {
+  written = each("大さじ1.1/2", "1.2/3カップ", "0,500kg", "大さじ2~3杯半", "①100g", "10³g", "½2g")
+  expect parse(written).count == 1 and scale(parse(written).measure) is :other
+}
+
 const pieces = [
   "1", "0", "999999", "/", "と", "~", ".", ",", "半", "分の", "三", "g", "大さじ", "(", ")", " ",
   "½",
