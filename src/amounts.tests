@@ -223,3 +223,66 @@ test "a weight in brackets is read in place of the count outside them" (
     expect reading(written) == "{grams} x 1g"
   }
 }
+
+// The tests above show that the usual forms are read. Those below show that nothing else is.
+fn is_digits(text: Str) -> Bool { not text.is_empty() and text.bytes.all(c => c.is_digit()) }
+
+fn is_whole(text: Str) -> Bool {
+  groups = text.split(',').list()
+  groups.all(group => is_digits(group))
+    and groups[1..].all(group => group.size == 3)
+    and (groups.size == 1 or not text.starts_with("0"))
+}
+
+fn is_pair(text: Str, mark: Str, left: fn(Str) -> Bool, right: fn(Str) -> Bool) -> Bool {
+  text.cut_text(mark) is (first, some(second)) and left(first) and right(second)
+}
+
+fn is_slashed(text: Str) -> Bool { is_pair(text, "/", is_whole, is_whole) }
+
+fn is_single(text: Str) -> Bool {
+  text == "半"
+    or is_whole(text)
+    or is_pair(text, ".", is_whole, places => places.is_empty() or is_digits(places))
+    or is_pair(text, ".", whole => whole.is_empty(), is_digits)
+    or is_slashed(text)
+    or is_pair(text, "分の", is_whole, is_whole)
+    or is_pair(text, "と", is_whole, is_slashed)
+}
+
+fn is_usual(text: Str) -> Bool {
+  is_single(text)
+    or is_pair(text, "~", is_single, is_single)
+    or is_pair(text, "半", is_whole, rest => rest.is_empty())
+}
+
+const number_parts = ["0", "1", "2", "500", ".", ",", "/", "分の", "と", "~", "半"]
+
+// Returns the unusual numbers that get a value, of all that add up to `more` parts to `start`.
+fn guessed(start: Str, more: Int) -> List<Text> {
+  if parse("大さじ{start}").measure == "大さじ1" and not is_usual(start) { return [start] }
+  if more == 0 {
+    []
+  } else {
+    number_parts.flat_map(part => guessed("{start}{part}", more - 1))
+  }
+}
+
+test "no run of digits and marks gets a value unless it's in a usual form" {
+  expect guessed(each(number_parts), 4).first_items(5).is_empty()
+}
+
+test "no character but a digit adds a digit to a number" {
+  var joined = ""
+  for code in 0..0x20000 {
+    c = Char.of(u32(code)) else continue
+    if c is '0'..='9' | '０'..='９' { continue }
+    (before, after) = (parse("{c}7g"), parse("7{c}g"))
+    if (before.measure == "1g" and before.count != 7 and before.count != 0.7)
+        or (after.measure == "1g" and not 7 <= after.count < 8) {
+      joined.push_char(c)
+    }
+  }
+
+  expect joined == ""
+}
