@@ -6,6 +6,7 @@ import ./spelling
 // This limit, and the one on Grams, keep any weight from overflowing.
 pub type Count = Number where 0 <= it <= 1_000_000
 pub type Number = Decimal(6)
+type Whole = Int where 0 <= it <= 1_000_000
 
 // A measure is written as one of it would be: "大さじ1", "1パック" or "少々".
 pub data Amount { count: Count, measure: Text }
@@ -48,6 +49,10 @@ const kanji_digits = ["一", "二", "三", "四", "五", "六", "七", "八", "�
 // An amount that isn't plainly one number and a unit is never guessed at. The whole phrase becomes
 // a measure of its own, which an editor can weigh.
 pub fn parse(written: Str) -> Amount {
+  if written.chars.any(c => passes_for_digit(c)) {
+    return Amount { count: 1, measure: unicode.trim(written) }
+  }
+
   text = tidy(written)
   if text.strip_suffix(")") is some(open) and open.cut('(') is (outside, some(inside)) {
     for piece in [outside, inside] {
@@ -59,12 +64,19 @@ pub fn parse(written: Str) -> Amount {
   parse_plain(text)
 }
 
+// NFKC turns marks such as ① and ³ into digits, which would join the number beside them.
+fn passes_for_digit(c: Char) -> Bool {
+  if c is '0'..='9' | '０'..='９' or is_fraction(c) { return false }
+  unicode.nfkc("{c}").find_in(digits) is not none
+}
+
+fn is_fraction(c: Char) -> Bool { c is '¼'..='¾' | '⅐'..='⅞' }
+
 fn tidy(written: Str) -> Text {
   // NFKC alone would turn "1½" into "11/2", and dropping spaces would do the same to "1 1/2".
   var spaced = ""
   for c in written.chars {
-    if c is '¼'..='¾' | '⅐'..='⅞' { spaced.add(" ") }
-    spaced.push_char(c)
+    if is_fraction(c) { spaced.add(" {c} ") } else { spaced.push_char(c) }
   }
 
   var text = ""
@@ -85,9 +97,11 @@ fn parse_plain(text: Str) -> Amount {
 fn parse_counted(phrase: Str) -> Amount? {
   var scanner = scan.new(phrase)
   before = scanner.eat_chars_while(c => not is_numeral(c))
+  start = scanner.offset()
   var count = try read_range(edit scanner)
+  number = scanner.text_since(start)
   after = scanner.eat_chars_while(c => not is_numeral(c))
-  if scanner.eat("半") { count += 0.5 }
+  if is_whole_number(number) and scanner.eat("半") { count += 0.5 }
   if not scanner.is_at_end() { return none }
 
   // A bare "200" could be grams or pieces.
@@ -110,42 +124,58 @@ fn read_range(edit scanner: Scanner) -> Number? {
   if low < high { (low + high).div(2, :half_up) } else { none }
 }
 
+// Only whole numbers make up a fraction, since "1.1/2" is how some cooks write 1と1/2.
 fn read_fraction(edit scanner: Scanner) -> Count? {
   if scanner.eat("半分") or scanner.eat("半") { return 0.5 }
-  first = try read_number(edit scanner)
-  if scanner.eat("/") { return proper_fraction(first, try read_number(edit scanner)) }
-  if scanner.eat("分の") { return proper_fraction(try read_number(edit scanner), first) }
-  if not scanner.eat("と") and not scanner.eat("・") and not scanner.eat("+") { return first }
+  if scanner.eat(".") { return read_decimal("", edit scanner) }
+  first = try read_whole(edit scanner)
+  if scanner.eat(".") { return read_decimal("{first}", edit scanner) }
+  if scanner.eat("/") { return proper_fraction(first, try read_whole(edit scanner)) }
+  if scanner.eat("分の") { return proper_fraction(try read_whole(edit scanner), first) }
+  if not scanner.eat("と") and not scanner.eat("・") and not scanner.eat("+") {
+    return Count.of(Number(first))
+  }
 
-  numerator = try read_number(edit scanner)
+  numerator = try read_whole(edit scanner)
   if not scanner.eat("/") { return none }
-  Count.of(first + try proper_fraction(numerator, try read_number(edit scanner)))
+  Count.of(Number(first) + try proper_fraction(numerator, try read_whole(edit scanner)))
 }
 
 // "11/2" is likelier to be a slip for 1と1/2 than to mean five and a half.
-fn proper_fraction(numerator: Count, denominator: Count) -> Count? {
+fn proper_fraction(numerator: Whole, denominator: Whole) -> Count? {
   // Every proper fraction is read, to the nearest millionth, and nothing else is.
   claim (result is not none) == (numerator < denominator)
   claim if result is some(value) {
-    2 * (value.units * denominator.units - 1_000_000 * numerator.units).abs() <= denominator.units
+    2 * (value.units * denominator - 1_000_000 * numerator).abs() <= denominator
   }
 
   if numerator >= denominator { return none }
-  Number.from_ratio(numerator.units, denominator.units, :half_up)
+  Number.from_ratio(numerator, denominator, :half_up)
 }
 
-fn read_number(edit scanner: Scanner) -> Count? {
+fn read_decimal(before_point: Str, edit scanner: Scanner) -> Count? {
+  Count.of(try Number.read("{before_point}.{scanner.eat_while(digits)}"))
+}
+
+fn read_whole(edit scanner: Scanner) -> Whole? {
   for index, kanji in kanji_digits {
-    if scanner.eat(kanji) { return Count.of(Number(index + 1)) }
+    if scanner.eat(kanji) { return index + 1 }
   }
 
   var number = copy scanner.eat_while(digits)
+  if number.is_empty() { return none }
   while scanner.eat(",") {
     thousands = scanner.eat_while(digits)
-    if thousands.size != 3 { return none }
+
+    // The comma in "0,500" is a decimal point.
+    if thousands.size != 3 or number.starts_with("0") { return none }
     number.add(thousands)
   }
 
-  if scanner.eat(".") { number.add(".{scanner.eat_while(digits)}") }
-  Count.of(try Number.read(number))
+  Whole.of(try number.to_int())
+}
+
+fn is_whole_number(text: Str) -> Bool {
+  var scanner = scan.new(text)
+  read_whole(edit scanner) is not none and scanner.is_at_end()
 }

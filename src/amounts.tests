@@ -62,7 +62,16 @@ test "anything doubtful stays whole, for an editor to weigh" {
 }
 
 test "a number that's in none of the usual forms is left for an editor" {
-  written = each("大さじ1.1/2", "1.2/3カップ", "0,500kg", "大さじ2~3杯半", "①100g", "10³g", "½2g")
+  written = each(
+    "1~,500g",
+    "大さじ1.1/2",
+    "1.2/3カップ",
+    "0,500kg",
+    "大さじ2~3杯半",
+    "①100g",
+    "10³g",
+    "½2g",
+  )
   expect parse(written).count == 1 and scale(parse(written).measure) is :other
 }
 
@@ -77,7 +86,7 @@ test "no jumble of an amount's parts panics" (choices: List<u8>, other: Text) {
 }
 
 // The tests below write a known number in each way that a cook might, and read it back.
-type Whole = Int where 0 <= it <= 1_000_000
+type Integer = Int where 0 <= it <= 1_000_000
 type Digit = Int where 1 <= it <= 9
 type Thousandths = Int where 0 <= it <= 999
 
@@ -98,13 +107,13 @@ table Dash | mark: Str {
 }
 
 type Numeral =
-  | plain(Whole)
-  | grouped(Whole)
+  | plain(Integer)
+  | grouped(Integer)
   | kanji(Digit)
-  | decimal(Whole, Thousandths)
+  | decimal(Integer, Thousandths)
   | slashed(Fraction)
   | spoken(Fraction)
-  | mixed(Whole, Joiner, Fraction)
+  | mixed(Integer, Joiner, Fraction)
   | half
 
 fn Fraction.slashed(self) -> Text { "{@part}/{@part + @rest}" }
@@ -216,7 +225,7 @@ test "a rising range counts as its middle, and any other is left for an editor" 
 
 test "a weight in brackets is read in place of the count outside them" (
   pieces_count: Numeral,
-  grams: Whole,
+  grams: Integer,
 ) {
   counted = "{pieces_count.written()}パック"
   for written in ["{counted}({grams}g)", "{counted}（約{grams}ｇ）", "{grams}g({counted})"] {
