@@ -32,6 +32,11 @@ test "a weight in or beside brackets is the whole line's" {
   expect reading(each("2パック（約400g）", "400g(2パック)")) == "400 x 1g"
 }
 
+test "a weight that's only part of the line isn't taken for all of it" {
+  written = each("30g(生地用)+20g(仕上げ用)", "100g(×2)", "100g(1枚あたり)", "2枚各(100g)")
+  expect scale(parse(written).measure) is :other
+}
+
 test "a word that changes the size makes another measure" {
   expect reading("大2") == "2 x 大1"
   expect reading("大2個") == "2 x 大1個"
