@@ -238,6 +238,40 @@ test "a weight in brackets is read in place of the count outside them" (
   }
 }
 
+const notes = ["2枚", "生地用", "正味", "1/2パック", "中1個"]
+
+// A weight, with a note on either side of a bracket.
+fn with_note(grams: Int, note: Str) -> List<Text> { ["{grams}g({note})", "{note}({grams}g)"] }
+
+fn is_weighed(written: Str) -> Bool { scale(parse(written).measure) is :grams(_) }
+
+test "a line that has several parts is never weighed as one of them" (
+  first: Integer,
+  second: Integer,
+) {
+  (note, link) = (each(notes), each("+", "、", "と", " ", ""))
+  for one in with_note(first, note) {
+    expect reading(one) == "{first} x 1g"
+    for other in with_note(second, note) { expect not is_weighed("{one}{link}{other}") }
+  }
+}
+
+test "a weight that's multiplied, added to or given for each piece is left for an editor" (
+  grams: Integer,
+  number: Digit,
+) {
+  pattern = each(
+    "×# x# ＊# ✕#袋 #枚× +#g ~#g 各#枚 #枚各 #枚ずつ #枚づつ #枚あたり #枚当たり #枚当り #枚につき".words()
+      .list()
+  )
+  for written in with_note(grams, pattern.replace("#", "{number}")) {
+    expect not is_weighed(written)
+  }
+}
+
+// This note only says how the total is made up.
+expect reading("200g(100g×2パック)") == "200 x 1g"
+
 // The tests above show that the usual forms are read. Those below show that nothing else is.
 fn is_digits(text: Str) -> Bool { not text.is_empty() and text.bytes.all(c => c.is_digit()) }
 
