@@ -17,7 +17,7 @@
 
 ## Other rules
 - Names match whatever their width, case, spaces, kana or group marks (★, 【A】). A note in brackets makes another name, since dried and fresh don't weigh the same.
-- A range counts as its middle, and a weight in brackets, as in 2パック(400g), is the whole line's.
+- A range counts as its middle, and a weight in brackets, as in 2パック(400g), is the whole line's. If there's a second bracket, or the note multiplies the weight, adds to it or says "each", as in 100g(×2) or 2枚各(100g), an editor is asked.
 - An amount that isn't plainly one number and a unit is asked about as a whole phrase. So are a bare number and a count above a million. 大1 isn't taken for 大さじ1.
 - 小さじ is 5 ml, 大さじ 15, 合 180 and カップ 200. A volume that the dictionary doesn't list for an ingredient is scaled from the first one that it does. If there's none, editors are asked about 大さじ1, which then covers them all.
 - A number in an unusual form is asked about as a whole phrase too: 1.1/2, 0,500, 半 after anything but a whole number, and any amount with a mark such as ① or ³.

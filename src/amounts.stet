@@ -54,14 +54,28 @@ pub fn parse(written: Str) -> Amount {
   }
 
   text = tidy(written)
-  if text.strip_suffix(")") is some(open) and open.cut('(') is (outside, some(inside)) {
-    for piece in [outside, inside] {
-      amount = parse_plain(piece)
-      if scale(amount.measure) is :grams(_) { return amount }
-    }
+  noted_weight(text) else parse_plain(text)
+}
+
+// Reads a weight that has one note, as in "2パック(400g)" or "400g(2パック)".
+fn noted_weight(text: Str) -> Amount? {
+  (outside, some(inside)) = (try text.strip_suffix(")")).cut('(') else return none
+  if inside.contains(")") { return none }
+  for (piece, note) in [(outside, inside), (inside, outside)] {
+    amount = parse_plain(piece)
+    if scale(amount.measure) is :grams(_) and not changes_total(note) { return amount }
   }
 
-  parse_plain(text)
+  none
+}
+
+const operators = ["×", "✕", "✖", "x", "*", "+", "~"]
+const words_for_each = ["各", "ずつ", "づつ", "あたり", "当たり", "当り", "につき"]
+
+// An operator inside a note, as in "200g(100g×2)", only says how the total is made up.
+fn changes_total(note: Str) -> Bool {
+  operators.any(operator => note.starts_with(operator) or note.ends_with(operator))
+    or words_for_each.any(word => note.contains(word))
 }
 
 // NFKC turns marks such as ① and ³ into digits, which would join the number beside them.
