@@ -30,6 +30,13 @@ test "anything else is a question" {
   expect outcome("卵", "") == "卵 ?"
 }
 
+test "a piece that's 10 cm square isn't ten that are 1 cm square" {
+  var answers: Answers = Map()
+  rule(edit answers, :name("昆布"), :ingredient("昆布"))
+  rule(edit answers, :measure("昆布", "1cm角"), :grams(0.1))
+  expect outcome("昆布", "10cm角", answers) == "昆布 10cm角?"
+}
+
 test "one answer covers every volume, up to the largest" {
   var answers: Answers = Map()
   rule(edit answers, :measure("味噌", "大さじ1"), :grams(18))
