@@ -272,6 +272,33 @@ test "a weight that's multiplied, added to or given for each piece is left for a
 // This note only says how the total is made up.
 expect reading("200g(100g×2パック)") == "200 x 1g"
 
+// Twice the number isn't twice the weight in any of these.
+const sizes = [
+  "#cm角", "#センチ角", "#mm角", "#ミリ角", "#cm四方", "#㎝大", "#cm幅", "#mm厚", "#センチ厚さ",
+  "直径#cm", "厚さ#cm", "幅#cm", "ひとかけ(#cm角)", "#枚切り", "#枚切", "#つ切り", "#等分", "#号缶",
+  "#Lサイズ",
+]
+
+// It is in these.
+const lengths_and_pieces = [
+  "#cm", "#センチ", "#cm分", "長さ#cm", "#枚", "角切り#個", "#個(Lサイズ)",
+]
+
+test "a number that gives a size is never multiplied out, and one that counts is" (
+  number: Integer,
+  manner: Manner,
+) {
+  for pattern in sizes[..] + lengths_and_pieces[..] {
+    phrase = pattern.replace("#", "{number}")
+    amount = parse("{manner.prefix}{phrase}{manner.suffix}")
+    if sizes.has(pattern) {
+      expect amount.count == 1 and amount.measure == tidy(phrase)
+    } else {
+      expect amount.count == Number(number)
+    }
+  }
+}
+
 // The tests above show that the usual forms are read. Those below show that nothing else is.
 fn is_digits(text: Str) -> Bool { not text.is_empty() and text.bytes.all(c => c.is_digit()) }
 
