@@ -120,12 +120,26 @@ fn parse_counted(phrase: Str) -> Amount? {
 
   // A bare "200" could be grams or pieces.
   if before.is_empty() and after.is_empty() { return none }
+  if is_size(before, after) { return none }
 
   measure = "{before}1{after}"
   Amount {
     count: try Count.of(count),
     measure: standard_measure(spelling.hiragana(measure)) else measure,
   }
+}
+
+const lengths = ["cm", "mm", "センチ", "ミリ"]
+
+// Says whether the number between these gives a size. "10cm角" isn't ten of "1cm角".
+fn is_size(before: Str, after: Str) -> Bool {
+  for length in lengths {
+    shape = after.strip_prefix(length) else continue
+    return ["角", "四方", "大", "幅", "厚"].any(word => shape.starts_with(word))
+      or ["直径", "幅", "厚さ"].any(word => before.ends_with(word))
+  }
+
+  ["枚切", "つ切", "等分", "号", "lサイズ"].any(word => after.starts_with(word))
 }
 
 fn is_numeral(c: Char) -> Bool { "0123456789.一二三四五六七八九十百千半".chars.has(c) }
