@@ -25,6 +25,18 @@ test "files are taken oldest first, so that a later form of a recipe wins" {
   expect inbox.settled_files(workspace) == ["b", "c", "a"]
 }
 
+test "a file that its sender takes up again while an earlier one is read is left alone" {
+  workspace = demo_workspace()
+  var inbox = Inbox.open(workspace)
+  for name in ["a", "b"] { io.save("site/inbox/{name}", submission(name, "卵", "1個")) }
+  _ = inbox.settled_files(workspace)
+  expect inbox.settled_files(workspace) == ["a", "b"]
+  _ = inbox.collect(workspace, "a")
+
+  io.append_lines("site/inbox/b", submission("c", "卵", "1個"))
+  expect inbox.collect(workspace, "b").is_empty() and io.exists("site/inbox/b")
+}
+
 test "a byte-order mark, or a field that the program has no use for, loses no recipe" {
   line = `{"id":"a","cook":"x","ingredients":[{"name":"卵","amount":"1個","note":"L"}]}`
   expect parse("\u{feff}{line}").recipes.map(recipe => recipe.id) == ["a"]
