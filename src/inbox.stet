@@ -33,6 +33,14 @@ pub fn Inbox.settled_files(edit self, workspace: Workspace) -> List<Text> {
 }
 
 pub fn Inbox.collect(edit self, workspace: Workspace, name: Str) -> List<Recipe> {
+  // Earlier files may have taken a long time, so this one is only moved after a fresh look has
+  // found it unchanged, and not open for writing.
+  claim before io.rename(_, _, _) {
+    last io.stat returned some(now) and (old @last_seen).get(name) == now
+  }
+
+  claim before io.rename(_, _, _) { last io.is_open_for_writing returned open and open != true }
+
   // It's moved before it's read, since its sender may put another file at the same name.
   io.rename(workspace.file(:inbox, name), workspace.file(:taking, name)) catch e {
     if e.reason is :missing and not io.exists(workspace.file(:inbox, name)) { return [] }
