@@ -19,17 +19,18 @@ pub fn recover(workspace: Workspace) {
   for file in workspace.files(:taking) { _ = inbox.accept(workspace, file.name) }
 }
 
-// Returns the files that are complete, oldest first. The system can't always say whether one is
-// still being written, so it also has to be unchanged since the last call.
+// Returns the files that are complete, oldest first.
 pub fn Inbox.settled_files(edit self, workspace: Workspace) -> List<Text> {
   files = workspace.files(:inbox).sorted_by(file => file.stat.modified)
-  settled = files.filter(file => {
-    @last_seen.get(file.name) == file.stat
-      and io.is_open_for_writing(workspace.file(:inbox, file.name)) != true
-  })
-
+  settled = files.filter(file => @is_settled(workspace, file.name, file.stat))
   @last_seen = Map.of(files, file => (file.name, file.stat))
   settled.map(file => file.name)
+}
+
+// The system can't always say whether a file is still being written, so it also has to be unchanged
+// since the inbox was last listed.
+fn Inbox.is_settled(self, workspace: Workspace, name: Str, now: io.Stat) -> Bool {
+  @last_seen.get(name) == now and io.is_open_for_writing(workspace.file(:inbox, name)) != true
 }
 
 pub fn Inbox.collect(edit self, workspace: Workspace, name: Str) -> List<Recipe> {
@@ -40,6 +41,9 @@ pub fn Inbox.collect(edit self, workspace: Workspace, name: Str) -> List<Recipe>
   }
 
   claim before io.rename(_, _, _) { last io.is_open_for_writing returned open and open != true }
+
+  stat = io.stat(workspace.file(:inbox, name)) else return []
+  if not @is_settled(workspace, name, stat) { return [] }
 
   // It's moved before it's read, since its sender may put another file at the same name.
   io.rename(workspace.file(:inbox, name), workspace.file(:taking, name)) catch e {

@@ -3,6 +3,12 @@ import ./samples { demo_workspace, submission }
 
 with Fs, Disk, FileInfo, FileControl = FakeDisk.new(), Log = FakeLog.new()
 
+// Collects a file as the worker does, once it has been seen in the inbox.
+fn Inbox.see_and_collect(edit self, workspace: Workspace, name: Str) -> List<Recipe> {
+  _ = @settled_files(workspace)
+  @collect(workspace, name)
+}
+
 test "a file is left alone while it grows or has a temporary name" {
   workspace = demo_workspace()
   var inbox = Inbox.open(workspace)
@@ -50,7 +56,7 @@ test "bad lines are reported, and the others are kept" {
     "site/inbox/in",
     "oops\r\n\n{submission("a", "卵", "1個")}{submission(" ", "卵", "")}{empty}",
   )
-  expect inbox.collect(workspace, "in").map(recipe => recipe.id) == ["a"]
+  expect inbox.see_and_collect(workspace, "in").map(recipe => recipe.id) == ["a"]
   report = io.read_text("site/rejected/00000001.txt")
   expect report.lines().map(line => line.first_bytes(4)) == ["in:1", "in:4", "in:5"]
   expect report.contains("can't be empty: {empty}")
@@ -62,14 +68,15 @@ test "a file that vanishes or can't be read holds nothing up" {
   expect inbox.collect(workspace, "gone").is_empty()
   io.save("site/inbox/private", submission("a", "卵", "1個"))
   Fs.read.answer_next(:failed(:denied))
-  expect inbox.collect(workspace, "private").is_empty() and io.exists("site/rejected/private")
+  expect inbox.see_and_collect(workspace, "private").is_empty()
+    and io.exists("site/rejected/private")
 }
 
 test "a restart finds the latest form of each recipe, and notices a lost batch" {
   workspace = demo_workspace()
   var inbox = Inbox.open(workspace)
   io.save("site/inbox/in", submission("a", "卵", "1個") + submission("b", "卵", "2個"))
-  _ = inbox.collect(workspace, "in")
+  _ = inbox.see_and_collect(workspace, "in")
   io.save("site/state/taking/in", submission("a", "卵", "3個"))
 
   recover(workspace)
