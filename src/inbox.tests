@@ -1,3 +1,4 @@
+import file_details
 import system { FakeDisk, FakeLog }
 import ./samples { demo_workspace, submission }
 
@@ -70,6 +71,23 @@ test "a file that vanishes or can't be read holds nothing up" {
   Fs.read.answer_next(:failed(:denied))
   expect inbox.see_and_collect(workspace, "private").is_empty()
     and io.exists("site/rejected/private")
+}
+
+// Says whether some file below the folder has just these contents, even if it can't be read.
+fn is_kept(folder: Str, contents: Str) -> Bool {
+  Fs.files.any((path, bytes) => path.starts_with("site/{folder}/") and bytes == contents.bytes)
+}
+
+test "a file that can't be read doesn't replace an earlier one of its name" {
+  workspace = demo_workspace()
+  var inbox = Inbox.open(workspace)
+  for id in ["a", "b"] {
+    io.save("site/inbox/orders", submission(id, "卵", "1個"))
+    file_details.chmod("site/inbox/orders", 0)
+    expect inbox.see_and_collect(workspace, "orders").is_empty()
+  }
+
+  for id in ["a", "b"] { expect is_kept("rejected", submission(id, "卵", "1個")) }
 }
 
 test "a restart finds the latest form of each recipe, and notices a lost batch" {
