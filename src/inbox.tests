@@ -90,6 +90,44 @@ test "a file that can't be read doesn't replace an earlier one of its name" {
   for id in ["a", "b"] { expect is_kept("rejected", submission(id, "卵", "1個")) }
 }
 
+// Some of these are names that the worker might choose for a file of its own.
+table FileName | text: Str {
+  orders       | "orders"
+  numbered     | "orders.1"
+  report       | "00000002.txt"
+  batch        | "00000001.jsonl"
+  longest      | "レシピ一覧"
+}
+
+fn FileName.written(self) -> Text {
+  @text.repeat(if self is :longest { 17 } else { 1 })
+}
+
+type Arrival = sound | with_bad_line | unreadable
+type Arrivals = List<(FileName, Arrival)> where it.size <= 12
+
+test "whatever comes later, each file that was taken is kept as it came, and so is its report" (
+  arrivals: Arrivals,
+) {
+  workspace = demo_workspace()
+  var inbox = Inbox.open(workspace), kept = List<(Text, Text)>()
+  for id, (file, arrival) in arrivals {
+    name = file.written()
+    contents = submission("{id}", "卵", "1個") + if arrival is :with_bad_line { "oops" } else { "" }
+    io.save("site/inbox/{name}", contents)
+    if arrival is :unreadable { file_details.chmod("site/inbox/{name}", 0) }
+    _ = inbox.see_and_collect(workspace, name)
+
+    kept.push((if arrival is :unreadable { "rejected" } else { "state/accepted" }, contents))
+    if arrival is :with_bad_line {
+      report = io.read_text("site/rejected/{inbox.last_batch.zero_pad(8)}.txt")
+      kept.push(("rejected", report))
+    }
+
+    for (folder, earlier) in kept { expect is_kept(folder, earlier) }
+  }
+}
+
 test "a restart finds the latest form of each recipe, and notices a lost batch" {
   workspace = demo_workspace()
   var inbox = Inbox.open(workspace)
