@@ -34,4 +34,5 @@
 - A recipe that's sent again under its id replaces the earlier one, and is reissued only if it changed. If it now has an unknown line, it's withdrawn and parked.
 - Fields of a recipe that the program has no use for are ignored.
 - The inbox ignores folders, links, and names that begin with a dot or end in ~. Its files are taken oldest first.
+- A file that the worker may not read is moved to rejected/, with .1, .2 and so on after its name.
 - The worker exits with 1 if the disk fails, and its next run carries on from there. It also exits with 1 if it finds the desk or an issued notice damaged.

@@ -57,8 +57,8 @@ pub fn Inbox.collect(edit self, workspace: Workspace, name: Str) -> List<Recipe>
 fn Inbox.accept(edit self, workspace: Workspace, name: Str) -> List<Recipe> {
   file = workspace.file(:taking, name)
   contents = io.read(file) catch io.Error { reason: :denied, .. } {
-    io.rename(file, workspace.file(:rejected, name))
-    Log.line("{name} can't be read, and was moved to rejected/")
+    new_name = set_aside(workspace, name)
+    Log.line("{name} can't be read, and was moved to rejected/ as {new_name}")
     return []
   }
 
@@ -73,6 +73,27 @@ fn Inbox.accept(edit self, workspace: Workspace, name: Str) -> List<Recipe> {
   @last_batch = number
   Log.line("{name}: {batch.recipes.size} accepted, {batch.problems.size} rejected")
   batch.recipes
+}
+
+// A name can have 255 bytes, and this leaves room for a number.
+const max_stem_bytes = 230
+
+// Moves a file to rejected/, and returns its name there. That ends in a number, as no report's
+// does.
+fn set_aside(workspace: Workspace, name: Str) -> Text {
+  var number = 0
+  loop {
+    number += 1
+    new_name = "{name.first_bytes(max_stem_bytes)}.{number}"
+    io.rename_new(
+      workspace.file(:taking, name),
+      workspace.file(:rejected, new_name),
+    ) catch io.Error { reason: :exists, .. } {
+      continue
+    }
+
+    return new_name
+  }
 }
 
 data Batch { recipes: List<Recipe> = [], problems: List<Text> = [] }

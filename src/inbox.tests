@@ -70,7 +70,7 @@ test "a file that vanishes or can't be read holds nothing up" {
   io.save("site/inbox/private", submission("a", "卵", "1個"))
   Fs.read.answer_next(:failed(:denied))
   expect inbox.see_and_collect(workspace, "private").is_empty()
-    and io.exists("site/rejected/private")
+    and io.exists("site/rejected/private.1")
 }
 
 // Says whether some file below the folder has just these contents, even if it can't be read.
