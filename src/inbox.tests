@@ -90,6 +90,26 @@ test "a file that can't be read doesn't replace an earlier one of its name" {
   for id in ["a", "b"] { expect is_kept("rejected", submission(id, "卵", "1個")) }
 }
 
+// Writes the sender's own file in place, and gives it a second name in the inbox.
+fn send_by_link(name: Str, contents: Str) {
+  export = io.open_to_write("export")
+  export.resize(0)
+  export.add(contents)
+  _ = take export
+  file_details.make_hard_link("export", "site/inbox/{name}")
+}
+
+test "a recipe that came by a hard link outlasts its sender's next export" {
+  workspace = demo_workspace()
+  var inbox = Inbox.open(workspace)
+  for id in ["a", "b"] {
+    send_by_link("in", submission(id, "卵", "1個"))
+    _ = inbox.see_and_collect(workspace, "in")
+  }
+
+  expect accepted_recipes(workspace).map(recipe => recipe.id) == ["a", "b"]
+}
+
 // Some of these are names that the worker might choose for a file of its own.
 table FileName | text: Str {
   orders       | "orders"
