@@ -123,7 +123,7 @@ fn FileName.written(self) -> Text {
   @text.repeat(if self is :longest { 17 } else { 1 })
 }
 
-type Arrival = sound | with_bad_line | unreadable
+type Arrival = sound | with_bad_line | unreadable | linked
 type Arrivals = List<(FileName, Arrival)> where it.size <= 12
 
 test "whatever comes later, each file that was taken is kept as it came, and so is its report" (
@@ -134,7 +134,12 @@ test "whatever comes later, each file that was taken is kept as it came, and so 
   for id, (file, arrival) in arrivals {
     name = file.written()
     contents = submission("{id}", "卵", "1個") + if arrival is :with_bad_line { "oops" } else { "" }
-    io.save("site/inbox/{name}", contents)
+    if arrival is :linked {
+      send_by_link(name, contents)
+    } else {
+      io.save("site/inbox/{name}", contents)
+    }
+
     if arrival is :unreadable { file_details.chmod("site/inbox/{name}", 0) }
     _ = inbox.see_and_collect(workspace, name)
 
@@ -145,6 +150,11 @@ test "whatever comes later, each file that was taken is kept as it came, and so 
     }
 
     for (folder, earlier) in kept { expect is_kept(folder, earlier) }
+
+    // Nobody else has a name by which to change the record.
+    for batch in workspace.files(:accepted) {
+      expect file_details.metadata(workspace.file(:accepted, batch.name), false)?.links == 1
+    }
   }
 }
 
