@@ -33,6 +33,6 @@
 - A correction that changes nothing reissues nothing. Any other reissues each released recipe that used the answer, even if its weights come out the same.
 - A recipe that's sent again under its id replaces the earlier one, and is reissued only if it changed. If it now has an unknown line, it's withdrawn and parked.
 - Fields of a recipe that the program has no use for are ignored.
-- The inbox ignores folders, links, and names that begin with a dot or end in ~. Its files are taken oldest first.
+- The inbox ignores folders, symbolic links, and names that begin with a dot or end in ~. Its files are taken oldest first. One that has another name elsewhere is copied, so its sender may use it again once it has left the inbox and been logged as accepted.
 - A file that the worker may not read is moved to rejected/, with .1, .2 and so on after its name.
 - The worker exits with 1 if the disk fails, and its next run carries on from there. It also exits with 1 if it finds the desk or an issued notice damaged.

@@ -1,5 +1,6 @@
 // Takes in submissions. A file moves from inbox/ through state/taking/ to state/accepted/, which is
 // the only record of the recipes. Each move is atomic, so a crash can't lose one.
+import file_details
 import io
 import json
 import printf
@@ -60,6 +61,13 @@ fn Inbox.accept(edit self, workspace: Workspace, name: Str) -> List<Recipe> {
     new_name = set_aside(workspace, name)
     Log.line("{name} can't be read, and was moved to rejected/ as {new_name}")
     return []
+  }
+
+  // A file with another name is still its sender's to change, so a copy takes its place.
+  if file_details.metadata(file, follow: false)?.links != 1 {
+    own_copy = workspace.file(:taking, ".copy")
+    io.save(own_copy, contents)
+    io.rename(own_copy, file)
   }
 
   batch = parse(contents)
