@@ -229,6 +229,39 @@ test "an ingredient that an editor added can be named again, and respelled" with
   })
 }
 
+test "a correction can't put one question to two editors under two spellings" with scenarios {
+  with_site(() => {
+    process = start_worker("--per-editor 1")
+    for editor in ["aki", "ben"] { _ = command("on {editor}") }
+    submit(submission("a", "kale", "1枚") + submission("b", "羽衣甘藍", "1枚"))
+    _ = command("answer aki 1 --new ケール")
+    _ = command("answer ben 2 --unmeasurable")
+
+    correction = run_command("site correct ben 2 --new けーる")
+    wait(1s)
+    expect command("questions aki").starts_with("3. How many grams is ケール 「1枚」?")
+    expect command("questions ben") == ""
+    expect correction.exit_code == 1 and correction.stderr.contains("in use as ケール")
+    stop(process)
+  })
+}
+
+test "a correction can't lose what an ingredient weighs by respelling it" with scenarios {
+  with_site(() => {
+    process = start_worker()
+    submit(submission("a", "kale", "1枚"))
+    for words in ["on aki", "answer aki 1 --new けーる", "answer aki 2 --grams 5"] {
+      _ = command(words)
+    }
+
+    correction = run_command("site correct aki 1 --new ケール")
+    wait(1s)
+    expect delivered() == ["a1 5"] and command("questions aki") == ""
+    expect correction.exit_code == 1
+    stop(process)
+  })
+}
+
 // Aki has question 1, about recipe a, and Ben has question 2, about b.
 fn start_with_open_questions() -> HostProcess {
   process = start_worker("--timeout 10s")
