@@ -31,6 +31,7 @@
 - An editor who skipped a question or let it lapse doesn't get it again until everyone on duty has passed on it and another timeout has gone by. Going off duty frees questions at once.
 - Deadlines follow the system's date, and outlast a restart. An overdue question can be answered until the worker takes it back.
 - A correction that changes nothing reissues nothing. Any other reissues each released recipe that used the answer, even if its weights come out the same.
+- An ingredient that editors added keeps one spelling. A correction can change its width, case or kana only while no other answer or question names it.
 - A recipe that's sent again under its id replaces the earlier one, and is reissued only if it changed. If it now has an unknown line, it's withdrawn and parked.
 - Fields of a recipe that the program has no use for are ignored.
 - The inbox ignores folders, symbolic links, and names that begin with a dot or end in ~. Its files are taken oldest first. One that has another name elsewhere is copied, so its sender may use it again once it has left the inbox and been logged as accepted.

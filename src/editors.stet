@@ -3,6 +3,7 @@ import cli
 import error
 import printf
 import unicode
+import ./desk { Desk }
 import ./desk_file
 import ./dictionary { Dictionary, Grams }
 import ./inbox
@@ -27,17 +28,48 @@ pub Reply is cli.Cli {
   known as "--is NAME", new as "--new NAME", grams as "--grams GRAMS"
 }
 
-fn Reply.ruling(self, dictionary: Dictionary, answers: Answers) -> Ruling {
+fn Reply.ruling(self, dictionary: Dictionary, desk: Desk) -> Ruling {
   if @grams is some(grams) { return :grams(grams) }
   name = (@known else @new) else return :unmeasurable
-  if find_ingredient(name, dictionary, answers) is some(standard) { return :ingredient(standard) }
+  if find_ingredient(name, dictionary, desk.answers) is some(standard) {
+    return :ingredient(standard)
+  }
 
   // Without this, a slip of the keyboard would become an ingredient.
   if @new is none {
     fail error.other("{name} isn't a known ingredient; to add it, use --new")
   }
 
+  :ingredient(other_spelling(name, desk) else unicode.trim(name))
+}
+
+// The spelling of a new ingredient may be the very thing that's being corrected, so it's taken as
+// it was typed, or else refused.
+fn Reply.correction(self, dictionary: Dictionary, desk: Desk, number: Int) -> Ruling {
+  name = @new else return @ruling(dictionary, desk)
+  if dictionary.standard_name(spelling.key(name)) is some(standard) { return :ingredient(standard) }
+  if other_spelling(name, desk, ignored: number) is some(used) {
+    fail error.other("{name} is already in use as {used}; only the dictionary can respell it")
+  }
+
   :ingredient(unicode.trim(name))
+}
+
+// Finds another spelling of an ingredient on the desk, apart from in the answer that's `ignored`.
+// Measures are asked and filed by the spelling, so with two of them each would be asked twice.
+fn other_spelling(name: Str, desk: Desk, ignored: Int? = none) -> Text? {
+  var in_use = List<Text>()
+  for question, given in desk.answers {
+    if given.ruling is :ingredient(added) and given.number != ignored { in_use.push(added) }
+    if question is :measure(ingredient, _) { in_use.push(ingredient) }
+  }
+
+  for held in desk.open {
+    if held.question is :measure(ingredient, _) { in_use.push(ingredient) }
+  }
+
+  key = spelling.key(name)
+  in_use.first_where(used => used != unicode.trim(name) and spelling.key(used) == key)
 }
 
 fn find_ingredient(name: Str, dictionary: Dictionary, answers: Answers) -> Text? {
@@ -60,15 +92,13 @@ pub fn sign_off(workspace: Workspace, editor: Str) {
 
 pub fn answer(workspace: Workspace, editor: Str, number: Int, reply: Reply) {
   _ = desk_file.update(workspace, (edit desk) => {
-    desk.answer(editor, number, reply.ruling(workspace.dictionary, desk.answers))
+    desk.answer(editor, number, reply.ruling(workspace.dictionary, desk))
   })
 }
 
 pub fn correct(workspace: Workspace, editor: Str, number: Int, reply: Reply) {
   _ = desk_file.update(workspace, (edit desk) => {
-    // The spelling of a new ingredient may be the very thing that's being corrected.
-    precedents: Answers = if reply.new is none { desk.answers } else { Map() }
-    desk.correct(editor, number, reply.ruling(workspace.dictionary, precedents))
+    desk.correct(editor, number, reply.correction(workspace.dictionary, desk, number))
   })
 }
 

@@ -241,7 +241,7 @@ test "a correction can't put one question to two editors under two spellings" wi
     wait(1s)
     expect command("questions aki").starts_with("3. How many grams is ケール 「1枚」?")
     expect command("questions ben") == ""
-    expect correction.exit_code == 1 and correction.stderr.contains("in use as ケール")
+    expect correction.exit_code == 1 and correction.stderr.contains(`in use as "ケール"`)
     stop(process)
   })
 }
