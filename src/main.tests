@@ -270,6 +270,22 @@ fn start_with_open_questions() -> HostProcess {
   process
 }
 
+test "a dictionary that respells an ingredient doesn't put its question to two editors"
+    with scenarios {
+  with_site(() => {
+    var process = start_worker()
+    for editor in ["aki", "ben"] { _ = command("on {editor}") }
+    submit(submission("a", "しめじ", "1パック"))
+    stop(process)
+
+    write_file("site/dictionary.json", dictionary_json.replace(`"しめじ"`, `"シメジ"`))
+    process = start_worker()
+    expect (command("questions aki") + command("questions ben")).lines()
+      == ["2. How many grams is シメジ 「1パック」? In a: しめじ 1パック (10 min left)"]
+    stop(process)
+  })
+}
+
 test "a damaged record stops the worker, before it can reuse a number or a revision"
     with scenarios {
   with_site(() => {
