@@ -125,6 +125,7 @@ fn Day.check(edit self) {
   for asked in @open {
     expect @open.count(other => other.item == asked.item) == 1
     expect not @model.decisions.has(asked.item)
+    expect @worker is none or @model.awaits(asked.item)
     @ever_asked.push_unique(asked)
     expect @ever_asked.count(other => other.number == asked.number) == 1
   }

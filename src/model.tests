@@ -49,6 +49,15 @@ pub fn Model.decide(edit self, item: Item, number: Int, choice: Choice) {
 
 pub fn Model.parked_count(self) -> Int { @dishes.size - @released.size }
 
+// Says whether some dish has a line that waits for the answer about this item.
+pub fn Model.awaits(self, asked: Item) -> Bool {
+  not @decisions.has(asked) and @dishes.any((_, items) => {
+    items.any(item => {
+      item == asked or (item.is_name() and @decisions.get(item)?.choice.ingredient == asked)
+    })
+  })
+}
+
 // Returns the notices that are owed since the last call, as `summary` writes them.
 pub fn Model.notices(edit self) -> List<Text> {
   var owed = List<Text>()
