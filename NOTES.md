@@ -27,7 +27,7 @@
 - The dictionary comes before an editor's answer, and an ingredient's own measure before the `unmeasurable` list. A new dictionary reissues the recipes that it changes. One that gives a spelling two meanings is refused.
 - Recipes that lack the same answers form a group, and the group with the most recipes for each answer is asked about first. Ties go to the group that needs fewer answers, then the commoner question, then the older. This is greedy, so it may miss the best set of questions, and it can't foresee a measure behind an unknown name.
 - An editor's name matches whatever its case, but not its width: Aki is aki, and ａｋｉ is someone else.
-- A question goes to the least busy editor, and stays there even if a better one arrives. It has a new number each time it's asked.
+- A question goes to the least busy editor, and stays there even if a better one arrives. It's taken back at once if no recipe waits for it any more. It has a new number each time it's asked.
 - An editor who skipped a question or let it lapse doesn't get it again until everyone on duty has passed on it and another timeout has gone by. Going off duty frees questions at once.
 - Deadlines follow the system's date, and outlast a restart. An overdue question can be answered until the worker takes it back.
 - A correction that changes nothing reissues nothing. Any other reissues each released recipe that used the answer, even if its weights come out the same.

@@ -250,6 +250,12 @@ pub fn Catalog.waiting(self) -> List<Waiting> {
   })
 }
 
+pub fn Catalog.needed_answers(self) -> Set<Question> {
+  var needed = Set<Question>()
+  for entry in @entries { needed.extend(recipes.unknowns(entry.readings)) }
+  needed
+}
+
 // Puts a question into words, with the first line that waits for it as an example.
 pub fn Catalog.wording(self, question: Question) -> Text? {
   for entry in @entries {

@@ -228,6 +228,14 @@ pub fn Desk.skip(edit self, editor: Str, number: Int, now: Moment) {
   note_pass(edit @passes, question, editor, now)
 }
 
+// Takes back each question that isn't `needed`. That doesn't count as a pass.
+pub fn Desk.drop_unneeded(edit self, needed: Set<Question>) {
+  claim @open == (old @open).filter(assignment => needed.has(assignment.question))
+
+  @open.retain(assignment => needed.has(assignment.question))
+  prove every one in @open { @open.count(other => other.question == one.question) == 1 }
+}
+
 // Takes back each question whose time is up.
 pub fn Desk.take_back(edit self, now: Moment) {
   claim @open == (old @open).filter(assignment => assignment.due > now)

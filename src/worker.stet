@@ -21,7 +21,15 @@ pub data Settings {
 pub Settings is cli.Cli
 pub type Timeout = Duration where 1s <= it <= 8760h, "must be from a second to a year"
 
-shared port Recipes = Catalog { submit, submission_count, learn, waiting, wording, take_notices }
+shared port Recipes = Catalog {
+  submit,
+  submission_count,
+  learn,
+  needed_answers,
+  waiting,
+  wording,
+  take_notices,
+}
 
 // Runs until it's canceled.
 pub fn run(workspace: Workspace, settings: Settings) {
@@ -93,6 +101,7 @@ fn run_desk(workspace: Workspace, settings: Settings) {
 // Nothing here waits, so no other task changes the catalog meanwhile.
 fn hold_round(edit desk: Desk, settings: Settings, now: Moment) {
   Recipes.learn(desk.answers)
+  desk.drop_unneeded(Recipes.needed_answers())
   desk.take_back(now)
   desk.forget_passes(now, settings.timeout)
   if planner.free_editors(desk, settings.per_editor).is_empty() { return }
