@@ -251,8 +251,21 @@ pub fn Catalog.waiting(self) -> List<Waiting> {
 }
 
 pub fn Catalog.needed_answers(self) -> Set<Question> {
+  // Any other question is taken back, so none that a parked recipe waits for may be left out.
+  claim every question: Question {
+    result.has(question) == any entry in @entries { recipes.waits_for(entry.readings, question) }
+  }
+
   var needed = Set<Question>()
-  for entry in @entries { needed.extend(recipes.unknowns(entry.readings)) }
+  for done, entry in @entries {
+    invariant every question: Question {
+      needed.has(question)
+        == any earlier in @entries[..done] { recipes.waits_for(earlier.readings, question) }
+    }
+
+    needed.extend(recipes.unknowns(entry.readings))
+  }
+
   needed
 }
 

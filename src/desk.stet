@@ -118,6 +118,13 @@ pub fn Desk.has_passed(self, editor: Str, question: Question) -> Bool {
 
 // Returns false, and does nothing, if this editor mustn't be asked this question.
 pub fn Desk.ask(edit self, editor: Str, question: Question, wording: Str, due: Moment) -> Bool {
+  // An editor on duty can be asked any question that's free, unless they've passed on it.
+  claim result
+    == ((old @on_duty).has(editor)
+      and not (old self).has_passed(editor, question)
+      and not (old @answers).has(question)
+      and every held in old @open { held.question != question })
+
   // The question that's opened is the one that was given, with that editor and that deadline.
   claim if result {
     @open.last() is some(asked)

@@ -100,10 +100,20 @@ fn citations(readings: [Reading], answers: Answers) -> List<Citation> {
   cited.keys()
 }
 
+pub spec fn waits_for(readings: [Reading], question: Question) -> Bool {
+  any reading in readings { reading.outcome == :unknown(question) }
+}
+
 // Returns the questions that a recipe waits for, each once.
 pub fn unknowns(readings: [Reading]) -> List<Question> {
+  claim every question: Question { result.has(question) == waits_for(readings, question) }
+
   var found = Set<Question>()
-  for reading in readings {
+  for done, reading in readings {
+    invariant every question: Question {
+      found.has(question) == waits_for(readings[..done], question)
+    }
+
     if reading.outcome is :unknown(question) { found.add(question) }
   }
 
