@@ -80,7 +80,8 @@ fn changes_total(note: Str) -> Bool {
 
 // NFKC turns marks such as ① and ³ into digits, which would join the number beside them.
 fn passes_for_digit(c: Char) -> Bool {
-  if c is '0'..='9' | '０'..='９' or is_fraction(c) { return false }
+  // These ranges have the real digits, and nearly all else that cooks write. NFKC is slow.
+  if c is ' '..='~' | '！'..='～' | 'ぁ'..='ヿ' | '一'..='龥' or is_fraction(c) { return false }
   unicode.nfkc("{c}").find_in(digits) is not none
 }
 
