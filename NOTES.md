@@ -3,7 +3,12 @@
 ## Open questions
 - **What if a correction leaves a released recipe unresolved?** Correcting a name can lead to a measure that nobody has weighed. The recipe can't be reissued yet, and its old weights are known to be wrong. So a notice withdraws it, and it's parked, and released again once it's resolved.
 - **Do "the questions that would release the most" count one at a time, or together?** Together: two questions that hold up ten recipes go before one that holds up four. A question that holds up few recipes can wait for as long as better ones keep arriving.
-- **Should a recipe that lacks only one of two answers count toward the pair?** Today it doesn't. If three recipes lack only A, three only B, four both, and four only C, then C is asked first, though A and B together would release ten. Counting them would choose better here, and take longer on a large backlog.
+- **Should a recipe that lacks only one of two answers count toward the pair?** Today it doesn't. If three recipes lack only A, three only B, four both, and four only C, then C is asked first, though A and B together would release ten. Counting them would choose better here, and take longer on a large backlog. On made-up backlogs it released about as many where unknowns are unrelated, and up to 6% more where they come in clusters.
+- **Should an ingredient's measures follow it when the dictionary renames it?** Today they're filed by its standard name. So if that changes, even from けーる to ケール, recipes that used an editor's weight are withdrawn, and the measure is asked again. Carrying them over needs a new layout for the saved desk.
+- **Should a lost or older desk.json stop the worker?** Today it's taken as it is. Recipes are withdrawn or reissued to match it, and question numbers and versions are used again. The worker could refuse a desk that's behind the issued notices, but then one couldn't be restored by itself.
+- **Should only listed units be multiplied out?** Today any word beside a number is a unit, apart from the sizes below, so a size in other words gets a wrong weight once its question is answered. With a list, each amount in an unlisted unit would be a question of its own.
+- **Should more spellings count as the same?** Today the editors ａｋｉ and aki are two people, so `off ａｋｉ` succeeds and leaves aki on duty. 1ビン and 1びん are two questions. Joining either changes the meaning of what's already saved.
+- **Is (L)卵 a size or a group?** Today any single letter in brackets before a name is a group mark, so it weighs as 卵. S, M and L could be kept, at the cost of more questions.
 - **Who may mark a line unmeasurable?** An editor, or the dictionary, for amounts such as 適量. The program never does so by itself, even for a blank amount.
 - **Who may correct an answer?** Any editor, on duty or not. Names are taken on trust, so the folder's permissions are the only access control.
 
@@ -11,7 +16,7 @@
 1. The same question is never open with two editors at once.
 2. A recipe is released only when every line is resolved or explicitly marked unmeasurable.
 3. Correcting an answer reissues exactly the recipes that used it.
-4. An answer reaches every recipe that waits for it, and its question isn't asked again.
+4. An answer reaches every recipe that waits for it, and its question isn't asked again, unless the dictionary renames the ingredient.
 5. A question that's left unanswered is taken back, and a late answer can't overwrite anyone's.
 6. A crash loses no recipe and no confirmed answer, and never gives one revision two meanings.
 
@@ -19,10 +24,10 @@
 - Names match whatever their width, case, spaces, kana or group marks (★, 【A】). A note in brackets makes another name, since dried and fresh don't weigh the same.
 - A range counts as its middle, and a weight in brackets, as in 2パック(400g), is the whole line's. If there's a second bracket, or the note multiplies the weight, adds to it or says "each", as in 100g(×2) or 2枚各(100g), an editor is asked.
 - An amount that isn't plainly one number and a unit is asked about as a whole phrase. So are a bare number and a count above a million. 大1 isn't taken for 大さじ1.
-- 小さじ is 5 ml, 大さじ 15, 合 180 and カップ 200. A volume that the dictionary doesn't list for an ingredient is scaled from the first one that it does. If there's none, editors are asked about 大さじ1, which then covers them all.
 - A number in an unusual form is asked about as a whole phrase too: 1.1/2, 0,500, 半 after anything but a whole number, and any amount with a mark such as ① or ³.
 - So is a number that gives a size and not a count, as in 5cm角, 直径18cm, 6枚切り or 4号缶. A plain length, such as 10cm, is a count.
 - A count is kept to six decimal places, so a third is 0.333333. A range has to rise, and neither end may be above a million.
+- 小さじ is 5 ml, 大さじ 15, 合 180 and カップ 200. A volume that the dictionary doesn't list for an ingredient is scaled from the first one that it does. If there's none, editors are asked about 大さじ1, which then covers them all.
 - Weights are rounded to 0.01 g, with a half going up, and one of a measure weighs from 0.01 g to a tonne.
 - The dictionary comes before an editor's answer, and an ingredient's own measure before the `unmeasurable` list. A new dictionary reissues the recipes that it changes. One that gives a spelling two meanings is refused.
 - Recipes that lack the same answers form a group, and the group with the most recipes for each answer is asked about first. Ties go to the group that needs fewer answers, then the commoner question, then the older. This is greedy, so it may miss the best set of questions, and it can't foresee a measure behind an unknown name.
@@ -34,6 +39,6 @@
 - An ingredient that editors added keeps one spelling. A correction can change its width, case or kana only while no other answer or question names it.
 - A recipe that's sent again under its id replaces the earlier one, and is reissued only if it changed. If it now has an unknown line, it's withdrawn and parked.
 - Fields of a recipe that the program has no use for are ignored.
-- The inbox ignores folders, symbolic links, and names that begin with a dot or end in ~. Its files are taken oldest first. One that has another name elsewhere is copied, so its sender may use it again once it has left the inbox and been logged as accepted.
+- The inbox ignores folders, symbolic links, and names that begin with a dot or end in ~. Its files are taken oldest first. A hard link is copied, so its sender may rewrite the original once the file is logged as accepted.
 - A file that the worker may not read is moved to rejected/, with .1, .2 and so on after its name.
 - The worker exits with 1 if the disk fails, and its next run carries on from there. It also exits with 1 if it finds the desk or an issued notice damaged.

@@ -34,8 +34,8 @@ Each follows `ingredients FOLDER`. The editors' commands work even while the wor
 REPLY is `--is NAME` for a known ingredient, `--new NAME` for one that the dictionary lacks, `--grams GRAMS` for a measure, or `--unmeasurable`.
 
 ## The folder
-- **dictionary.json** is yours to supply, as in [demo/dictionary.json](demo/dictionary.json). Restart the worker after you change it.
-- **inbox/** takes UTF-8 files with a recipe on each line, as in [demo/recipes.jsonl](demo/recipes.jsonl). It's safest to write one under a name that begins with a dot, and then rename it. Lines that can't be read are reported in **rejected/**.
+- **dictionary.json** is yours to supply, as in [demo/dictionary.json](demo/dictionary.json). Restart the worker after you change it. When you add an ingredient that editors brought in, keep their spelling as its `name`, or its measures are asked again.
+- **inbox/** takes UTF-8 files with a recipe on each line, as in [demo/recipes.jsonl](demo/recipes.jsonl). It's safest to write one under a name that begins with a dot, and then rename it. A sender that runs as another user or on another machine has to, since the worker may not see that its file is still open. Lines that can't be read are reported in **rejected/**.
 - **outbox/** gets numbered `.jsonl` files of notices. Read them in order, and remove them if you like. After a crash the last may come again, unchanged.
 - **state/** is the program's own record. Back it up, and don't edit it.
 
@@ -52,26 +52,29 @@ The worker keeps every recipe in memory, and rereads state/ when it starts. 200,
 - The desk never has one question open twice, or open after it's answered, and never uses a number twice.
 - Only the editor who holds a question's number can answer or skip it. The desk accepts that editor's answer if it's of the right kind, and files it under that question alone.
 - Only a correction changes an answer. The desk accepts one that names an answer and is of the right kind. That answer then has the new ruling, in a new version if it differs, and no other changes. A refused answer, skip or correction changes nothing.
-- Taking questions back removes exactly the overdue ones, and the time that the desk gives for the next check is never after a deadline.
+- An editor can be asked a question exactly when they're on duty, haven't passed on it, and it's neither open nor answered.
+- Taking questions back for time removes exactly the overdue ones, and the time that the desk gives for the next check is never after a deadline.
 
-These are about the desk in memory. Reading an editor's command line, saving the desk, the lock that makes commands take turns, and the worker's waking on time are only tested. A saved desk that has a question or a number twice is refused, which is checked each time it's read.
+These are about the desk in memory, where two questions are the same only if they're spelled the same. Keeping an ingredient to one spelling, reading an editor's command line, saving the desk, the lock that makes commands take turns, and the worker's waking on time are only tested. A saved desk that has a question or a number twice is refused, which is checked each time it's read.
 
 **Recipes and notices**
 - Every line of every recipe in the worker's memory agrees with the answers that it has read. A line is unmeasurable only if the dictionary or an editor said so.
 - A recipe's latest notice releases it exactly when all of its lines are weighed or unmeasurable. It then has every line as it now stands, and lists exactly the answers that they used, which are those that they couldn't be resolved without.
+- The questions that count as needed are exactly those that some recipe's line waits for, and dropping the others from the desk keeps every needed one open.
 - When the worker reads corrections, each released recipe that used a corrected answer gets one notice, and no other released recipe gets any. This holds for answers that the desk's own operations led to, so not if someone puts back an older desk.json.
 - Each notice that's queued was true of its recipe at that moment, has the next revision, and differs from the one before. The outbox is handed just the queued notices, and all that are taken from the queue. It delivers a batch only after saving it.
 
-Only tested are that the worker reads each change to the desk, that it writes the notices it's handed correctly as JSON, and that a restart rebuilds the same recipes and latest notices from state/, and so reissues nothing needlessly. The proofs about lines cover the runs in which reading a line doesn't panic.
+Only tested are that the worker reads each change to the desk, that it drops unneeded questions in each round, that it writes the notices it's handed correctly as JSON, and that a restart rebuilds the same recipes and latest notices from state/, and so reissues nothing needlessly. The proofs about lines cover the runs in which reading a line doesn't panic.
 
 **Weights**
-- A weight is the line's count times what its measure weighs by the dictionary or an editor, rounded once to 0.01 g, and working it out can't overflow. Dividing out a proper fraction gives the nearest millionth.
+- A weight is the line's count times what its measure weighs by the dictionary or an editor, rounded once to 0.01 g, and working it out can't overflow. Dividing out a proper fraction of whole numbers gives the nearest millionth.
 
 Finding a line's ingredient, count and measure in what the cook wrote, the sizes of spoons and cups, and reading the dictionary are only tested.
 
 ## What's only tested
 Besides the above:
 - **The choice of questions** is compared with a plain model of the greedy rule, for recipes that lack up to four answers and editors who answer, skip, come and go. Where groups share no question, it's also compared with every other choice.
-- **Amounts and weights** are compared with exact arithmetic, for drawn numbers in each written form and unit, and drawn dictionaries.
+- **Amounts and weights** are compared with exact arithmetic, for drawn numbers in each written form and unit, and drawn dictionaries. Every short run of digits and marks is tried, to see that no other form gets a value. Sizes, and notes that change a weight, are tested from a list.
+- **The inbox** is sent drawn sound, faulty, unreadable and hard-linked files, and has to keep each one.
 - **The whole program** is compared with a model of its notices, through drawn days of answers, late answers, corrections, kills and power cuts.
 - **Recovery** is simulated with kills, power cuts and disk failures partway through the work. The built program is also run on 20,000 recipes, with three editors at once and a kill.
