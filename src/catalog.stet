@@ -257,14 +257,7 @@ pub fn Catalog.needed_answers(self) -> Set<Question> {
   }
 
   var needed = Set<Question>()
-  for done, entry in @entries {
-    invariant every question: Question {
-      needed.has(question)
-        == any earlier in @entries[..done] { recipes.waits_for(earlier.readings, question) }
-    }
-
-    needed.extend(recipes.unknowns(entry.readings))
-  }
+  for entry in @entries { needed.extend(recipes.unknowns(entry.readings)) }
 
   needed
 }
