@@ -1,16 +1,9 @@
 # Notes
 
 ## Open questions
-- **What if a correction leaves a released recipe unresolved?** Correcting a name can lead to a measure that nobody has weighed. The recipe can't be reissued yet, and its old weights are known to be wrong. So a notice withdraws it, and it's parked, and released again once it's resolved.
-- **Do "the questions that would release the most" count one at a time, or together?** Together: two questions that hold up ten recipes go before one that holds up four. A question that holds up few recipes can wait for as long as better ones keep arriving.
-- **Should a recipe that lacks only one of two answers count toward the pair?** Today it doesn't. If three recipes lack only A, three only B, four both, and four only C, then C is asked first, though A and B together would release ten. Counting them would choose better here, and take longer on a large backlog. On made-up backlogs it released about as many where unknowns are unrelated, and up to 6% more where they come in clusters.
 - **Should an ingredient's measures follow it when the dictionary renames it?** Today they're filed by its standard name. So if that changes, even from けーる to ケール, recipes that used an editor's weight are withdrawn, and the measure is asked again. Carrying them over needs a new layout for the saved desk.
 - **Should a lost or older desk.json stop the worker?** Today it's taken as it is. Recipes are withdrawn or reissued to match it, and question numbers and versions are used again. The worker could refuse a desk that's behind the issued notices, but then one couldn't be restored by itself.
-- **Should only listed units be multiplied out?** Today any word beside a number is a unit, apart from the sizes below, so a size in other words gets a wrong weight once its question is answered. With a list, each amount in an unlisted unit would be a question of its own.
 - **Should more spellings count as the same?** Today the editors ａｋｉ and aki are two people, so `off ａｋｉ` succeeds and leaves aki on duty. 1ビン and 1びん are two questions. Joining either changes the meaning of what's already saved.
-- **Is (L)卵 a size or a group?** Today any single letter in brackets before a name is a group mark, so it weighs as 卵. S, M and L could be kept, at the cost of more questions.
-- **Who may mark a line unmeasurable?** An editor, or the dictionary, for amounts such as 適量. The program never does so by itself, even for a blank amount.
-- **Who may correct an answer?** Any editor, on duty or not. Names are taken on trust, so the folder's permissions are the only access control.
 
 ## Rules that always hold
 1. The same question is never open with two editors at once.
@@ -21,20 +14,25 @@
 6. A crash loses no recipe and no confirmed answer, and never gives one revision two meanings.
 
 ## Other rules
-- Names match whatever their width, case, spaces, kana or group marks (★, 【A】). A note in brackets makes another name, since dried and fresh don't weigh the same.
+- Names match whatever their width, case, spaces, kana or group marks (★, 【A】). Any single letter in brackets before a name is a group mark, so (L)卵 weighs as 卵. Any other note in brackets makes another name, since dried and fresh don't weigh the same.
 - A range counts as its middle, and a weight in brackets, as in 2パック(400g), is the whole line's. If there's a second bracket, or the note multiplies the weight, adds to it or says "each", as in 100g(×2) or 2枚各(100g), an editor is asked.
 - An amount that isn't plainly one number and a unit is asked about as a whole phrase. So are a bare number and a count above a million. 大1 isn't taken for 大さじ1.
 - A number in an unusual form is asked about as a whole phrase too: 1.1/2, 0,500, 半 after anything but a whole number, and any amount with a mark such as ① or ³.
-- So is a number that gives a size and not a count, as in 5cm角, 直径18cm, 6枚切り or 4号缶. A plain length, such as 10cm, is a count.
+- So is a number that gives a size and not a count, as in 5cm角, 直径18cm, 6枚切り or 4号缶. A plain length, such as 10cm, is a count. Apart from the listed sizes, any word beside a number is a unit.
+- Only an editor, or the dictionary for amounts such as 適量, marks a line unmeasurable. The program never does so by itself, even for a blank amount.
 - A count is kept to six decimal places, so a third is 0.333333. A range has to rise, and neither end may be above a million.
 - 小さじ is 5 ml, 大さじ 15, 合 180 and カップ 200. A volume that the dictionary doesn't list for an ingredient is scaled from the first one that it does. If there's none, editors are asked about 大さじ1, which then covers them all.
 - Weights are rounded to 0.01 g, with a half going up, and one of a measure weighs from 0.01 g to a tonne.
 - The dictionary comes before an editor's answer, and an ingredient's own measure before the `unmeasurable` list. A new dictionary reissues the recipes that it changes. One that gives a spelling two meanings is refused.
+- Questions count together: two that hold up ten recipes go before one that holds up four. A question that holds up few recipes can wait for as long as better ones keep arriving.
 - Recipes that lack the same answers form a group, and the group with the most recipes for each answer is asked about first. Ties go to the group that needs fewer answers, then the commoner question, then the older. This is greedy, so it may miss the best set of questions, and it can't foresee a measure behind an unknown name.
+- Recipes that lack only one of two answers don't count toward the pair. If three lack only A, three only B, four both, and four only C, then C is asked first.
 - An editor's name matches whatever its case, but not its width: Aki is aki, and ａｋｉ is someone else.
 - A question goes to the least busy editor, and stays there even if a better one arrives. It's taken back at once if no recipe waits for it any more. It has a new number each time it's asked.
 - An editor who skipped a question or let it lapse doesn't get it again until everyone on duty has passed on it and another timeout has gone by. Going off duty frees questions at once.
 - Deadlines follow the system's date, and outlast a restart. An overdue question can be answered until the worker takes it back.
+- Any editor may correct an answer, on duty or not. Names are taken on trust, so the folder's permissions are the only access control.
+- If a correction leaves a released recipe unresolved, a notice withdraws it. It's parked, and released again once it's resolved.
 - A correction that changes nothing reissues nothing. Any other reissues each released recipe that used the answer, even if its weights come out the same.
 - An ingredient that editors added keeps one spelling. A correction can change its width, case or kana only while no other answer or question names it.
 - A recipe that's sent again under its id replaces the earlier one, and is reissued only if it changed. If it now has an unknown line, it's withdrawn and parked.

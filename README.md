@@ -45,6 +45,8 @@ A notice replaces the lower revisions of its recipe, and `"recipe":null` withdra
 {"id":"2","revision":2,"recipe":{"title":"しめじのソテー","ingredients":[{"status":"weighed","name":"シメジ","amount":"1/2パック","ingredient":"しめじ","grams":45.00},{"status":"unmeasurable","name":"塩","amount":"適量","ingredient":"塩"}],"answers":[{"question":1,"version":2}]}}
 ```
 
+Any word beside a number is taken for a unit, apart from a list of sizes such as 5cm角 and 6枚切り. So a size or a note in other words can get a wrong weight: 18cm型 counts as eighteen of 1cm型, and 100g(2倍) weighs 100 g.
+
 The worker keeps every recipe in memory, and rereads state/ when it starts. 200,000 recipes of about ten lines take 750 MB, and 3 seconds to start.
 
 ## What's proved

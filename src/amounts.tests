@@ -44,6 +44,11 @@ test "a word that changes the size makes another measure" {
   expect reading("各100g") == "100 x 各1g"
 }
 
+test "a size or a note in words that aren't listed is read like any other, as README.md warns" {
+  expect reading("18cm型") == "18 x 1cm型"
+  expect reading("100g(2倍)") == "100 x 1g"
+}
+
 test "anything doubtful stays whole, for an editor to weigh" {
   written = each(
     "",

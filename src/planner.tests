@@ -117,7 +117,7 @@ test "where groups share no question, none of as many questions would release mo
   expect released_by(asked, words) == words.size
 }
 
-// NOTES.md raises this as an open question: a and b together would release ten recipes.
+// NOTES.md has this rule, though a and b together would release ten recipes.
 test "recipes that lack only part of a group's answers don't count toward it" {
   expect order("a a a b b b ab ab ab ab c c c c") == "c a b"
 }

@@ -4,6 +4,7 @@ test "width, kana, spaces and group marks don't make a new name" {
   expect key(written) == "たまねぎ"
 }
 
+expect key("(L)卵") == "卵"
 expect key("ＥＶオイル") == key("evおいる")
 
 test "what may be another ingredient keeps its own key" {
