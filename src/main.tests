@@ -1,4 +1,5 @@
 // These tests run the real main on a simulated machine.
+import json
 import sim
 import tasks
 import server/scenarios {
@@ -6,6 +7,7 @@ import server/scenarios {
   run_command, start_command, wait, write_file,
 }
 import ./day { outbox_notices }
+import ./model { summary }
 import ./samples { dictionary_json, submission }
 
 fn with_site(scene: fn()) {
@@ -26,6 +28,33 @@ fn stop(process: HostProcess) {
 fn submit(lines: Str) {
   write_file("site/inbox/new.jsonl", lines)
   wait(2s)
+}
+
+// These write a folder's state as the first release of the program saved it.
+fn write_desk(on_duty: [Text] = ["aki"], open: [Text] = [], answers: [Text] = []) {
+  write_file(
+    "site/state/desk.json",
+    "\{\"on_duty\":{json.encode(copy on_duty)},\"open\":[{open.join(",")}],"
+      + "\"answers\":[{answers.join(",")}],\"passes\":[],\"last_number\":{open.size + answers.size}}",
+  )
+}
+
+fn saved_weight(
+  number: Int,
+  ingredient: Str,
+  measure: Str,
+  grams: Int,
+  editor: Str = "aki",
+) -> Text {
+  "[\{\"measure\":[\"{ingredient}\",\"{measure}\"]},"
+    + "\{\"number\":{number},\"version\":1,\"ruling\":\{\"grams\":{grams}},\"editor\":\"{editor}\"}]"
+}
+
+// Each line is a recipe of its own, and their ids count from 1.
+fn write_accepted(lines: [(Str, Str)]) {
+  var batch = ""
+  for at, (name, amount) in lines { batch.add(submission("{at + 1}", name, amount)) }
+  write_file("site/state/accepted/00000001.jsonl", batch)
 }
 
 // Returns each notice in the outbox as its id and revision, and the weight of its first line.
@@ -283,6 +312,46 @@ test "a dictionary that respells an ingredient doesn't put its question to two e
     expect (command("questions aki") + command("questions ben")).lines()
       == ["2. How many grams is シメジ 「1パック」? In a: しめじ 1パック (10 min left)"]
     stop(process)
+  })
+}
+
+test "a renamed ingredient keeps its weights, and a correction still reaches them" with scenarios {
+  with_site(() => {
+    write_file("site/dictionary.json", `{"ingredients":[{"name":"しめじ"}]}`)
+    var process = start_worker()
+    submit(submission("a", "しめじ", "2パック"))
+    for words in ["on aki", "answer aki 1 --grams 100"] { _ = command(words) }
+    stop(process)
+
+    write_file(
+      "site/dictionary.json",
+      `{"ingredients":[{"name":"ぶなしめじ","spellings":["しめじ"]}]}`,
+    )
+    process = start_worker()
+    expect command("questions aki") == ""
+    _ = command("correct aki 1 --grams 90")
+    expect outbox_notices().map(notice => summary(notice)) == [
+      `a1 ["しめじ=200"] [(1, 1)]`,
+      `a2 ["ぶなしめじ=200"] [(1, 1)]`,
+      `a3 ["ぶなしめじ=180"] [(1, 2)]`,
+    ]
+    stop(process)
+  })
+}
+
+test "nothing waits for a measure that was weighed under an earlier name" with scenarios {
+  with_site(() => {
+    write_file(
+      "site/dictionary.json",
+      `{"ingredients":[{"name":"ぶなしめじ","spellings":["しめじ"]},{"name":"ケール"}]}`,
+    )
+    write_desk(answers: [
+      saved_weight(1, "しめじ", "1パック", 100),
+      `[{"name":"けーる"},{"number":2,"version":1,"ruling":{"ingredient":"けーる"},"editor":"aki"}]`,
+      saved_weight(3, "けーる", "1枚", 30),
+    ])
+    write_accepted([("しめじ", "2パック"), ("しめじ", "1袋"), ("けーる", "2枚")])
+    expect command("waiting") == "2: ぶなしめじ 「1袋」\n"
   })
 }
 
