@@ -8,6 +8,7 @@ import server/scenarios {
 }
 import ./day { outbox_notices }
 import ./model { summary }
+import ./renames
 import ./samples { dictionary_json, submission }
 
 fn with_site(scene: fn()) {
@@ -493,4 +494,11 @@ test "through a day of answers, corrections and outages, the outbox has just wha
 test "a day of many lapses" with scenarios {
   lapses = List.filled(7, day.Event.lapse)
   with_site(() => day.check_day(lapses + [day.Event.send(:a, :shimeji, none)] + lapses[..4]))
+}
+
+test "whatever the dictionary calls an ingredient, its weights reach its recipes" (
+  events: renames.Events,
+) with scenarios {
+  set_time_limit(120s)
+  with_site(() => renames.check_renames(events))
 }
