@@ -1,7 +1,6 @@
 # Notes
 
 ## Open questions
-- **Should an ingredient's measures follow it when the dictionary renames it?** Today they're filed by its standard name. So if that changes, even from けーる to ケール, recipes that used an editor's weight are withdrawn, and the measure is asked again. Carrying them over needs a new layout for the saved desk.
 - **Should a lost or older desk.json stop the worker?** Today it's taken as it is. Recipes are withdrawn or reissued to match it, and question numbers and versions are used again. The worker could refuse a desk that's behind the issued notices, but then one couldn't be restored by itself.
 - **Should more spellings count as the same?** Today the editors ａｋｉ and aki are two people, so `off ａｋｉ` succeeds and leaves aki on duty. 1ビン and 1びん are two questions. Joining either changes the meaning of what's already saved.
 
@@ -9,7 +8,7 @@
 1. The same question is never open with two editors at once.
 2. A recipe is released only when every line is resolved or explicitly marked unmeasurable.
 3. Correcting an answer reissues exactly the recipes that used it.
-4. An answer reaches every recipe that waits for it, and its question isn't asked again, unless the dictionary renames the ingredient.
+4. An answer reaches every recipe that waits for it, and its question isn't asked again.
 5. A question that's left unanswered is taken back, and a late answer can't overwrite anyone's.
 6. A crash loses no recipe and no confirmed answer, and never gives one revision two meanings.
 
@@ -24,6 +23,8 @@
 - 小さじ is 5 ml, 大さじ 15, 合 180 and カップ 200. A volume that the dictionary doesn't list for an ingredient is scaled from the first one that it does. If there's none, editors are asked about 大さじ1, which then covers them all.
 - Weights are rounded to 0.01 g, with a half going up, and one of a measure weighs from 0.01 g to a tonne.
 - The dictionary comes before an editor's answer, and an ingredient's own measure before the `unmeasurable` list. A new dictionary reissues the recipes that it changes. One that gives a spelling two meanings is refused.
+- An answer about a measure belongs to whichever ingredient the name it was given under now means, by the dictionary's names and spellings. That includes an ingredient that editors added. A question that's open when its ingredient is renamed can be answered until the worker starts, and is then asked again under the new name.
+- If several answers cover one question, the one with the lowest number counts, and recipes that used another are reissued with it. A replaced answer can be corrected, which reissues nothing. It counts again if the dictionary splits its ingredient off.
 - Questions count together: two that hold up ten recipes go before one that holds up four. A question that holds up few recipes can wait for as long as better ones keep arriving.
 - Recipes that lack the same answers form a group, and the group with the most recipes for each answer is asked about first. Ties go to the group that needs fewer answers, then the commoner question, then the older. This is greedy, so it may miss the best set of questions, and it can't foresee a measure behind an unknown name.
 - Recipes that lack only one of two answers don't count toward the pair. If three lack only A, three only B, four both, and four only C, then C is asked first.

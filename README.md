@@ -33,8 +33,10 @@ Each follows `ingredients FOLDER`. The editors' commands work even while the wor
 
 REPLY is `--is NAME` for a known ingredient, `--new NAME` for one that the dictionary lacks, `--grams GRAMS` for a measure, or `--unmeasurable`.
 
+`answers` lists each answer as it was given. If several have come to cover one question, the lowest number counts, and the others' lines end with `(replaced by N)`.
+
 ## The folder
-- **dictionary.json** is yours to supply, as in [demo/dictionary.json](demo/dictionary.json). Restart the worker after you change it. When you add an ingredient that editors brought in, keep their spelling as its `name`, or its measures are asked again.
+- **dictionary.json** is yours to supply, as in [demo/dictionary.json](demo/dictionary.json). Restart the worker after you change it. When you rename an ingredient, or add one that editors brought in, keep the earlier name among its `spellings`, and the editors' weights will follow it.
 - **inbox/** takes UTF-8 files with a recipe on each line, as in [demo/recipes.jsonl](demo/recipes.jsonl). It's safest to write one under a name that begins with a dot, and then rename it. A sender that runs as another user or on another machine has to, since the worker may not see that its file is still open. Lines that can't be read are reported in **rejected/**.
 - **outbox/** gets numbered `.jsonl` files of notices. Read them in order, and remove them if you like. After a crash the last may come again, unchanged.
 - **state/** is the program's own record. Back it up, and don't edit it.

@@ -68,6 +68,12 @@ fn parse_measure(written: Str) -> Text {
 // `key` comes from `spelling.key`.
 pub fn Dictionary.standard_name(self, key: Str) -> Text? { @names_by_key.get(key) }
 
+// Returns what an ingredient that was named earlier is called now. One that editors added keeps its
+// name until the dictionary lists it.
+pub fn Dictionary.current_name(self, name: Str) -> Text {
+  @standard_name(spelling.key(name)) else name
+}
+
 pub fn Dictionary.is_unmeasurable(self, measure: Str) -> Bool { @unmeasurable.has(measure) }
 
 pub fn Dictionary.grams(self, ingredient: Str, measure: Str) -> Grams? {

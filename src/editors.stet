@@ -7,7 +7,7 @@ import ./desk { Desk }
 import ./desk_file
 import ./dictionary { Dictionary, Grams }
 import ./inbox
-import ./questions { Answers, Question, Ruling }
+import ./questions { Answers, Question, Ruling, in_force }
 import ./recipes
 import ./spelling
 import ./weighing { read_line }
@@ -123,24 +123,28 @@ pub fn list_questions(workspace: Workspace, editor: Str) {
 }
 
 pub fn list_answers(workspace: Workspace) {
-  for question, given in desk_file.load(workspace).answers {
+  answers = desk_file.load(workspace).answers
+  counted = in_force(answers, workspace.dictionary)
+  for question, given in answers {
     ruling = match given.ruling {
       :ingredient(name) => name
       :grams(grams) => "{grams.text().without_trailing_zeros()} g"
       :unmeasurable => "unmeasurable"
     }
 
-    print(
-      "{given.number}. {subject(question)} = {ruling} ({given.editor}, version {given.version})"
-    )
+    source = "({given.editor}, version {given.version})"
+    winner = counted[question.current(workspace.dictionary)].number
+    note = if winner == given.number { "" } else { " (replaced by {winner})" }
+    print("{given.number}. {subject(question)} = {ruling} {source}{note}")
   }
 }
 
 pub fn list_waiting(workspace: Workspace) {
   desk = desk_file.load(workspace)
-  holders = Map.of(desk.open, held => (held.question, held.editor))
+  answers = in_force(desk.answers, workspace.dictionary)
+  holders = Map.of(desk.open, held => (held.question.current(workspace.dictionary), held.editor))
   for recipe in inbox.accepted_recipes(workspace) {
-    readings = recipe.ingredients.map(line => read_line(line, workspace.dictionary, desk.answers))
+    readings = recipe.ingredients.map(line => read_line(line, workspace.dictionary, answers))
     needs = recipes.unknowns(readings).map(question => {
       editor = holders.get(question) else return subject(question)
       "{subject(question)} (with {editor})"

@@ -356,6 +356,29 @@ test "nothing waits for a measure that was weighed under an earlier name" with s
   })
 }
 
+test "of two answers to one question the lower number counts, even if it was given later"
+    with scenarios {
+  with_site(() => {
+    write_file("site/dictionary.json", `{"ingredients":[{"name":"しめじ"},{"name":"ぶなしめじ"}]}`)
+    write_desk(answers: [
+      saved_weight(2, "ぶなしめじ", "1袋", 90),
+      saved_weight(1, "しめじ", "1袋", 100),
+    ])
+    write_accepted([("しめじ", "1袋"), ("ぶなしめじ", "2袋")])
+    stop(start_worker())
+
+    write_file("site/dictionary.json", dictionary_json)
+    process = start_worker()
+    _ = command("correct aki 2 --grams 80")
+    expect delivered() == ["11 100", "21 180", "22 200"]
+    expect command("answers").lines() == [
+      "2. ぶなしめじ 「1袋」 = 80 g (aki, version 2) (replaced by 1)",
+      "1. しめじ 「1袋」 = 100 g (aki, version 1)",
+    ]
+    stop(process)
+  })
+}
+
 test "a damaged record stops the worker, before it can reuse a number or a revision"
     with scenarios {
   with_site(() => {

@@ -1,5 +1,5 @@
 // What editors are asked, and what they may answer.
-import ./dictionary { Grams }
+import ./dictionary { Dictionary, Grams }
 
 pub type Question =
   | name(key: Text)                           // Which ingredient is this?
@@ -11,6 +11,25 @@ pub type Ruling = ingredient(Text) | grams(Grams) | unmeasurable
 pub data Answer { number: Int, version: Int, ruling: Ruling, editor: Text }
 
 pub type Answers = Map<Question, Answer>
+
+// Returns a saved question as a line would raise it now.
+pub fn Question.current(self, dictionary: Dictionary) -> Question {
+  :measure(ingredient, measure) = self else return self
+  :measure(dictionary.current_name(ingredient), measure)
+}
+
+// The desk keeps each answer as it was given. This files them under the questions that lines raise
+// now. Where several cover one, the lowest number counts.
+pub fn in_force(given: Answers, dictionary: Dictionary) -> Answers {
+  var counted: Answers = Map()
+  for asked, answer in given {
+    question = asked.current(dictionary)
+    if counted.get(question) is some(rival) and rival.number < answer.number { continue }
+    counted[question] = answer
+  }
+
+  counted
+}
 
 // Counting never gets near the end of an Int, so a saved number, version or revision that has is
 // damaged, and would overflow.

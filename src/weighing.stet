@@ -1,5 +1,6 @@
 // Turns one line of a recipe into a standard ingredient and a weight, or else into a question.
-// The dictionary is tried first, and the editors' answers only where it's silent.
+// The dictionary is tried first, and the editors' answers only where it's silent. `answers` are
+// always those from `questions.in_force`.
 import json { Json }
 import ./amounts { Amount, Count, Multiple }
 import ./dictionary { Dictionary, Grams, Weight }
@@ -127,9 +128,7 @@ fn resolve(line: Line, dictionary: Dictionary, answers: Answers) -> Reading {
   answer = answers.get(question) else return unanswered(question)
   match answer.ruling {
     :ingredient(named) => {
-      // The dictionary may have gained a standard name for it since the editor answered.
-      ingredient = dictionary.standard_name(spelling.key(named)) else named
-      reading = weigh(line, ingredient, dictionary, answers)
+      reading = weigh(line, dictionary.current_name(named), dictionary, answers)
       Reading { outcome: reading.outcome, consulted: [question] + reading.consulted }
     }
     :unmeasurable => Reading { outcome: line.unmeasurable(none), consulted: [question] }

@@ -6,9 +6,11 @@ import tasks
 import ./catalog { Catalog }
 import ./desk { Desk }
 import ./desk_file
+import ./dictionary { Dictionary }
 import ./inbox { Inbox }
 import ./outbox { Outbox }
 import ./planner
+import ./questions { in_force }
 import ./workspace { Place, Workspace }
 
 const poll_interval = 250ms
@@ -60,7 +62,7 @@ pub fn run(workspace: Workspace, settings: Settings) {
 // Whatever now differs from its last notice is queued, which catches up on any work that was cut
 // short, and on changes to the dictionary.
 fn restore(workspace: Workspace) -> Catalog {
-  answers = desk_file.load(workspace).answers
+  answers = in_force(desk_file.load(workspace).answers, workspace.dictionary)
   var catalog = Catalog(workspace.dictionary, answers, outbox.issued_notices(workspace))
   for recipe in take inbox.accepted_recipes(workspace) { catalog.submit(recipe) }
   catalog
@@ -90,7 +92,7 @@ fn run_desk(workspace: Workspace, settings: Settings) {
         or desk_file.contents(workspace) != seen {
       seen = desk_file.update(workspace, (edit desk) => {
         now = Clock.now()
-        hold_round(edit desk, settings, now)
+        hold_round(edit desk, workspace.dictionary, settings, now)
         submissions = Recipes.submission_count()
         timer = desk.next_timer(now, settings.timeout)
       })
@@ -99,8 +101,8 @@ fn run_desk(workspace: Workspace, settings: Settings) {
 }
 
 // Nothing here waits, so no other task changes the catalog meanwhile.
-fn hold_round(edit desk: Desk, settings: Settings, now: Moment) {
-  Recipes.learn(desk.answers)
+fn hold_round(edit desk: Desk, dictionary: Dictionary, settings: Settings, now: Moment) {
+  Recipes.learn(in_force(desk.answers, dictionary))
   desk.drop_unneeded(Recipes.needed_answers())
   desk.take_back(now)
   desk.forget_passes(now, settings.timeout)
