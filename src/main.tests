@@ -4,7 +4,7 @@ import sim
 import tasks
 import server/scenarios {
   CommandResult, HostProcess, check_all_or_nothing, check_concurrent, power_loss, read_file,
-  run_command, start_command, wait, write_file,
+  remove_file, run_command, start_command, wait, write_file,
 }
 import ./day { outbox_notices }
 import ./model { summary }
@@ -397,6 +397,35 @@ test "a damaged record stops the worker, before it can reuse a number or a revis
     write_file("site/state/{name}", saved.replace(right, wrong))
     outcome = run_command("site work")
     expect outcome.exit_code == 1 and outcome.stderr.contains("state/{name} is damaged")
+  })
+}
+
+// Recipe a goes out at 2,000 g and is corrected to 200 g. Returns the desk from between the two.
+fn correct_a_slip() -> Text {
+  submit(submission("a", "しめじ", "2パック"))
+  for words in ["on aki", "answer aki 1 --grams 1000"] { _ = command(words) }
+  earlier = read_file("site/state/desk.json") else panic("the answer is saved")
+  _ = command("correct aki 1 --grams 100")
+  earlier
+}
+
+test "an older desk, or none, stops the worker before it can undo a correction" with scenarios {
+  with_site(() => {
+    var process = start_worker()
+    earlier = correct_a_slip()
+    is_running = each(false, true)
+    if not is_running { stop(process) }
+
+    if each(false, true) {
+      remove_file("site/state/desk.json")
+    } else {
+      write_file("site/state/desk.json", earlier)
+    }
+
+    if not is_running { process = start_command("site work") }
+    wait(2s)
+    expect delivered() == ["a1 2000", "a2 200"]
+    expect process.wait_for_exit(5s) == 1 and process.stderr().contains("desk.json")
   })
 }
 
