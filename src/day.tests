@@ -1,7 +1,7 @@
 // Takes the whole program through a drawn day at work, and compares it with the model.
 import json
 import server/scenarios {
-  HostProcess, power_loss, read_file, run_command, start_command, wait, write_file,
+  HostProcess, power_loss, read_file, remove_file, run_command, start_command, wait, write_file,
 }
 import ./model { Choice, Decision, Dish, Item, Model, summary }
 import ./recipes { Notice }
@@ -157,7 +157,7 @@ fn Day.live(edit self, event: Event) {
   @check()
 }
 
-pub fn check_day(events: [Event]) {
+fn Day.begin() -> Day {
   var day = Day {}
   for editor in Editor.all { expect run_command("site on {editor.name}").exit_code == 0 }
   day.send(:a, [:shimeji, :egg])
@@ -165,6 +165,11 @@ pub fn check_day(events: [Event]) {
   day.send(:c, [:pork, :y])
   day.live(:restart(:signal))
   day.live(:reply(3, :first))
+  day
+}
+
+pub fn check_day(events: [Event]) {
+  var day = Day.begin()
   for event in events { day.live(event) }
 
   // Once the editors have answered all that they're asked, nothing is left waiting.
@@ -179,5 +184,59 @@ pub fn check_day(events: [Event]) {
   }
 
   expect day.model.parked_count() == 0 and run_command("site waiting").stdout == ""
+  day.stop(:signal)
+}
+
+// A copy of desk.json, or none for a lost one, and the version of each answer in it.
+data Backup { contents: Text?, versions: Map<Int, Int> }
+
+fn Day.backup(self) -> Backup {
+  Backup {
+    contents: read_file("site/state/desk.json"),
+    versions: Map.of(@model.decisions.values(), given => (given.number, given.version)),
+  }
+}
+
+fn Backup.put_back(self) {
+  if @contents is some(saved) {
+    write_file("site/state/desk.json", saved)
+  } else {
+    remove_file("site/state/desk.json")
+  }
+}
+
+fn Backup.is_behind_outbox(self) -> Bool {
+  latest = Map.of(outbox_notices(), notice => (notice.id, notice.recipe))
+  latest.any((_, recipe) => {
+    recipe is some(release)
+      and release.answers.any(cited => (@versions.get(cited.question) else 0) < cited.version)
+  })
+}
+
+// Puts back the desk from some point in the day, whether or not the worker is running by then.
+pub fn check_restore(events: [Event], pick: u8) {
+  var day = Day.begin()
+  var backups: List<Backup> = [Backup { contents: none, versions: Map() }, day.backup()]
+  opening: List<Event> = [:reply(0, :first), :reply(1, :first), :amend(0, :second)]
+  for event in opening + events {
+    day.live(event)
+    backups.push(day.backup())
+  }
+
+  backup = backups[Int(pick) % backups.size]
+  is_behind = backup.is_behind_outbox()
+  backup.put_back()
+  if day.worker is none { day.start() }
+  worker = day.worker else panic("it was just started")
+  expect worker.wait_for_exit(5s) == if is_behind { 1 } else { none }
+  if is_behind {
+    expect worker.stderr().contains("desk.json")
+    expect outbox_notices().map(notice => summary(notice)) == day.expected
+
+    // With the right desk back, the day goes on as if nothing had happened.
+    backups[backups.size - 1].put_back()
+    day.live(:restart(:signal))
+  }
+
   day.stop(:signal)
 }

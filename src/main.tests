@@ -543,6 +543,14 @@ test "through a day of answers, corrections and outages, the outbox has just wha
   with_site(() => day.check_day(events))
 }
 
+test "the worker stops for exactly the desks that are behind its notices" (
+  events: day.Events,
+  pick: u8,
+) with scenarios {
+  set_time_limit(120s)
+  with_site(() => day.check_restore(events, pick))
+}
+
 test "a day of many lapses" with scenarios {
   lapses = List.filled(7, day.Event.lapse)
   with_site(() => day.check_day(lapses + [day.Event.send(:a, :shimeji, none)] + lapses[..4]))
