@@ -1,7 +1,6 @@
 # Notes
 
 ## Open questions
-- **Should a lost or older desk.json stop the worker?** Today it's taken as it is. Recipes are withdrawn or reissued to match it, and question numbers and versions are used again. The worker could refuse a desk that's behind the issued notices, but then one couldn't be restored by itself.
 - **Should more spellings count as the same?** Today the editors ａｋｉ and aki are two people, so `off ａｋｉ` succeeds and leaves aki on duty. 1ビン and 1びん are two questions. Joining either changes the meaning of what's already saved.
 
 ## Rules that always hold
@@ -11,6 +10,7 @@
 4. An answer reaches every recipe that waits for it, and its question isn't asked again.
 5. A question that's left unanswered is taken back, and a late answer can't overwrite anyone's.
 6. A crash loses no recipe and no confirmed answer, and never gives one revision two meanings.
+7. Unless told to trust it, the worker issues nothing from a desk that's behind its notices.
 
 ## Other rules
 - Names match whatever their width, case, spaces, kana or group marks (★, 【A】). Any single letter in brackets before a name is a group mark, so (L)卵 weighs as 卵. Any other note in brackets makes another name, since dried and fresh don't weigh the same.
@@ -41,3 +41,4 @@
 - The inbox ignores folders, symbolic links, and names that begin with a dot or end in ~. Its files are taken oldest first. A hard link is copied, so its sender may rewrite the original once the file is logged as accepted.
 - A file that the worker may not read is moved to rejected/, with .1, .2 and so on after its name.
 - The worker exits with 1 if the disk fails, and its next run carries on from there. It also exits with 1 if it finds the desk or an issued notice damaged.
+- The desk is behind if any recipe's latest notice cites an answer that it lacks, or has only in a lower version. A missing desk.json has no answers. The editors' commands don't check this.

@@ -24,7 +24,7 @@ Each follows `ingredients FOLDER`. The editors' commands work even while the wor
 
 | Command | What it does |
 |-|-|
-| `work [--timeout 10m] [--per-editor 3]` | Runs the worker until a signal stops it |
+| `work [--timeout 10m] [--per-editor 3] [--trust-desk]` | Runs the worker until a signal stops it |
 | `on EDITOR`, `off EDITOR` | Goes on or off duty |
 | `questions EDITOR` | Lists that editor's open questions |
 | `answer EDITOR NUMBER REPLY`, `skip EDITOR NUMBER` | Answers one, or leaves it for someone else |
@@ -50,6 +50,13 @@ A notice replaces the lower revisions of its recipe, and `"recipe":null` withdra
 Any word beside a number is taken for a unit, apart from a list of sizes such as 5cm角 and 6枚切り. So a size or a note in other words can get a wrong weight: 18cm型 counts as eighteen of 1cm型, and 100g(2倍) weighs 100 g.
 
 The worker keeps every recipe in memory, and rereads state/ when it starts. 200,000 recipes of about ten lines take 750 MB, and 3 seconds to start.
+
+## If the desk is behind
+state/desk.json holds the editors' answers. If it's lost, or an older one is put back, a recipe's latest notice may cite an answer or a correction that it lacks. Then `work` exits with 1 and issues nothing from it, whether it's starting or already running. Have the editors stop too, since their new answers and corrections could hide the gap. Then do one of these:
+- Put back a newer desk.json, and start the worker as usual.
+- If there's none, start it once with `work --trust-desk`. Recipes are reissued or withdrawn to match that desk, and lost answers are asked for again. Lost corrections have to be made again, and the notices in state/issued/ show what they were. **Question numbers and versions may then be used again,** so one that a new notice cites may not mean what it did in an earlier one. Revisions still only go up.
+
+The option covers only the desk that the worker starts with. A lost answer or correction that no latest notice cites goes unnoticed.
 
 ## What's proved
 **Questions and answers**

@@ -240,6 +240,12 @@ pub fn Catalog.take_notices(edit self) -> List<Notice> {
   replace(edit @history.outgoing, [])
 }
 
+// Returns the recipes whose latest notice, sent or queued, is ahead of a desk's answers. An old
+// notice whose recipe isn't on record is left out, since trusting a desk can't reissue it.
+pub fn Catalog.ahead_of(self, given: Answers) -> List<Text> {
+  recipes.ahead_of(@history.latest, given).filter(id => @positions.has(id))
+}
+
 pub data Waiting { id: Text, questions: List<Question> }
 
 // Returns the parked recipes, oldest first.

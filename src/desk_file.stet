@@ -12,10 +12,12 @@ pub fn contents(workspace: Workspace) -> List<u8>? {
   io.read(path(workspace)) catch io.Error { reason: :missing, .. } { return none }
 }
 
-pub fn load(workspace: Workspace) -> Desk {
+pub fn load(workspace: Workspace) -> Desk { decode(workspace, contents(workspace)) }
+
+fn decode(workspace: Workspace, found: List<u8>?) -> Desk {
   claim before json.decode_saved(_) { io.sync_parent returned _ }
 
-  saved = contents(workspace) else return Desk()
+  saved = found else return Desk()
 
   // Its writer may not have synced it, and nobody should act on what a power failure could undo.
   io.sync_parent(path(workspace))
@@ -30,12 +32,16 @@ pub fn load(workspace: Workspace) -> Desk {
   loaded
 }
 
-// Returns the desk's contents after the change.
+// Returns the contents of the desk that the change left. They aren't read again, or a file that was
+// put back meanwhile, without the lock, would pass for one that the caller has seen.
 pub fn update<E>(workspace: Workspace, change: fn(edit Desk) fails E) -> List<u8>? {
   _lock = io.lock(workspace.folder(:state))
-  before = load(workspace)
+  found = contents(workspace)
+  before = decode(workspace, found)
   var after = copy before
   change(edit after)
-  if after != before { io.save(path(workspace), json.encode(after)) }
-  contents(workspace)
+  if after == before { return found }
+  saved = json.encode(after).into_bytes()
+  io.save(path(workspace), saved)
+  saved
 }

@@ -429,6 +429,45 @@ test "an older desk, or none, stops the worker before it can undo a correction" 
   })
 }
 
+test "--trust-desk accepts the desk that the worker starts with, and no older one" with scenarios {
+  with_site(() => {
+    var process = start_worker()
+    earlier = correct_a_slip()
+    stop(process)
+
+    write_file("site/state/desk.json", earlier)
+    stop(start_worker("--trust-desk"))
+    stop(start_worker())
+    process = start_worker("--trust-desk")
+    _ = command("correct aki 1 --grams 90")
+    write_file("site/state/desk.json", earlier)
+    expect process.wait_for_exit(5s) == 1 and process.stderr().contains("desk.json")
+    expect delivered() == ["a1 2000", "a2 200", "a3 2000", "a4 180"]
+  })
+}
+
+test "a notice counts against the desk even if it's half delivered, or its recipe is lost"
+    with scenarios {
+  with_site(() => {
+    process = start_worker()
+    earlier = correct_a_slip()
+    stop(process)
+
+    write_file("site/state/desk.json", earlier)
+    if each(false, true) {
+      remove_file("site/state/accepted/00000001.jsonl")
+    } else {
+      batch = read_file("site/state/issued/00000002.jsonl") else panic("recipe a was reissued")
+      remove_file("site/state/issued/00000002.jsonl")
+      write_file("site/state/sending/00000002.jsonl", batch)
+    }
+
+    outcome = run_command("site work")
+    expect outcome.exit_code == 1 and outcome.stdout == "" and outcome.stderr.contains("desk.json")
+    stop(start_worker("--trust-desk"))
+  })
+}
+
 test "a notice that went out just before a crash keeps its revision, whatever is corrected next"
     with scenarios {
   with_site(() => {

@@ -20,6 +20,23 @@ pub spec fn Citation.is_of(self, answer: Answer) -> Bool {
   @question == answer.number and @version == answer.version
 }
 
+// Returns the ids of the recipes whose notices show that a desk is out of date. `given` is all of
+// its answers, since a notice may cite one that has been replaced.
+pub fn ahead_of(latest: Map<Text, Notice>, given: Answers) -> List<Text> {
+  versions = Map.of(given.values(), answer => (answer.number, answer.version))
+  var ids = List<Text>()
+  for id, notice in latest {
+    released = notice.recipe else continue
+    is_backed = released.answers.all(citation => {
+      versions.get(citation.question) is some(version) and version >= citation.version
+    })
+
+    if not is_backed { ids.push(id) }
+  }
+
+  ids
+}
+
 // The citations are those of the answers that the lines consulted, all of them and no others.
 pub spec fn cites_exactly(cited: [Citation], readings: [Reading], answers: Answers) -> Bool {
   (every reading in readings { cites_all(cited, reading.consulted, answers) })

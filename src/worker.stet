@@ -1,6 +1,7 @@
 // The worker. Its tasks run side by side and share only the catalog, which is rebuilt from the
 // workspace at each start. If one task fails, they all stop.
 import cli
+import error
 import io
 import tasks
 import ./catalog { Catalog }
@@ -11,6 +12,7 @@ import ./inbox { Inbox }
 import ./outbox { Outbox }
 import ./planner
 import ./questions { in_force }
+import ./recipes
 import ./workspace { Place, Workspace }
 
 const poll_interval = 250ms
@@ -18,6 +20,7 @@ const poll_interval = 250ms
 pub data Settings {
   timeout: Timeout = 10m,        // how long an editor may keep a question
   per_editor: planner.Load = 3,  // how many questions an editor has at once
+  trust_desk: Bool,              // start even if state/desk.json is behind the notices
 }
 
 pub Settings is cli.Cli
@@ -26,6 +29,7 @@ pub type Timeout = Duration where 1s <= it <= 8760h, "must be from a second to a
 shared port Recipes = Catalog {
   submit,
   submission_count,
+  ahead_of,
   learn,
   needed_answers,
   waiting,
@@ -36,7 +40,7 @@ shared port Recipes = Catalog {
 // Runs until it's canceled.
 pub fn run(workspace: Workspace, settings: Settings) {
   // The catalog is only rebuilt once what an earlier run left half done is finished and durable.
-  claim before restore(_) {
+  claim before restore(_, _) {
     Workspace.lock_for_worker returned _
       and io.sync_all returned _
       and inbox.recover returned _
@@ -49,7 +53,7 @@ pub fn run(workspace: Workspace, settings: Settings) {
   io.sync_all(Place.all.map(place => workspace.folder(place)))
   inbox.recover(workspace)
   outbox.recover(workspace)
-  with Recipes = restore(workspace) {
+  with Recipes = restore(workspace, settings) {
     Log.line("ready")
     _ = tasks.all(
       () => take_in(workspace),
@@ -61,11 +65,22 @@ pub fn run(workspace: Workspace, settings: Settings) {
 
 // Whatever now differs from its last notice is queued, which catches up on any work that was cut
 // short, and on changes to the dictionary.
-fn restore(workspace: Workspace) -> Catalog {
-  answers = in_force(desk_file.load(workspace).answers, workspace.dictionary)
-  var catalog = Catalog(workspace.dictionary, answers, outbox.issued_notices(workspace))
+fn restore(workspace: Workspace, settings: Settings) -> Catalog {
+  given = desk_file.load(workspace).answers
+  issued = outbox.issued_notices(workspace)
+  if not settings.trust_desk { refuse_if_behind(recipes.ahead_of(issued, given)) }
+
+  var catalog = Catalog(workspace.dictionary, in_force(given, workspace.dictionary), issued)
   for recipe in take inbox.accepted_recipes(workspace) { catalog.submit(recipe) }
   catalog
+}
+
+// `ahead` has the recipes whose latest notices are ahead of the desk.
+fn refuse_if_behind(ahead: [Text]) {
+  id = ahead.first() else return
+  fail error.other(
+    "state/desk.json is older than recipe {id}'s notice; restore a newer one, or use --trust-desk"
+  )
 }
 
 fn take_in(workspace: Workspace) {
@@ -102,6 +117,7 @@ fn run_desk(workspace: Workspace, settings: Settings) {
 
 // Nothing here waits, so no other task changes the catalog meanwhile.
 fn hold_round(edit desk: Desk, dictionary: Dictionary, settings: Settings, now: Moment) {
+  refuse_if_behind(Recipes.ahead_of(desk.answers))
   Recipes.learn(in_force(desk.answers, dictionary))
   desk.drop_unneeded(Recipes.needed_answers())
   desk.take_back(now)
