@@ -51,6 +51,12 @@ fn saved_weight(
     + "\{\"number\":{number},\"version\":1,\"ruling\":\{\"grams\":{grams}},\"editor\":\"{editor}\"}]"
 }
 
+// This question has been overdue for years.
+fn saved_question(number: Int, ingredient: Str, measure: Str, editor: Str) -> Text {
+  "\{\"number\":{number},\"question\":\{\"measure\":[\"{ingredient}\",\"{measure}\"]},"
+    + "\"wording\":\"{measure}?\",\"editor\":\"{editor}\",\"due\":\"2020-01-01T00:00:00Z\"}"
+}
+
 // Each line is a recipe of its own, and their ids count from 1.
 fn write_accepted(lines: [(Str, Str)]) {
   var batch = ""
@@ -376,6 +382,79 @@ test "of two answers to one question the lower number counts, even if it was giv
       "1. しめじ 「1袋」 = 100 g (aki, version 1)",
     ]
     stop(process)
+  })
+}
+
+test "one measure goes to one editor, whatever its kana" with scenarios {
+  with_site(() => {
+    process = start_worker()
+    for editor in ["aki", "ben"] { _ = command("on {editor}") }
+    submit(submission("a", "みそ", "1ビン") + submission("b", "みそ", "2びん"))
+    expect (command("questions aki") + command("questions ben")).lines()
+      == ["1. How many grams is 味噌 「1ビン」? In a: みそ 1ビン (10 min left)"]
+    expect command("waiting").lines()
+      == ["a: 味噌 「1ビン」 (with aki)", "b: 味噌 「1びん」 (with aki)"]
+
+    _ = command("answer aki 1 --grams 150")
+    expect delivered() == ["a1 150", "b1 300"]
+    expect command("answers") == "1. 味噌 「1ビン」 = 150 g (aki, version 1)\n"
+    stop(process)
+  })
+}
+
+test "the dictionary's measures and the editors' match a recipe's in either kana" with scenarios {
+  with_site(() => {
+    write_file(
+      "site/dictionary.json",
+      `{"unmeasurable":["てきりょう"],"ingredients":[{"name":"ジャム","grams":{"1びん":150}},{"name":"塩"}]}`,
+    )
+    write_desk(answers: [saved_weight(1, "塩", "ヒトツマミ", 1)])
+    write_accepted([("ジャム", "2ビン"), ("塩", "ひとつまみ"), ("塩", "テキリョウ"), ("塩", "1袋")])
+    expect command("waiting") == "4: 塩 「1袋」\n"
+  })
+}
+
+test "answers are listed as they were given, with the number that replaces each" with scenarios {
+  with_site(() => {
+    write_file(
+      "site/dictionary.json",
+      `{"ingredients":[{"name":"ぶなしめじ","spellings":["しめじ"]},{"name":"ジャム"}]}`,
+    )
+    write_desk(answers: [
+      saved_weight(1, "しめじ", "1パック", 100),
+      saved_weight(2, "ぶなしめじ", "1パック", 90, "ben"),
+      saved_weight(3, "ジャム", "1ビン", 150),
+      saved_weight(4, "ジャム", "1びん", 200, "ben"),
+      saved_weight(5, "ぶなしめじ", "1袋", 170),
+    ])
+    expect command("answers").lines() == [
+      "1. しめじ 「1パック」 = 100 g (aki, version 1)",
+      "2. ぶなしめじ 「1パック」 = 90 g (ben, version 1) (replaced by 1)",
+      "3. ジャム 「1ビン」 = 150 g (aki, version 1)",
+      "4. ジャム 「1びん」 = 200 g (ben, version 1) (replaced by 3)",
+      "5. ぶなしめじ 「1袋」 = 170 g (aki, version 1)",
+    ]
+  })
+}
+
+test "of a saved desk's questions that differ in kana, only the first stays, unless it's answered"
+    with scenarios {
+  with_site(() => {
+    write_desk(
+      ["aki", "ben"],
+      open: [
+        saved_question(2, "味噌", "1ビン", "aki"),
+        saved_question(3, "味噌", "1びん", "ben"),
+        saved_question(4, "塩", "ひとつまみ", "ben"),
+      ],
+      answers: [saved_weight(1, "塩", "ヒトツマミ", 1)],
+    )
+    write_accepted([("みそ", "2びん"), ("みそ", "1ビン")])
+    expect command("questions aki").starts_with("2. ") and command("questions ben") == ""
+    expect run_command("site answer ben 3 --grams 200").stderr.contains("taken back")
+    _ = command("answer aki 2 --grams 150")
+    stop(start_worker())
+    expect delivered() == ["11 300", "21 150"]
   })
 }
 
