@@ -15,6 +15,17 @@ fn complaint(entries: Str) -> Text {
   "none"
 }
 
+test "two spellings of a measure may be listed exactly when their weights agree" (
+  first: Grams,
+  other: Grams,
+) {
+  (one, another) =
+    each(("1ビン", "1びん"), ("ひとつまみ", "ヒトツマミ"), ("1パック", "1ぱっく"), ("1個", "1コ"))
+  second = each(first, other)
+  listed = "\"{one}\":{first},\"{another}\":{second}"
+  expect (complaint(`{"name":"塩","grams":{` + listed + "}}") == "none") == (first == second)
+}
+
 test "a dictionary that could give a wrong weight is refused" {
   expect complaint(`{"name":"酒","spellings":["さけ"]},{"name":"鮭","spellings":["サケ"]}`)
     == "サケ means both 酒 and 鮭"

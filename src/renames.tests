@@ -1,5 +1,6 @@
 // Takes the whole program through drawn changes to the dictionary, among recipes, answers and
-// corrections. What it should say is worked out afresh after each, from the rules in NOTES.md.
+// corrections, with measures in either kana. What it should say is worked out afresh after each,
+// from the rules in NOTES.md.
 import json
 import server/scenarios { HostProcess, run_command, start_command, wait, write_file }
 import ./day { outbox_notices }
@@ -31,7 +32,13 @@ fn Edition.standard_name(self, name: Str) -> Text? {
   @ingredients().first_where(names => names.any(each => plain(each) == plain(name)))?.first()
 }
 
-fn plain(text: Str) -> Text { text.replace("ケール", "けーる").replace("シメジ", "しめじ") }
+fn plain(text: Str) -> Text {
+  text
+    .replace("ケール", "けーる")
+    .replace("シメジ", "しめじ")
+    .replace("ビ", "び")
+    .replace("ン", "ん")
+}
 
 pub table Food | written: Str {
   shimeji      | "しめじ"
@@ -42,6 +49,9 @@ pub table Food | written: Str {
 pub table Unit | written: Str {
   pack         | "パック"
   bag          | "袋"
+  jar          | "びん"
+  katakana_jar | "ビン"
+  mixed_jar    | "ビん"
 }
 
 // A u8 picks one of the open questions, or one of the weights that have been given.
@@ -62,7 +72,7 @@ type Site {
 
 fn Site.meaning(self, measure: Measure) -> Measure {
   ingredient = @edition.standard_name(measure.ingredient) else measure.ingredient
-  Measure { ingredient, unit: measure.unit }
+  Measure { ingredient, unit: plain(measure.unit) }
 }
 
 fn Site.measure_in(self, recipe: Sent) -> Measure {
@@ -170,7 +180,14 @@ pub fn check_renames(events: [Event]) {
   _ = command("answer aki 1 --new けーる")
   site.check()
 
-  opening: List<Event> = [:send(:shimeji, :pack), :send(:buna, :pack), :weigh(1), :weigh(0)]
+  opening: List<Event> = [
+    :send(:shimeji, :pack),
+    :send(:buna, :pack),
+    :weigh(1),
+    :weigh(0),
+    :send(:shimeji, :katakana_jar),
+    :send(:shimeji, :jar),
+  ]
   for event in opening + events {
     site.live(event)
     site.check()

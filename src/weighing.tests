@@ -126,3 +126,48 @@ test "a dictionary that gains an editor's new ingredient gives it its standard n
   rule(edit answers, :name("egg"), :ingredient("タマゴ"))
   expect outcome("egg", "2個", answers) == "卵 100.00"
 }
+
+// Each bit of `mask` says whether a kana is switched to the other script.
+fn switched(text: Str, mask: u8) -> Text {
+  var other = ""
+  for at, c in text.char_list() {
+    shift = if c is 'ぁ'..='ゖ' { 0x60 } else if c is 'ァ'..='ヶ' { -0x60 } else { 0 }
+    code = Int(c) + shift * ((Int(mask) >> (at % 8)) & 1)
+    other.push_char(Char.of(u32(code)) else panic("the two kana run in parallel"))
+  }
+
+  other
+}
+
+// The number goes in place of the #.
+const amounts_with_kana = [
+  "#びん", "#パック", "カップ#", "小さじ#", "#グラム", "ひとつまみ", "大きめ#こ", "#びんくらい",
+  "#コほど", "#センチ角", "#つ切り", "#Lサイズ", "#枚ずつ(100g)", "#びんか#袋",
+]
+
+test "a line weighs the same whatever the kana in it, in the dictionary and in the answer" (
+  in_recipe: u8,
+  in_source: u8,
+) {
+  (pattern, number) = (each(amounts_with_kana), each("1", "10"))
+  (usual, one) = (pattern.replace("#", number), pattern.replace("#", "1"))
+  (written, weighed) = (switched(usual, in_recipe), each(usual, one))
+  is_listed = each(false, true) and amounts.parse(weighed).count == 1
+  expect weight_given(written, switched(weighed, in_source), is_listed)
+    == weight_given(usual, weighed, is_listed)
+}
+
+// Weighs an amount, once the dictionary or an editor has put another amount's measure at 30 g.
+fn weight_given(amount: Str, other: Str, is_listed: Bool) -> Weight? {
+  grams = if is_listed { "\"{other}\":30" } else { "" }
+  dictionary = Dictionary.parse(`{"ingredients":[{"name":"粉","grams":{` + grams + "}}]}")
+  var given: Answers = Map()
+  if read_line(Line { name: "粉", amount: other }, dictionary, given).outcome
+      is :unknown(question) {
+    rule(edit given, question, :grams(30))
+  }
+
+  reading =
+    read_line(Line { name: "粉", amount }, dictionary, questions.in_force(given, dictionary))
+  if reading.outcome is :resolved(:weighed(line)) { line.grams } else { none }
+}
