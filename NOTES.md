@@ -1,10 +1,10 @@
 # Notes
 
 ## Open questions
-- **Should more spellings count as the same?** Today the editors ａｋｉ and aki are two people, so `off ａｋｉ` succeeds and leaves aki on duty. 1ビン and 1びん are two questions. Joining either changes the meaning of what's already saved.
+- **Should more spellings count as the same?** Today the editors ａｋｉ and aki are two people, so `off ａｋｉ` succeeds and leaves aki on duty. Joining them changes the meaning of what's already saved.
 
 ## Rules that always hold
-1. The same question is never open with two editors at once.
+1. The same question is never open with two editors at once, whatever kana the cooks used.
 2. A recipe is released only when every line is resolved or explicitly marked unmeasurable.
 3. Correcting an answer reissues exactly the recipes that used it.
 4. An answer reaches every recipe that waits for it, and its question isn't asked again.
@@ -14,6 +14,9 @@
 
 ## Other rules
 - Names match whatever their width, case, spaces, kana or group marks (★, 【A】). Any single letter in brackets before a name is a group mark, so (L)卵 weighs as 卵. Any other note in brackets makes another name, since dried and fresh don't weigh the same.
+- Measures match whatever their kana, in recipes, the dictionary and answers, and so do the words for sizes, "each" and "about". A question is asked in the kana of the first line that waits for it. If a saved desk has it open twice, only the lower number stays.
+- The と and の inside a number, as in 1と1/2, count only in hiragana. So 2トレー is two trays, while 2とれー is asked about as a whole phrase.
+- A dictionary may list two spellings of an ingredient's measure with the same weight, and is refused if the weights differ.
 - A range counts as its middle, and a weight in brackets, as in 2パック(400g), is the whole line's. If there's a second bracket, or the note multiplies the weight, adds to it or says "each", as in 100g(×2) or 2枚各(100g), an editor is asked.
 - An amount that isn't plainly one number and a unit is asked about as a whole phrase. So are a bare number and a count above a million. 大1 isn't taken for 大さじ1.
 - A number in an unusual form is asked about as a whole phrase too: 1.1/2, 0,500, 半 after anything but a whole number, and any amount with a mark such as ① or ³.

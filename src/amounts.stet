@@ -43,6 +43,27 @@ table standard_measure(in_hiragana: Str) -> Str? {
   else                                  => none
 }
 
+// Two measures are the same if their keys are, which ignores the choice of kana. A standard measure
+// is its own key. Hedges are dropped here too, since older desks have measures such as
+// "1ビンクライ".
+pub fn key(measure: Str) -> Text {
+  if scale(measure) is not :other { return measure }
+  folded = spelling.hiragana(measure)
+  bare = without_hedges(folded)
+  standard_measure(bare) else bare
+}
+
+const hedges = ["くらい", "ぐらい", "位", "程度", "ほど"]
+
+fn without_hedges(in_hiragana: Str) -> Str {
+  var bare = in_hiragana
+  while hedges.first_where(hedge => bare.ends_with(hedge)) is some(last) {
+    bare = bare.trim_suffix(last)
+  }
+
+  bare
+}
+
 const digits = ascii_set("0123456789")
 const kanji_digits = ["一", "二", "三", "四", "五", "六", "七", "八", "九"]
 
@@ -63,7 +84,9 @@ fn noted_weight(text: Str) -> Amount? {
   if inside.contains(")") { return none }
   for (piece, note) in [(outside, inside), (inside, outside)] {
     amount = parse_plain(piece)
-    if scale(amount.measure) is :grams(_) and not changes_total(note) { return amount }
+    if scale(amount.measure) is :grams(_) and not changes_total(spelling.hiragana(note)) {
+      return amount
+    }
   }
 
   none
@@ -104,12 +127,14 @@ fn tidy(written: Str) -> Text {
 }
 
 fn parse_plain(text: Str) -> Amount {
-  var phrase = text.trim_prefix("約")
-  for roughly in ["くらい", "ぐらい", "位", "程度", "ほど"] { phrase = phrase.trim_suffix(roughly) }
-  parse_counted(phrase) else Amount { count: 1, measure: phrase }
+  written = text.trim_prefix("約")
+  folded = spelling.hiragana(written)
+  phrase = written.first_bytes(without_hedges(folded).size)
+  parse_counted(phrase, folded) else Amount { count: 1, measure: phrase }
 }
 
-fn parse_counted(phrase: Str) -> Amount? {
+// `folded` has the phrase in hiragana, with each character at the same offset.
+fn parse_counted(phrase: Str, folded: Str) -> Amount? {
   var scanner = scan.new(phrase)
   before = scanner.eat_chars_while(c => not is_numeral(c))
   start = scanner.offset()
@@ -121,18 +146,19 @@ fn parse_counted(phrase: Str) -> Amount? {
 
   // A bare "200" could be grams or pieces.
   if before.is_empty() and after.is_empty() { return none }
-  if is_size(before, after) { return none }
+  (prefix, suffix) = (folded[..start], folded[start + number.size..][..after.size])
+  if is_size(prefix, suffix) { return none }
 
-  measure = "{before}1{after}"
   Amount {
     count: try Count.of(count),
-    measure: standard_measure(spelling.hiragana(measure)) else measure,
+    measure: standard_measure("{prefix}1{suffix}") else "{before}1{after}",
   }
 }
 
-const lengths = ["cm", "mm", "センチ", "ミリ"]
+const lengths = ["cm", "mm", "せんち", "みり"]
 
-// Says whether the number between these gives a size. "10cm角" isn't ten of "1cm角".
+// Says whether the number between these gives a size. "10cm角" isn't ten of "1cm角". Both are in
+// hiragana.
 fn is_size(before: Str, after: Str) -> Bool {
   for length in lengths {
     shape = after.strip_prefix(length) else continue
@@ -140,7 +166,7 @@ fn is_size(before: Str, after: Str) -> Bool {
       or ["直径", "幅", "厚さ"].any(word => before.ends_with(word))
   }
 
-  ["枚切", "つ切", "等分", "号", "lサイズ"].any(word => after.starts_with(word))
+  ["枚切", "つ切", "等分", "号", "lさいず"].any(word => after.starts_with(word))
 }
 
 fn is_numeral(c: Char) -> Bool { "0123456789.一二三四五六七八九十百千半".chars.has(c) }

@@ -95,6 +95,17 @@ test "no jumble of an amount's parts panics" (choices: List<u8>, other: Text) {
   _ = parse(other)
 }
 
+const words = ["1", "ビン", "ぱっく", "カップ", "大サジ", "コ", "クライ", "ほど", "位", "約", "①"]
+
+// The desk is given both keys and measures, and takes the key of either.
+test "a key is its own key, and has its measure's scale" (choices: List<u8>) {
+  measure = parse(choices.map(choice => words[Int(choice) % words.size]).join("")).measure
+  expect key(key(measure)) == key(measure) and scale(key(measure)) == scale(measure)
+}
+
+expect key("1ビンクライ") == key(parse("2ビンクライ").measure)
+expect reading("2トレー") == "2 x 1トレー"
+
 // The tests below write a known number in each way that a cook might, and read it back.
 type Integer = Int where 0 <= it <= 1_000_000
 type Digit = Int where 1 <= it <= 9

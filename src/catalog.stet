@@ -268,13 +268,14 @@ pub fn Catalog.needed_answers(self) -> Set<Question> {
   needed
 }
 
-// Puts a question into words, with the first line that waits for it as an example.
-pub fn Catalog.wording(self, question: Question) -> Text? {
+pub data Wording { question: Question, text: Text }
+
+// Puts a question into words, in the kana of the first line that waits for it, and with that line
+// as an example.
+pub fn Catalog.wording(self, key: Question) -> Wording? {
   for entry in @entries {
-    at = entry.readings.find_where(
-      reading => reading.outcome is :unknown(asked) and asked == question
-    ) else continue
-    line = entry.recipe.ingredients[at]
+    line = entry.recipe.first_line_awaiting(key, entry.readings) else continue
+    question = line.spell(key)
     asking = match question {
       :name(_) => "Which ingredient is 「{line.name}」?"
       :measure(ingredient, "") => "How many grams is {ingredient} when no amount is given?"
@@ -282,7 +283,7 @@ pub fn Catalog.wording(self, question: Question) -> Text? {
     }
 
     source = if entry.recipe.title.is_blank() { entry.recipe.id } else { entry.recipe.title }
-    return "{asking} In {source}: {line.name} {line.amount}"
+    return Wording { question, text: "{asking} In {source}: {line.name} {line.amount}" }
   }
 
   none

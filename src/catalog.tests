@@ -68,8 +68,9 @@ test "a question shows the first line that waits for it, in its recipe" {
   var catalog = Catalog(demo_dictionary())
   catalog.submit(Recipe { ..recipe("a", [("卵", "1個"), ("シメジ", "2ぱっく")]), title: "鍋" })
   catalog.submit(recipe("b", [("しめじ", "1パック"), ("卵", "")]))
-  expect catalog.wording(pack) == "How many grams is しめじ 「1パック」? In 鍋: シメジ 2ぱっく"
-  expect catalog.wording(:measure("卵", ""))
+  expect catalog.wording(pack)?.text
+    == "How many grams is しめじ 「1パック」? In 鍋: シメジ 2ぱっく"
+  expect catalog.wording(:measure("卵", ""))?.text
     == "How many grams is 卵 when no amount is given? In b: 卵 "
   expect catalog.wording(bunapi) is none
 }

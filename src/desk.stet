@@ -14,7 +14,7 @@ pub type Desk {
   pub readonly on_duty: Set<Text> = Set(),
   pub readonly open: List<Assignment> = [],
   pub readonly answers: Answers = Map(),
-  passes: Map<Question, Passes> = Map(),
+  passes: Map<Question, Passes> = Map(),  // by key
   last_number: Int = 0,
 }
   // The same question is never open with two editors at once.
@@ -93,6 +93,25 @@ pub Refusal is Shown {
 
 pub fn Desk.new() -> Desk { Desk {} }
 
+// An older release told questions apart by their kana. Of those that are now one, only the first
+// stays open, and none does if it has an answer.
+pub fn Desk.from_saved(take saved: Desk) -> Desk {
+  var taken = Set.of(saved.answers.keys().map(question => question.key()))
+  var open = List<Assignment>()
+  for held in saved.open {
+    if taken.add(held.question.key()) { open.push(held) }
+  }
+
+  var passes = Map<Question, Passes>()
+  for question, passed in saved.passes {
+    edit joined = passes.get_or_insert(question.key(), passed)
+    joined.editors.add_all(passed.editors)
+    joined.latest = max(joined.latest, passed.latest)
+  }
+
+  Desk { ..saved, open, passes }
+}
+
 pub fn Desk.has_sound_counters(self) -> Bool {
   questions.is_countable(@last_number)
     and @answers.all((_, answer) => questions.is_countable(answer.version))
@@ -113,7 +132,12 @@ pub fn Desk.load_of(self, editor: Str) -> Int {
 }
 
 pub fn Desk.has_passed(self, editor: Str, question: Question) -> Bool {
-  @passes.get(question) is some(passes) and passes.editors.has(editor)
+  @passes.get(question.key()) is some(passes) and passes.editors.has(editor)
+}
+
+// Returns the keys of the questions that are open or answered.
+pub fn Desk.taken_keys(self) -> Set<Question> {
+  Set.of((@open.map(held => held.question) + @answers.keys()).map(question => question.key()))
 }
 
 // Returns false, and does nothing, if this editor mustn't be asked this question.
@@ -122,8 +146,8 @@ pub fn Desk.ask(edit self, editor: Str, question: Question, wording: Str, due: M
   claim result
     == ((old @on_duty).has(editor)
       and not (old self).has_passed(editor, question)
-      and not (old @answers).has(question)
-      and every held in old @open { held.question != question })
+      and (every answered, _ in old @answers { answered.key() != question.key() })
+      and every held in old @open { held.question.key() != question.key() })
 
   // The question that's opened is the one that was given, with that editor and that deadline.
   claim if result {
@@ -135,7 +159,7 @@ pub fn Desk.ask(edit self, editor: Str, question: Question, wording: Str, due: M
   }
 
   if not @on_duty.has(editor) or @has_passed(editor, question) { return false }
-  if @answers.has(question) or @open.any(other => other.question == question) { return false }
+  if @taken_keys().has(question.key()) { return false }
 
   @last_number += 1
   @open.push(Assignment { number: @last_number, question, wording, editor, due })
@@ -183,7 +207,7 @@ pub fn Desk.answer(edit self, editor: Str, number: Int, ruling: Ruling) {
   @open.retain(assignment => assignment.question != question)
   prove every one in @open { @open.count(other => other.question == one.question) == 1 }
   @answers[question] = answer
-  _ = @passes.swap_remove(question)
+  _ = @passes.swap_remove(question.key())
 }
 
 pub fn Desk.correct(edit self, editor: Str, number: Int, ruling: Ruling) {
@@ -235,11 +259,11 @@ pub fn Desk.skip(edit self, editor: Str, number: Int, now: Moment) {
   note_pass(edit @passes, question, editor, now)
 }
 
-// Takes back each question that isn't `needed`. That doesn't count as a pass.
+// Takes back each question whose key isn't `needed`. That doesn't count as a pass.
 pub fn Desk.drop_unneeded(edit self, needed: Set<Question>) {
-  claim @open == (old @open).filter(assignment => needed.has(assignment.question))
+  claim @open == (old @open).filter(assignment => needed.has(assignment.question.key()))
 
-  @open.retain(assignment => needed.has(assignment.question))
+  @open.retain(assignment => needed.has(assignment.question.key()))
   prove every one in @open { @open.count(other => other.question == one.question) == 1 }
 }
 
@@ -270,7 +294,7 @@ pub fn Desk.next_timer(self, now: Moment, rest: Duration) -> Moment? {
 }
 
 fn note_pass(edit all: Map<Question, Passes>, question: Question, editor: Str, now: Moment) {
-  edit passes = all.get_or_insert(question, Passes { editors: Set(), latest: now })
+  edit passes = all.get_or_insert(question.key(), Passes { editors: Set(), latest: now })
   passes.editors.add(editor)
   passes.latest = now
 }

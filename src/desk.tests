@@ -46,6 +46,26 @@ test "a question goes round again only after everyone has passed and it has rest
   expect desk.ask("aki", pack, "", at(3h))
 }
 
+test "a question in other kana is the same one, whether it's open, passed on or answered" {
+  var desk = busy_desk()
+  (jar, other) = (Question.measure("ジャム", "1ビン"), Question.measure("ジャム", "1びん"))
+  expect desk.ask("aki", jar, "", at(10m)) and not desk.ask("ben", other, "", at(10m))
+  desk.skip("aki", 2, at(1m))
+  expect not desk.ask("aki", other, "", at(10m)) and desk.ask("ben", other, "", at(10m))
+  desk.answer("ben", 3, :grams(150))
+  expect not desk.ask("ben", jar, "", at(10m))
+}
+
+test "passes that were saved under two spellings are joined, and rest from the later one" {
+  jar = Question.measure("ジャム", "1ビン")
+  passes = Map.of_pairs([
+    (jar, Passes { editors: Set.of(["aki"]), latest: at(5m) }),
+    (jar.key(), Passes { editors: Set.of(["ben"]), latest: at(1m) }),
+  ])
+  desk = Desk.from_saved(Desk { passes })
+  expect desk.has_passed(each("aki", "ben"), jar) and desk.next_timer(at(6m), 10m) == at(15m)
+}
+
 test "going off duty frees an editor's questions" {
   var desk = busy_desk()
   desk.sign_off("aki")

@@ -29,7 +29,7 @@ fn decode(workspace: Workspace, found: List<u8>?) -> Desk {
     fail error.other("state/desk.json is damaged: a number or a version is out of range")
   }
 
-  loaded
+  Desk.from_saved(loaded)
 }
 
 // Returns the contents of the desk that the change left. They aren't read again, or a file that was

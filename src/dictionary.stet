@@ -12,6 +12,7 @@ pub type Grams = Weight where 0 < it <= 1_000_000
 data Source is Json { ingredients: List<Entry>, unmeasurable: List<Text> = [] }
 data Entry { name: Text, spellings: List<Text> = [], grams: Map<Text, Grams> = Map() }
 
+// Measures are filed by `amounts.key`.
 pub type Dictionary {
   names_by_key: Map<Text, Text> = Map(),
   measures_by_name: Map<Text, Map<Text, Grams>> = Map(),
@@ -27,7 +28,10 @@ pub Invalid is Shown {
 pub fn Dictionary.parse(text: [u8]) -> Dictionary {
   source = json.decode_strict<Source>(text) catch e { fail Invalid { reason: "{e}" } }
   var dictionary = Dictionary {}
-  for written in source.unmeasurable { dictionary.unmeasurable.add(parse_measure(written)) }
+  for written in source.unmeasurable {
+    dictionary.unmeasurable.add(amounts.key(parse_measure(written)))
+  }
+
   for entry in source.ingredients { dictionary.add(entry) }
   dictionary
 }
@@ -46,11 +50,9 @@ fn Dictionary.add(edit self, entry: Entry) {
   var measures = Map<Text, Grams>()
   for written, grams in entry.grams {
     measure = parse_measure(written)
-    if measures.has(measure) {
-      fail Invalid { reason: "{entry.name} lists {measure} twice" }
+    if measures.get_or_insert(amounts.key(measure), grams) != grams {
+      fail Invalid { reason: "{entry.name} lists {measure} twice, with different weights" }
     }
-
-    measures[measure] = grams
   }
 
   @measures_by_name[entry.name] = measures
@@ -74,10 +76,12 @@ pub fn Dictionary.current_name(self, name: Str) -> Text {
   @standard_name(spelling.key(name)) else name
 }
 
-pub fn Dictionary.is_unmeasurable(self, measure: Str) -> Bool { @unmeasurable.has(measure) }
+pub fn Dictionary.is_unmeasurable(self, measure: Str) -> Bool {
+  @unmeasurable.has(amounts.key(measure))
+}
 
 pub fn Dictionary.grams(self, ingredient: Str, measure: Str) -> Grams? {
-  (try @measures_by_name.get(ingredient)).get(measure)
+  (try @measures_by_name.get(ingredient)).get(amounts.key(measure))
 }
 
 pub data Density { grams: Grams, milliliters: amounts.Multiple }

@@ -32,7 +32,8 @@ test "a dictionary that could give a wrong weight is refused" {
   expect complaint(`{"name":"酒"},{"name":"酒"}`) == "酒 is listed twice"
   expect complaint(`{"name":" "}`) == "a name or a spelling is blank"
   expect complaint(`{"name":"卵","grams":{"2個":100}}`) == "list 1個, and not 2個"
-  expect complaint(`{"name":"卵","grams":{"1個":50,"1コ":60}}`) == "卵 lists 1個 twice"
+  expect complaint(`{"name":"卵","grams":{"1個":50,"1コ":60}}`)
+    == "卵 lists 1個 twice, with different weights"
   expect complaint(`{"name":"卵","grams":{"1個":0}}`).contains("grams")
   expect complaint(`{"name":"卵","gram":{"1個":50}}`).contains("gram")
 }

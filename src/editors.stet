@@ -146,8 +146,10 @@ pub fn list_waiting(workspace: Workspace) {
   for recipe in inbox.accepted_recipes(workspace) {
     readings = recipe.ingredients.map(line => read_line(line, workspace.dictionary, answers))
     needs = recipes.unknowns(readings).map(question => {
-      editor = holders.get(question) else return subject(question)
-      "{subject(question)} (with {editor})"
+      line = recipe.first_line_awaiting(question, readings) else panic("it came from these lines")
+      need = subject(line.spell(question))
+      editor = holders.get(question) else return need
+      "{need} (with {editor})"
     })
 
     if not needs.is_empty() { print("{recipe.id}: {needs.join(", ")}") }

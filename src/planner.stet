@@ -2,7 +2,7 @@
 //
 // Recipes that lack the same answers form a group, and the group with the most recipes for each
 // answer goes first. A question that's open counts as answered, so its partners come next.
-import ./catalog { Waiting }
+import ./catalog { Waiting, Wording }
 import ./desk { Desk }
 import ./questions { Question }
 
@@ -14,7 +14,7 @@ pub fn hand_out(
   waiting: [Waiting],
   max_load: Load,
   due: Moment,
-  wording: fn(Question) -> Text,
+  wording: fn(Question) -> Wording,
 ) {
   var backlog = Backlog(waiting, desk)
   loop {
@@ -27,7 +27,8 @@ pub fn hand_out(
         .filter(each => not desk.has_passed(each, question))
         .min_by(each => desk.load_of(each))
       else panic("the best question is one that a free editor can take")
-    if not desk.ask(editor, question, wording(question), due) {
+    worded = wording(question)
+    if not desk.ask(editor, worded.question, worded.text, due) {
       panic("the desk refused a question")
     }
 
@@ -46,12 +47,12 @@ data Candidate { question: Question, is_stuck: Bool, recipes: Int = 0 }
 type Backlog { candidates: List<Candidate> = [], groups: Map<List<Size>, Int> = Map() }
 
 fn Backlog.new(waiting: [Waiting], desk: Desk) -> Backlog {
-  open = Set.of(desk.open.map(assignment => assignment.question))
+  taken = desk.taken_keys()
   var backlog = Backlog {}, positions = Map<Question, Size>()
   for recipe in waiting {
     var group = List<Size>()
     for question in recipe.questions {
-      if open.has(question) or desk.answers.has(question) { continue }
+      if taken.has(question) { continue }
       position = positions.get_or_insert(question, backlog.candidates.size)
       if position == backlog.candidates.size {
         is_stuck = desk.on_duty.all(editor => desk.has_passed(editor, question))

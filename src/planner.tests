@@ -13,7 +13,7 @@ fn desk_with(editors: [Str]) -> Desk {
 fn deal(edit desk: Desk, recipes: Str, max_load: Load) -> Text {
   hand_out(edit desk, waiting(recipes), max_load, Moment.epoch(), question => {
     :name(key) = question else panic("these tests only have names")
-    key
+    Wording { question, text: key }
   })
 
   desk.open.map(assignment => "{assignment.editor}{assignment.wording}").join(" ")
@@ -181,7 +181,11 @@ test "whatever the editors do, the questions go out as a plain model says" (
     recipes = waiting(words.join(" "))
     var model = copy desk
     model_deal(edit model, recipes, max_load)
-    hand_out(edit desk, recipes, max_load, Moment.epoch(), _ => "")
+    hand_out(edit desk, recipes, max_load, Moment.epoch(), question => Wording {
+      question,
+      text: "",
+    })
+
     expect desk.open == model.open
 
     // Nobody is overloaded, and nobody has room while there's a question that they could take.

@@ -1,4 +1,5 @@
 // What editors are asked, and what they may answer.
+import ./amounts
 import ./dictionary { Dictionary, Grams }
 
 pub type Question =
@@ -12,10 +13,16 @@ pub data Answer { number: Int, version: Int, ruling: Ruling, editor: Text }
 
 pub type Answers = Map<Question, Answer>
 
+// An editor is asked in a cook's own kana. Two questions are the same if their keys are.
+pub fn Question.key(self) -> Question {
+  :measure(ingredient, measure) = self else return self
+  :measure(ingredient, amounts.key(measure))
+}
+
 // Returns a saved question as a line would raise it now.
 pub fn Question.current(self, dictionary: Dictionary) -> Question {
   :measure(ingredient, measure) = self else return self
-  :measure(dictionary.current_name(ingredient), measure)
+  :measure(dictionary.current_name(ingredient), amounts.key(measure))
 }
 
 // The desk keeps each answer as it was given. This files them under the questions that lines raise

@@ -121,6 +121,11 @@ pub spec fn waits_for(readings: [Reading], question: Question) -> Bool {
   any reading in readings { reading.outcome == :unknown(question) }
 }
 
+pub fn Recipe.first_line_awaiting(self, question: Question, readings: [Reading]) -> read Line? {
+  at = try readings.find_where(reading => reading.outcome is :unknown(asked) and asked == question)
+  @ingredients[at]
+}
+
 // Returns the questions that a recipe waits for, each once.
 pub fn unknowns(readings: [Reading]) -> List<Question> {
   claim every question: Question { result.has(question) == waits_for(readings, question) }

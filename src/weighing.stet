@@ -16,6 +16,7 @@ pub data Unmeasurable { name: Text, amount: Text, ingredient: Text? }
 pub Resolved is Json { tag = :member("status") }
 
 // `consulted` has each question that the outcome depends on, whether or not it has been answered.
+// A reading has questions by their keys.
 pub data Reading { outcome: Outcome, consulted: List<Question> }
 pub type Outcome = resolved(Resolved) | unknown(Question)
 
@@ -71,7 +72,7 @@ spec fn is_weight_of(
       and is_rounded(line.grams, amount.count, spoonful.units * size, 15)
   }
 
-  answers.get(:measure(line.ingredient, amount.measure))?.ruling is some(:grams(each))
+  answers.get(:measure(line.ingredient, amounts.key(amount.measure)))?.ruling is some(:grams(each))
     and is_rounded(line.grams, amount.count, each.units, 1)
 }
 
@@ -147,7 +148,7 @@ fn weigh(line: Line, ingredient: Str, dictionary: Dictionary, answers: Answers) 
   }
 
   scale = amounts.scale(amount.measure)
-  measure: Str = if scale is :milliliters(_) { tablespoon } else { amount.measure }
+  measure: Text = if scale is :milliliters(_) { tablespoon } else { amounts.key(amount.measure) }
   question = Question.measure(ingredient, measure)
   answer = answers.get(question) else return unanswered(question)
   outcome = match answer.ruling {
@@ -185,6 +186,13 @@ fn times(grams: Grams, count: Count, size: Multiple = 1, per: Multiple = 1) -> W
   weight: Weight = grams
   weight.mul_div(count.units * size, one.units * per, :half_up)
     else panic("the ranges of Grams and Count keep a weight in range")
+}
+
+// Returns a question that the line waits for, in the line's own kana.
+pub fn Line.spell(self, question: Question) -> Question {
+  :measure(ingredient, key) = question else return question
+  written = amounts.parse(@amount).measure
+  if amounts.key(written) == key { :measure(ingredient, written) } else { question }
 }
 
 fn unanswered(question: Question) -> Reading {
