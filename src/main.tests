@@ -210,6 +210,31 @@ test "an editor is the same person in every command, whatever the case of the na
   })
 }
 
+test "going off duty in full-width letters frees an editor's questions" with scenarios {
+  with_site(() => {
+    process = start_with_open_questions()
+    _ = command("off ａｋｉ")
+    expect command("waiting").lines()
+      == ["a: しめじ 「1パック」 (with ben)", "b: 豚肉 「1枚」 (with ben)"]
+    stop(process)
+  })
+}
+
+test "a saved desk's aki and ａｋｉ are one editor, who keeps the questions of both"
+    with scenarios {
+  with_site(() => {
+    write_desk(
+      ["aki", "ａｋｉ"],
+      [saved_question(1, "しめじ", "1袋", "aki"), saved_question(2, "しめじ", "1株", "ａｋｉ")],
+    )
+    write_accepted([("しめじ", "1袋"), ("しめじ", "1株")])
+    expect command("questions aki") == "1. 1袋? (overdue)\n2. 1株? (overdue)\n"
+    expect command("off ＡＫＩ") == ""
+    outcome = run_command("site questions aki")
+    expect outcome.exit_code == 1 and outcome.stdout == "" and outcome.stderr.contains("duty")
+  })
+}
+
 test "a mistaken answer is refused, and a cook's control characters aren't printed" with scenarios {
   with_site(() => {
     process = start_worker()
