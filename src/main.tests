@@ -2,6 +2,7 @@
 import json
 import sim
 import tasks
+import unicode
 import server/scenarios {
   CommandResult, HostProcess, check_all_or_nothing, check_concurrent, power_loss, read_file,
   remove_file, run_command, start_command, wait, write_file,
@@ -232,6 +233,59 @@ test "a saved desk's aki and ａｋｉ are one editor, who keeps the questions o
     expect command("off ＡＫＩ") == ""
     outcome = run_command("site questions aki")
     expect outcome.exit_code == 1 and outcome.stdout == "" and outcome.stderr.contains("duty")
+  })
+}
+
+table Editor | usual: Str | others: Str {
+  aki        | "aki"      | "ａｋｉ ａkｉ"
+  gaku       | "ガク"     | "ｶﾞｸ ガｸ"
+}
+
+// Pick 3 is in capitals. It's only ever typed, since a saved name is in lower case.
+fn Editor.spelled(self, pick: Int) -> Text {
+  spellings = "{@usual} {@others}".words().list()
+  if pick < 3 { spellings[pick] } else { unicode.upper(spellings[1]) }
+}
+
+type Typed = Int where 0 <= it <= 3
+type Saved = Int where 0 <= it <= 2
+type Orders = List<(Order, Editor, Typed)> where it.size <= 8
+
+table Order    | words: Str {
+  on           | "on #"
+  off          | "off #"
+  answer       | "answer # 2 --grams 5"
+  answer_again | "answer # 1 --grams 100"
+  skip         | "skip # 3"
+  correct      | "correct # 1 --grams 90"
+}
+
+// `saved` has the spelling of each name in the desk. Returns all that the commands print.
+fn transcript(saved: [Saved; 6], orders: [(Order, Editor, Typed)]) -> List<CommandResult> {
+  (aki, gaku) = (Editor.aki, Editor.gaku)
+  write_desk(
+    Set.of([aki.spelled(saved[0]), gaku.spelled(saved[1]), aki.spelled(saved[2])]).keys(),
+    [
+      saved_question(2, "しめじ", "1袋", aki.spelled(saved[3])),
+      saved_question(3, "しめじ", "1株", gaku.spelled(saved[4])),
+    ],
+    [saved_weight(1, "しめじ", "1パック", 100, aki.spelled(saved[5]))],
+  )
+  write_accepted([("しめじ", "1袋"), ("しめじ", "1株")])
+  orders.flat_map(((order, editor, pick)) => {
+    lines: List<Text> = [order.words, "questions #", "answers", "waiting"]
+    lines.map(words => run_command("site {words.replace("#", editor.spelled(pick))}"))
+  })
+}
+
+test "the width of editors' names, typed or saved, never changes what a command does" (
+  saved: [Saved; 6],
+  orders: Orders,
+) with scenarios {
+  with_site(() => {
+    all: List<(Order, Editor, Typed)> = [(:answer_again, :aki, 3)] + orders
+    expect transcript(saved, all)
+      == transcript([0; 6], all.map(((order, editor, _)) => (order, editor, 0)))
   })
 }
 
