@@ -1,7 +1,7 @@
 # Notes
 
 ## Open questions
-- **Should more spellings count as the same?** Today the editors ａｋｉ and aki are two people, so `off ａｋｉ` succeeds and leaves aki on duty. Joining them changes the meaning of what's already saved.
+None.
 
 ## Rules that always hold
 1. The same question is never open with two editors at once, whatever kana the cooks used.
@@ -31,7 +31,7 @@
 - Questions count together: two that hold up ten recipes go before one that holds up four. A question that holds up few recipes can wait for as long as better ones keep arriving.
 - Recipes that lack the same answers form a group, and the group with the most recipes for each answer is asked about first. Ties go to the group that needs fewer answers, then the commoner question, then the older. This is greedy, so it may miss the best set of questions, and it can't foresee a measure behind an unknown name.
 - Recipes that lack only one of two answers don't count toward the pair. If three lack only A, three only B, four both, and four only C, then C is asked first.
-- An editor's name matches whatever its case, but not its width: Aki is aki, and ａｋｉ is someone else.
+- An editor's name matches whatever its case or width, so Aki and ａｋｉ are aki, and are listed so. アキ and あき are two people. Where a saved desk has both aki and ａｋｉ, they're one editor, who keeps the questions of both, even above --per-editor.
 - A question goes to the least busy editor, and stays there even if a better one arrives. It's taken back at once if no recipe waits for it any more. It has a new number each time it's asked.
 - An editor who skipped a question or let it lapse doesn't get it again until everyone on duty has passed on it and another timeout has gone by. Going off duty frees questions at once.
 - Deadlines follow the system's date, and outlast a restart. An overdue question can be answered until the worker takes it back.

@@ -3,6 +3,7 @@ import json { Json }
 import ./questions {
   Answer, Answers, Question, Ruling, are_numbered_apart, fits, follows, same_except,
 }
+import ./spelling { editor_key }
 
 // A question gets a new number each time that it's asked, so a late answer can't match.
 pub data Assignment { number: Int, question: Question, wording: Text, editor: Text, due: Moment }
@@ -93,24 +94,31 @@ pub Refusal is Shown {
 
 pub fn Desk.new() -> Desk { Desk {} }
 
-// An older release told questions apart by their kana. Of those that are now one, only the first
-// stays open, and none does if it has an answer.
+// An older release told questions apart by their kana, and editors by the width of their names. Of
+// the questions that are now one, only the first stays open, and none does if it has an answer.
 pub fn Desk.from_saved(take saved: Desk) -> Desk {
   var taken = Set.of(saved.answers.keys().map(question => question.key()))
   var open = List<Assignment>()
   for held in saved.open {
-    if taken.add(held.question.key()) { open.push(held) }
+    if taken.add(held.question.key()) {
+      open.push(Assignment { ..held, editor: editor_key(held.editor) })
+    }
   }
 
   var passes = Map<Question, Passes>()
   for question, passed in saved.passes {
-    edit joined = passes.get_or_insert(question.key(), passed)
-    joined.editors.add_all(passed.editors)
+    edit joined = passes.get_or_insert(question.key(), Passes { ..passed, editors: Set() })
+    joined.editors.add_all(editor_keys(passed.editors))
     joined.latest = max(joined.latest, passed.latest)
   }
 
-  Desk { ..saved, open, passes }
+  var answers = saved.answers
+  for _, edit answer in answers { answer.editor = editor_key(answer.editor) }
+
+  Desk { ..saved, on_duty: editor_keys(saved.on_duty), open, answers, passes }
 }
+
+fn editor_keys(names: Set<Text>) -> Set<Text> { Set.of(names.map(name => editor_key(name))) }
 
 pub fn Desk.has_sound_counters(self) -> Bool {
   questions.is_countable(@last_number)

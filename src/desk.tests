@@ -59,7 +59,7 @@ test "a question in other kana is the same one, whether it's open, passed on or 
 test "passes that were saved under two spellings are joined, and rest from the later one" {
   jar = Question.measure("ジャム", "1ビン")
   passes = Map.of_pairs([
-    (jar, Passes { editors: Set.of(["aki"]), latest: at(5m) }),
+    (jar, Passes { editors: Set.of(["ａｋｉ"]), latest: at(5m) }),
     (jar.key(), Passes { editors: Set.of(["ben"]), latest: at(1m) }),
   ])
   desk = Desk.from_saved(Desk { passes })

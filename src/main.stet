@@ -2,10 +2,10 @@
 import cli
 import io
 import sockets
-import unicode { name_key }
 import ./catalog
 import ./editors { Name, Reply }
 import ./outbox
+import ./spelling { editor_key }
 import ./worker
 import ./workspace { Workspace }
 
@@ -49,13 +49,13 @@ fn run(options: Options) {
   workspace = Workspace.open(options.folder.path())
   match options.command {
     :work(settings) => work(workspace, settings)
-    :on(editor) => editors.sign_on(workspace, name_key(editor))
-    :off(editor) => editors.sign_off(workspace, name_key(editor))
-    :questions(editor) => editors.list_questions(workspace, name_key(editor))
-    :answer(editor, number, reply) => editors.answer(workspace, name_key(editor), number, reply)
-    :skip(editor, number) => editors.skip(workspace, name_key(editor), number)
+    :on(editor) => editors.sign_on(workspace, editor_key(editor))
+    :off(editor) => editors.sign_off(workspace, editor_key(editor))
+    :questions(editor) => editors.list_questions(workspace, editor_key(editor))
+    :answer(editor, number, reply) => editors.answer(workspace, editor_key(editor), number, reply)
+    :skip(editor, number) => editors.skip(workspace, editor_key(editor), number)
     :answers => editors.list_answers(workspace)
     :waiting => editors.list_waiting(workspace)
-    :correct(editor, number, reply) => editors.correct(workspace, name_key(editor), number, reply)
+    :correct(editor, number, reply) => editors.correct(workspace, editor_key(editor), number, reply)
   }
 }

@@ -1,4 +1,4 @@
-// Reduces the ways that cooks write one name to a single key.
+// Reduces the ways that people write one name to a single key.
 import unicode
 
 // Cooks put these beside a name to group lines, as in "★醤油" and "★みりん".
@@ -12,6 +12,9 @@ pub fn key(name: Str) -> Text {
   bare = without_marks(without_group_letter(without_marks(folded)))
   if bare.is_empty() { folded } else { bare }
 }
+
+// Ignores the width and case of an editor's name.
+pub fn editor_key(name: Str) -> Text { unicode.name_key(unicode.nfkc(name)) }
 
 pub fn hiragana(text: Str) -> Text {
   var folded = ""
