@@ -47,6 +47,9 @@ table standard_measure(in_hiragana: Str) -> Str? {
 // is its own key. Hedges are dropped here too, since older desks have measures such as
 // "1ビンクライ".
 pub fn key(measure: Str) -> Text {
+  claim never panics
+  claim terminates
+
   if scale(measure) is not :other { return measure }
   folded = spelling.hiragana(measure)
   bare = without_hedges(folded)
@@ -58,6 +61,8 @@ const hedges = ["くらい", "ぐらい", "位", "程度", "ほど"]
 fn without_hedges(in_hiragana: Str) -> Str {
   var bare = in_hiragana
   while hedges.first_where(hedge => bare.ends_with(hedge)) is some(last) {
+    decreases bare.size
+
     bare = bare.trim_suffix(last)
   }
 

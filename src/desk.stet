@@ -26,6 +26,12 @@ pub type Desk {
   claim every assignment in @open { not @answers.has(assignment.question) }
   claim every question, answer in @answers { fits(question, answer.ruling) }
 
+  // Both hold whatever the kana, too. An older release's desk may break this until `from_saved` has
+  // mended it, so it can't be asked of every desk that's read.
+  claim every method {
+    if asks_once(old @open, old @answers) { asks_once(@open, @answers) }
+  }
+
   // No two open questions or answers share a number.
   // allow(slow-guard): a few editors have a few questions each.
   claim every one in @open {
@@ -63,6 +69,19 @@ pub type Desk {
 
 pub Desk is Json { is_saved = true }
 
+spec fn is_taken(key: Question, open: [Assignment], answers: Answers) -> Bool {
+  (any held in open { held.question.key() == key })
+    or any answered, _ in answers { answered.key() == key }
+}
+
+// No open question is another's respelling, or an answered one's.
+pub spec fn asks_once(open: [Assignment], answers: Answers) -> Bool {
+  every one in open {
+    (every other in open { other.question.key() != one.question.key() or other == one })
+      and every answered, _ in answers { answered.key() != one.question.key() }
+  }
+}
+
 fn has_no_repeated_number(answers: Answers) -> Bool {
   claim result == are_numbered_apart(answers)
   claim never panics
@@ -94,28 +113,72 @@ pub Refusal is Shown {
 
 pub fn Desk.new() -> Desk { Desk {} }
 
-// An older release told questions apart by their kana, and editors by the width of their names. Of
-// the questions that are now one, only the first stays open, and none does if it has an answer.
-pub fn Desk.from_saved(take saved: Desk) -> Desk {
-  var taken = Set.of(saved.answers.keys().map(question => question.key()))
-  var open = List<Assignment>()
-  for held in saved.open {
+// An older release told questions apart by their kana, and editors by the width of their names.
+pub fn Desk.from_saved(saved: Desk) -> Desk {
+  claim asks_once(result.open, result.answers)
+
+  Desk {
+    on_duty: editor_keys(saved.on_duty),
+    open: open_once(saved),
+    answers: with_editor_keys(saved.answers),
+    passes: joined_passes(saved.passes),
+    last_number: saved.last_number,
+  }
+}
+
+// Of the questions that are now one, only the first stays open, and none does if it has an answer.
+fn open_once(saved: Desk) -> List<Assignment> {
+  claim asks_once(result, saved.answers)
+  claim every one in result { result.count(other => other.question == one.question) == 1 }
+  claim every one in result {
+    any held in saved.open { held.number == one.number and held.question == one.question }
+  }
+
+  // No question is lost.
+  claim every held in saved.open { is_taken(held.question.key(), result, saved.answers) }
+
+  var taken = keys_taken([], saved.answers), open = List<Assignment>()
+  for done, held in saved.open {
+    invariant every key: Question { taken.has(key) == is_taken(key, open, saved.answers) }
+    invariant asks_once(open, saved.answers)
+    invariant every one in open { open.count(other => other.question == one.question) == 1 }
+    invariant every one in open {
+      any was in saved.open { was.number == one.number and was.question == one.question }
+    }
+
+    invariant every was in saved.open[..done] { taken.has(was.question.key()) }
+
     if taken.add(held.question.key()) {
       open.push(Assignment { ..held, editor: editor_key(held.editor) })
     }
   }
 
+  open
+}
+
+fn with_editor_keys(saved: Answers) -> Answers {
+  // Nothing else about an answer changes.
+  claim every question: Question {
+    result.get(question)?.number == saved.get(question)?.number
+      and result.get(question)?.version == saved.get(question)?.version
+      and result.get(question)?.ruling == saved.get(question)?.ruling
+  }
+
+  var answers = copy saved
+  for _, edit answer in answers { answer.editor = editor_key(answer.editor) }
+
+  answers
+}
+
+fn joined_passes(saved: Map<Question, Passes>) -> Map<Question, Passes> {
   var passes = Map<Question, Passes>()
-  for question, passed in saved.passes {
+  for question, passed in saved {
     edit joined = passes.get_or_insert(question.key(), Passes { ..passed, editors: Set() })
     joined.editors.add_all(editor_keys(passed.editors))
     joined.latest = max(joined.latest, passed.latest)
   }
 
-  var answers = saved.answers
-  for _, edit answer in answers { answer.editor = editor_key(answer.editor) }
-
-  Desk { ..saved, on_duty: editor_keys(saved.on_duty), open, answers, passes }
+  passes
 }
 
 fn editor_keys(names: Set<Text>) -> Set<Text> { Set.of(names.map(name => editor_key(name))) }
@@ -133,6 +196,7 @@ pub fn Desk.sign_off(edit self, editor: Str) {
 
   @on_duty.retain(other => other != editor)
   @open.retain(assignment => assignment.editor != editor)
+  prove every one in @open { @open.count(other => other.question == one.question) == 1 }
 }
 
 pub fn Desk.load_of(self, editor: Str) -> Int {
@@ -144,8 +208,14 @@ pub fn Desk.has_passed(self, editor: Str, question: Question) -> Bool {
 }
 
 // Returns the keys of the questions that are open or answered.
-pub fn Desk.taken_keys(self) -> Set<Question> {
-  Set.of((@open.map(held => held.question) + @answers.keys()).map(question => question.key()))
+pub fn keys_taken(open: [Assignment], answers: Answers) -> Set<Question> {
+  claim every key: Question { result.has(key) == is_taken(key, open, answers) }
+
+  var keys = Set<Question>()
+  for question, _ in answers { keys.add(question.key()) }
+  for held in open { keys.add(held.question.key()) }
+
+  keys
 }
 
 // Returns false, and does nothing, if this editor mustn't be asked this question.
@@ -154,8 +224,7 @@ pub fn Desk.ask(edit self, editor: Str, question: Question, wording: Str, due: M
   claim result
     == ((old @on_duty).has(editor)
       and not (old self).has_passed(editor, question)
-      and (every answered, _ in old @answers { answered.key() != question.key() })
-      and every held in old @open { held.question.key() != question.key() })
+      and not is_taken(question.key(), old @open, old @answers))
 
   // The question that's opened is the one that was given, with that editor and that deadline.
   claim if result {
@@ -167,7 +236,7 @@ pub fn Desk.ask(edit self, editor: Str, question: Question, wording: Str, due: M
   }
 
   if not @on_duty.has(editor) or @has_passed(editor, question) { return false }
-  if @taken_keys().has(question.key()) { return false }
+  if keys_taken(@open, @answers).has(question.key()) { return false }
 
   @last_number += 1
   @open.push(Assignment { number: @last_number, question, wording, editor, due })

@@ -2,7 +2,7 @@
 import error
 import io
 import json
-import ./desk { Desk }
+import ./desk { Desk, asks_once }
 import ./workspace { Workspace }
 
 fn path(workspace: Workspace) -> Path { workspace.file(:state, "desk.json") }
@@ -16,6 +16,7 @@ pub fn load(workspace: Workspace) -> Desk { decode(workspace, contents(workspace
 
 fn decode(workspace: Workspace, found: List<u8>?) -> Desk {
   claim before json.decode_saved(_) { io.sync_parent returned _ }
+  claim if succeeds { asks_once(result.open, result.answers) }
 
   saved = found else return Desk()
 

@@ -3,7 +3,7 @@
 // Recipes that lack the same answers form a group, and the group with the most recipes for each
 // answer goes first. A question that's open counts as answered, so its partners come next.
 import ./catalog { Waiting, Wording }
-import ./desk { Desk }
+import ./desk { Desk, keys_taken }
 import ./questions { Question }
 
 pub type Load = Int where it >= 1
@@ -47,7 +47,7 @@ data Candidate { question: Question, is_stuck: Bool, recipes: Int = 0 }
 type Backlog { candidates: List<Candidate> = [], groups: Map<List<Size>, Int> = Map() }
 
 fn Backlog.new(waiting: [Waiting], desk: Desk) -> Backlog {
-  taken = desk.taken_keys()
+  taken = keys_taken(desk.open, desk.answers)
   var backlog = Backlog {}, positions = Map<Question, Size>()
   for recipe in waiting {
     var group = List<Size>()

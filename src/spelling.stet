@@ -17,6 +17,9 @@ pub fn key(name: Str) -> Text {
 pub fn editor_key(name: Str) -> Text { unicode.name_key(unicode.nfkc(name)) }
 
 pub fn hiragana(text: Str) -> Text {
+  claim never panics
+  claim terminates
+
   var folded = ""
   for c in text.chars {
     folded.push_char(if c is 'ァ'..='ヶ' { to_hiragana(c) } else { c })
