@@ -243,6 +243,15 @@ pub fn Catalog.take_notices(edit self) -> List<Notice> {
 // Returns the recipes whose latest notice, sent or queued, is ahead of a desk's answers. An old
 // notice whose recipe isn't on record is left out, since trusting a desk can't reissue it.
 pub fn Catalog.ahead_of(self, given: Answers) -> List<Text> {
+  claim if are_numbered_apart(given) {
+    every id: Text {
+      result.has(id)
+        == (@positions.has(id)
+          and @history.latest.get(id) is some(notice)
+          and notice.is_ahead_of(given))
+    }
+  }
+
   recipes.ahead_of(@history.latest, given).filter(id => @positions.has(id))
 }
 

@@ -14,6 +14,10 @@ claim never uses outbox.Outbox.send except [worker.send_out]
 claim never uses catalog.Catalog.take_notices except [worker.send_out]
 claim never uses outbox.deliver except [outbox.Outbox.send, outbox.recover]
 
+// Answers only reach the catalog where their desk is checked against the notices.
+claim never uses catalog.Catalog.new except [worker.restore]
+claim never uses catalog.Catalog.learn except [worker.hold_round]
+
 // Weighs the ingredients of arriving recipes, and asks editors about those that it doesn't know.
 data Options {
   folder: cli.File,  // the folder that has dictionary.json

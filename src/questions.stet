@@ -28,14 +28,50 @@ pub fn Question.current(self, dictionary: Dictionary) -> Question {
 // The desk keeps each answer as it was given. This files them under the questions that lines raise
 // now. Where several cover one, the lowest number counts.
 pub fn in_force(given: Answers, dictionary: Dictionary) -> Answers {
+  claim are_in_force(result, given, dictionary)
+
   var counted: Answers = Map()
   for asked, answer in given {
+    invariant every other, earlier in given {
+      _rest.has(other)
+        or (counted.get(other.current(dictionary)) is some(best) and best.number <= earlier.number)
+    }
+
+    invariant every question, best in counted {
+      any other, earlier in given { other.current(dictionary) == question and earlier == best }
+    }
+
     question = asked.current(dictionary)
     if counted.get(question) is some(rival) and rival.number < answer.number { continue }
     counted[question] = answer
   }
 
   counted
+}
+
+// Every question that an answer covers has one that counts. That's one of those that cover it, and
+// none of them has a lower number.
+spec fn are_in_force(counted: Answers, given: Answers, dictionary: Dictionary) -> Bool {
+  (every asked, answer in given {
+    counted.get(asked.current(dictionary)) is some(best) and best.number <= answer.number
+  })
+    and every question, best in counted {
+      any asked, answer in given { asked.current(dictionary) == question and answer == best }
+    }
+}
+
+// The catalog's claim about corrections asks this of the answers in force. The desk's own claims
+// give it, unless a new answer replaces one with a higher number.
+pub proof fn stay_in_step(earlier: Answers, later: Answers, dictionary: Dictionary) {
+  require follows(earlier, later), are_numbered_apart(later)
+  require every asked, added in later {
+    earlier.has(asked) or every other, was in earlier {
+      other.current(dictionary) != asked.current(dictionary) or was.number < added.number
+    }
+  }
+
+  claim are_numbered_apart(in_force(later, dictionary))
+  claim follows(in_force(earlier, dictionary), in_force(later, dictionary))
 }
 
 // Counting never gets near the end of an Int, so a saved number, version or revision that has is

@@ -1,6 +1,6 @@
 // A recipe as it arrives, and as it goes out.
 import json { Json }
-import ./questions { Answer, Answers, Question }
+import ./questions { Answer, Answers, Question, are_numbered_apart }
 import ./weighing { Line, Reading, Resolved }
 
 pub type Id = Text where not it.is_blank(), "can't be blank"
@@ -20,9 +20,24 @@ pub spec fn Citation.is_of(self, answer: Answer) -> Bool {
   @question == answer.number and @version == answer.version
 }
 
+// The notice cites an answer that `given` lacks, or has only in a lower version.
+pub spec fn Notice.is_ahead_of(self, given: Answers) -> Bool {
+  @recipe is some(released) and any citation in released.answers {
+    every _, answer in given {
+      answer.number != citation.question or answer.version < citation.version
+    }
+  }
+}
+
 // Returns the ids of the recipes whose notices show that a desk is out of date. `given` is all of
 // its answers, since a notice may cite one that has been replaced.
 pub fn ahead_of(latest: Map<Text, Notice>, given: Answers) -> List<Text> {
+  claim if are_numbered_apart(given) {
+    every id: Text {
+      result.has(id) == (latest.get(id) is some(notice) and notice.is_ahead_of(given))
+    }
+  }
+
   versions = Map.of(given.values(), answer => (answer.number, answer.version))
   var ids = List<Text>()
   for id, notice in latest {

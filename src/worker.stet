@@ -66,6 +66,20 @@ pub fn run(workspace: Workspace, settings: Settings) {
 // Whatever now differs from its last notice is queued, which catches up on any work that was cut
 // short, and on changes to the dictionary.
 fn restore(workspace: Workspace, settings: Settings) -> Catalog {
+  // Unless it's trusted, the desk is only used once no issued notice has been found ahead of it.
+  claim before in_force(used, _) {
+    settings.trust_desk
+      or (last recipes.ahead_of(notices, checked) returned ahead
+        and ahead.is_empty()
+        and identical(checked, used)
+        and last outbox.issued_notices returned latest
+        and identical(latest, notices))
+  }
+
+  claim before Catalog.new(_, answers, _) {
+    last in_force returned counted and identical(counted, answers)
+  }
+
   given = desk_file.load(workspace).answers
   issued = outbox.issued_notices(workspace)
   if not settings.trust_desk { refuse_if_behind(recipes.ahead_of(issued, given)) }
@@ -117,6 +131,15 @@ fn run_desk(workspace: Workspace, settings: Settings) {
 
 // Nothing here waits, so no other task changes the catalog meanwhile.
 fn hold_round(edit desk: Desk, dictionary: Dictionary, settings: Settings, now: Moment) {
+  // The catalog only learns from a desk that it has just found none of its notices ahead of.
+  claim before Recipes.learn(answers) {
+    last Recipes.ahead_of(checked) returned ahead
+      and ahead.is_empty()
+      and last in_force(used, _) returned counted
+      and identical(used, checked)
+      and identical(counted, answers)
+  }
+
   refuse_if_behind(Recipes.ahead_of(desk.answers))
   Recipes.learn(in_force(desk.answers, dictionary))
   desk.drop_unneeded(Recipes.needed_answers())
