@@ -26,7 +26,7 @@ None.
 - 小さじ is 5 ml, 大さじ 15, 合 180 and カップ 200. A volume that the dictionary doesn't list for an ingredient is scaled from the first one that it does. If there's none, editors are asked about 大さじ1, which then covers them all.
 - Weights are rounded to 0.01 g, with a half going up, and one of a measure weighs from 0.01 g to a tonne.
 - The dictionary comes before an editor's answer, and an ingredient's own measure before the `unmeasurable` list. A new dictionary reissues the recipes that it changes. One that gives a spelling two meanings is refused.
-- An answer about a measure belongs to whichever ingredient the name it was given under now means, by the dictionary's names and spellings. That includes an ingredient that editors added. A question that's open when its ingredient is renamed can be answered until the worker starts, and is then asked again under the new name.
+- An answer about a measure belongs to whichever ingredient the name it was given under now means, by the dictionary's names and spellings. That includes an ingredient that editors added. A question that's open when its ingredient is renamed can be answered until the worker starts, which takes it back, and asks it under the new name if no answer covers it.
 - If several answers cover one question, the one with the lowest number counts, and recipes that used another are reissued with it. A replaced answer can be corrected, which reissues nothing. It counts again if the dictionary splits its ingredient off.
 - Questions count together: two that hold up ten recipes go before one that holds up four. A question that holds up few recipes can wait for as long as better ones keep arriving.
 - Recipes that lack the same answers form a group, and the group with the most recipes for each answer is asked about first. Ties go to the group that needs fewer answers, then the commoner question, then the older. This is greedy, so it may miss the best set of questions, and it can't foresee a measure behind an unknown name.

@@ -60,19 +60,21 @@ The option covers only the desk that the worker starts with. A lost answer or co
 
 ## What's proved
 **Questions and answers**
-- The desk never has one question open twice, or open after it's answered, and never uses a number twice.
+- The desk never has one question open twice, or open after it's answered, and never uses a number twice. Reading an older desk keeps one of each question that has no answer, and every answer's number, version and ruling.
 - Only the editor who holds a question's number can answer or skip it. The desk accepts that editor's answer if it's of the right kind, and files it under that question alone.
 - Only a correction changes an answer. The desk accepts one that names an answer and is of the right kind. That answer then has the new ruling, in a new version if it differs, and no other changes. A refused answer, skip or correction changes nothing.
 - An editor can be asked a question exactly when they're on duty, haven't passed on it, and it's neither open nor answered.
+- Of the saved answers that cover one question, the one with the lowest number counts, and there always is one.
 - Taking questions back for time removes exactly the overdue ones, and the time that the desk gives for the next check is never after a deadline.
 
-These are about the desk in memory, where two questions are the same only if they're spelled the same. Keeping an ingredient to one spelling, reading an editor's command line, saving the desk, the lock that makes commands take turns, and the worker's waking on time are only tested. A saved desk that has a question or a number twice is refused, which is checked each time it's read.
+These are about the desk in memory, where two questions are the same if they spell the ingredient alike and their measures have the same key. That the key ignores kana is only tested, and so is which question an answer covers after a rename. Keeping an ingredient to one spelling, matching editors' names, reading an editor's command line, saving the desk, the lock that makes commands take turns, and the worker's waking on time are only tested. A saved desk that has a question or a number twice is refused, which is checked each time it's read.
 
 **Recipes and notices**
 - Every line of every recipe in the worker's memory agrees with the answers that it has read. A line is unmeasurable only if the dictionary or an editor said so.
 - A recipe's latest notice releases it exactly when all of its lines are weighed or unmeasurable. It then has every line as it now stands, and lists exactly the answers that they used, which are those that they couldn't be resolved without.
 - The questions that count as needed are exactly those that some recipe's line waits for, and dropping the others from the desk keeps every needed one open.
-- When the worker reads corrections, each released recipe that used a corrected answer gets one notice, and no other released recipe gets any. This holds for answers that the desk's own operations led to, so not if someone puts back an older desk.json.
+- When the worker reads corrections, each released recipe that used a corrected answer gets one notice, and no other released recipe gets any. This holds for answers that the desk's own operations led to, so not if someone puts back an older desk.json, or a new answer replaces one with a higher number.
+- Unless it's told to trust the desk at the start, the worker takes answers from a desk only after finding that no recipe's latest notice cites one that it lacks, or has in a lower version. That it then exits with 1 is only tested.
 - Each notice that's queued was true of its recipe at that moment, has the next revision, and differs from the one before. The outbox is handed just the queued notices, and all that are taken from the queue. It delivers a batch only after saving it.
 
 Only tested are that the worker reads each change to the desk, that it drops unneeded questions in each round, that it writes the notices it's handed correctly as JSON, and that a restart rebuilds the same recipes and latest notices from state/, and so reissues nothing needlessly. The proofs about lines cover the runs in which reading a line doesn't panic.
@@ -86,6 +88,8 @@ Finding a line's ingredient, count and measure in what the cook wrote, the sizes
 Besides the above:
 - **The choice of questions** is compared with a plain model of the greedy rule, for recipes that lack up to four answers and editors who answer, skip, come and go. Where groups share no question, it's also compared with every other choice.
 - **Amounts and weights** are compared with exact arithmetic, for drawn numbers in each written form and unit, and drawn dictionaries. Every short run of digits and marks is tried, to see that no other form gets a value. Sizes, and notes that change a weight, are tested from a list.
+- **Kana** are switched at random in recipes, dictionaries and answers, and the width of editors' names in commands and saved desks. Neither may change the outcome.
+- **Renames** are compared with a model, as dictionaries rename, join and split ingredients between answers and corrections.
 - **The inbox** is sent drawn sound, faulty, unreadable and hard-linked files, and has to keep each one.
-- **The whole program** is compared with a model of its notices, through drawn days of answers, late answers, corrections, kills and power cuts.
+- **The whole program** is compared with a model of its notices, through drawn days of answers, late answers, corrections, kills and power cuts. Other days end with an earlier desk put back.
 - **Recovery** is simulated with kills, power cuts and disk failures partway through the work. The built program is also run on 20,000 recipes, with three editors at once and a kill.

@@ -759,3 +759,14 @@ test "whatever the dictionary calls an ingredient, its weights reach its recipes
   set_time_limit(120s)
   with_site(() => renames.check_renames(events))
 }
+
+test "weights follow an ingredient from any dictionary to any other, and back" with scenarios {
+  set_time_limit(120s)
+  (one, another) = (each(renames.Edition.all), each(renames.Edition.all))
+  answers: List<renames.Event> = [:weigh(0), :weigh(0), :amend(1)]
+  with_site(() => {
+    renames.check_renames(
+      [:publish(one)] + answers + [:publish(another)] + answers + [:publish(one)]
+    )
+  })
+}
