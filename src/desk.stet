@@ -333,6 +333,7 @@ pub fn Desk.skip(edit self, editor: Str, number: Int, now: Moment) {
 
   question = @question_held(editor, number)
   @open.retain(assignment => assignment.question != question)
+  prove every one in @open { @open.count(other => other.question == one.question) == 1 }
   note_pass(edit @passes, question, editor, now)
 }
 
