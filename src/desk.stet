@@ -117,6 +117,10 @@ pub fn Desk.new() -> Desk { Desk {} }
 pub fn Desk.from_saved(saved: Desk) -> Desk {
   claim asks_once(result.open, result.answers)
 
+  // No question or answer is lost.
+  claim every held in saved.open { is_taken(held.question.key(), result.open, saved.answers) }
+  claim same_but_for_editors(result.answers, saved.answers)
+
   Desk {
     on_duty: editor_keys(saved.on_duty),
     open: open_once(saved),
@@ -134,7 +138,6 @@ fn open_once(saved: Desk) -> List<Assignment> {
     any held in saved.open { held.number == one.number and held.question == one.question }
   }
 
-  // No question is lost.
   claim every held in saved.open { is_taken(held.question.key(), result, saved.answers) }
 
   var taken = keys_taken([], saved.answers), open = List<Assignment>()
@@ -156,13 +159,16 @@ fn open_once(saved: Desk) -> List<Assignment> {
   open
 }
 
-fn with_editor_keys(saved: Answers) -> Answers {
-  // Nothing else about an answer changes.
-  claim every question: Question {
-    result.get(question)?.number == saved.get(question)?.number
-      and result.get(question)?.version == saved.get(question)?.version
-      and result.get(question)?.ruling == saved.get(question)?.ruling
+spec fn same_but_for_editors(first: Answers, second: Answers) -> Bool {
+  every question: Question {
+    first.get(question)?.number == second.get(question)?.number
+      and first.get(question)?.version == second.get(question)?.version
+      and first.get(question)?.ruling == second.get(question)?.ruling
   }
+}
+
+fn with_editor_keys(saved: Answers) -> Answers {
+  claim same_but_for_editors(result, saved)
 
   var answers = copy saved
   for _, edit answer in answers { answer.editor = editor_key(answer.editor) }
