@@ -1,24 +1,27 @@
 # Notes
 
 ## Open questions
-None.
+- Is a reply refused as a circle if the way back passes a measure that the dictionary now lists? For now it's accepted, since the dictionary comes first and no line would go round.
+- Should a recipe with a stuck line still have its other lines asked about? For now it does, but it doesn't count among the recipes that those answers would release.
 
 ## Rules that always hold
 1. The same question is never open with two editors at once, whatever kana the cooks used.
 2. A recipe is released only when every line is resolved or explicitly marked unmeasurable.
-3. Correcting an answer reissues exactly the recipes that used it.
+3. Correcting an answer reissues exactly the recipes that used it, whatever their ingredient, and wherever it came in a chain of meanings.
 4. An answer reaches every recipe that waits for it, and its question isn't asked again.
 5. A question that's left unanswered is taken back, and a late answer can't overwrite anyone's.
 6. A crash loses no recipe and no confirmed answer, and never gives one revision two meanings.
 7. Unless told to trust it, the worker issues nothing from a desk that's behind its notices.
+8. A line that's read through meanings comes out as it would had the cook written the meant amount.
+9. No circle of meanings releases a recipe or stops the worker.
 
 ## Other rules
 - Names match whatever their width, case, spaces, kana or group marks (★, 【A】). Any single letter in brackets before a name is a group mark, so (L)卵 weighs as 卵. Any other note in brackets makes another name, since dried and fresh don't weigh the same.
-- Measures match whatever their kana, in recipes, the dictionary and answers, and so do the words for sizes, "each" and "about". A question is asked in the kana of the first line that waits for it. If a saved desk has it open twice, only the lower number stays.
+- Measures match whatever their kana, in recipes, the dictionary and answers, and so do the words for sizes, "each" and "about". A question is asked in the kana of the first line that waits for it, or of the meaning that led that line there. If a saved desk has it open twice, only the lower number stays.
 - The と and の inside a number, as in 1と1/2, count only in hiragana. So 2トレー is two trays, while 2とれー is asked about as a whole phrase.
 - A dictionary may list two spellings of an ingredient's measure with the same weight, and is refused if the weights differ.
 - A range counts as its middle, and a weight in brackets, as in 2パック(400g), is the whole line's. If there's a second bracket, or the note multiplies the weight, adds to it or says "each", as in 100g(×2) or 2枚各(100g), an editor is asked.
-- An amount that isn't plainly one number and a unit is asked about as a whole phrase. So are a bare number and a count above a million. 大1 isn't taken for 大さじ1.
+- An amount that isn't plainly one number and a unit is asked about as a whole phrase. So are a bare number and a count above a million. 大1 isn't taken for 大さじ1 until an editor says so.
 - A number in an unusual form is asked about as a whole phrase too: 1.1/2, 0,500, 半 after anything but a whole number, and any amount with a mark such as ① or ³.
 - So is a number that gives a size and not a count, as in 5cm角, 直径18cm, 6枚切り or 4号缶. A plain length, such as 10cm, is a count. Apart from the listed sizes, any word beside a number is a unit.
 - Only an editor, or the dictionary for amounts such as 適量, marks a line unmeasurable. The program never does so by itself, even for a blank amount.
@@ -28,6 +31,14 @@ None.
 - The dictionary comes before an editor's answer, and an ingredient's own measure before the `unmeasurable` list. A new dictionary reissues the recipes that it changes. One that gives a spelling two meanings is refused.
 - An answer about a measure belongs to whichever ingredient the name it was given under now means, by the dictionary's names and spellings. That includes an ingredient that editors added. A question that's open when its ingredient is renamed can be answered until the worker starts, which takes it back, and asks it under the new name if no answer covers it.
 - If several answers cover one question, the one with the lowest number counts, and recipes that used another are reissued with it. A replaced answer can be corrected, which reissues nothing. It counts again if the dictionary splits its ingredient off.
+- `--means AMOUNT` says that one of a measure is AMOUNT of that ingredient. AMOUNT is read like a cook's. At each meaning the two counts are multiplied and kept to six places, with a half going up, and the weight is rounded once, at the end. The notice keeps the cook's words, and cites every answer that was followed.
+- If the meant measure is unknown, the recipe waits for that question, which may be answered with a meaning too.
+- A meaning is refused for a name, for 大さじ1, if its count is zero, or if it leads its measure back to itself through the ingredient's own answers. That goes for a correction too, even one that repeats a meaning or is to a replaced answer.
+- A line is stuck if its ingredient's own answers lead it round a circle, or to a count above a million at any step. It stays parked and raises no question. `waiting` gives the cook's measure and the numbers of the meanings followed, lowest first.
+- `--for-all` shares a meaning with every other ingredient, including later ones, even if the answer is replaced for its own. A measure has one shared meaning at most, whatever its kana, and a second is refused with the first one's number.
+- The dictionary comes first, then an ingredient's own answer, and then the shared meaning. An own answer that's given later reissues the recipes that used the shared meaning in its place.
+- A shared meaning is used only where it leads to a weight or to unmeasurable. Otherwise the line waits for the first measure on its way that its ingredient has no answer of its own for.
+- A question's example ends with the line's count of the asked measure, as in `= 200 × 「1g前後」`, unless that's 1 or the question is about 大さじ1. One that's already open keeps its wording.
 - Questions count together: two that hold up ten recipes go before one that holds up four. A question that holds up few recipes can wait for as long as better ones keep arriving.
 - Recipes that lack the same answers form a group, and the group with the most recipes for each answer is asked about first. Ties go to the group that needs fewer answers, then the commoner question, then the older. This is greedy, so it may miss the best set of questions, and it can't foresee a measure behind an unknown name.
 - Recipes that lack only one of two answers don't count toward the pair. If three lack only A, three only B, four both, and four only C, then C is asked first.
@@ -37,7 +48,7 @@ None.
 - Deadlines follow the system's date, and outlast a restart. An overdue question can be answered until the worker takes it back.
 - Any editor may correct an answer, on duty or not. Names are taken on trust, so the folder's permissions are the only access control.
 - If a correction leaves a released recipe unresolved, a notice withdraws it. It's parked, and released again once it's resolved.
-- A correction that changes nothing reissues nothing. Any other reissues each released recipe that used the answer, even if its weights come out the same.
+- A correction replaces the whole reply, `--for-all` included. One that changes nothing reissues nothing, and that includes an AMOUNT with the same count and measure, shared as before, which stays listed as it was first typed. Any other reissues each released recipe that used the answer, even if its weights come out the same.
 - An ingredient that editors added keeps one spelling. A correction can change its width, case or kana only while no other answer or question names it.
 - A recipe that's sent again under its id replaces the earlier one, and is reissued only if it changed. If it now has an unknown line, it's withdrawn and parked.
 - Fields of a recipe that the program has no use for are ignored.
