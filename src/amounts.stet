@@ -27,6 +27,10 @@ pub table scale(measure: Str) -> Scale {
   else      => :other
 }
 
+// Every volume is asked about as a tablespoon, so one answer also covers teaspoons and cups.
+pub const tablespoon = "大さじ1"
+pub const tablespoon_milliliters = 15
+
 // "大1" isn't here, since it's a tablespoon of sugar but one large onion.
 table standard_measure(in_hiragana: Str) -> Str? {
   "1ぐらむ"                             => "1g"

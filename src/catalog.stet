@@ -1,4 +1,5 @@
 // Every recipe, waiting or released, kept up to date with the editors' answers.
+import ./amounts
 import ./dictionary { Dictionary }
 import ./questions { Answers, Question, are_numbered_apart, follows }
 import ./recipes { Notice, Recipe, Release, describes }
@@ -292,8 +293,16 @@ pub fn Catalog.wording(self, key: Question) -> Wording? {
     }
 
     source = if entry.recipe.title.is_blank() { entry.recipe.id } else { entry.recipe.title }
-    return Wording { question, text: "{asking} In {source}: {line.name} {line.amount}" }
+    count = count_note(question, amounts.parse(line.amount).count)
+    return Wording { question, text: "{asking} In {source}: {line.name} {line.amount}{count}" }
   }
 
   none
+}
+
+// Without this, an editor might give the weight of the whole line for one of its measure.
+fn count_note(question: Question, count: amounts.Count) -> Text {
+  :measure(_, measure) = question else return ""
+  if count == 1 or measure == amounts.tablespoon { return "" }
+  " = {count.text().without_trailing_zeros()} × 「{measure}」"
 }

@@ -69,10 +69,28 @@ test "a question shows the first line that waits for it, in its recipe" {
   catalog.submit(Recipe { ..recipe("a", [("卵", "1個"), ("シメジ", "2ぱっく")]), title: "鍋" })
   catalog.submit(recipe("b", [("しめじ", "1パック"), ("卵", "")]))
   expect catalog.wording(pack)?.text
-    == "How many grams is しめじ 「1パック」? In 鍋: シメジ 2ぱっく"
+    == "How many grams is しめじ 「1パック」? In 鍋: シメジ 2ぱっく = 2 × 「1パック」"
   expect catalog.wording(:measure("卵", ""))?.text
     == "How many grams is 卵 when no amount is given? In b: 卵 "
   expect catalog.wording(bunapi) is none
+}
+
+test "a question gives its line's count, unless that's 1 or it's about a name or a spoonful" {
+  (name, amount, ending) = each(
+    ("豚肉", "200g前後", " = 200 × 「1g前後」"),
+    ("豚肉", "1/3枚", " = 0.333333 × 「1枚」"),
+    ("豚肉", "2〜3ビン", " = 2.5 × 「1ビン」"),
+    ("豚肉", "0枚", " = 0 × 「1枚」"),
+    ("豚肉", "1.0枚", ""),
+    ("豚肉", "半分", ""),
+    ("味噌", "大さじ2", ""),
+    ("味噌", "小さじ2", ""),
+    ("ケール", "2枚", ""),
+  )
+  var catalog = Catalog(demo_dictionary())
+  catalog.submit(recipe("a", [(name, amount)]))
+  expect catalog.wording(catalog.waiting()[0].questions[0])?.text is some(text)
+    and text.ends_with("? In a: {name} {amount}{ending}")
 }
 
 fn order(dish: Dish, items: [Item]) -> Recipe {

@@ -135,7 +135,7 @@ test "answers release every waiting recipe, and a correction reissues those that
     )
     for editor in ["aki", "Ben"] { _ = command("on {editor}") }
     expect command("questions aki")
-      == "1. How many grams is しめじ 「1パック」? In b: しめじ 1/2パック (10 min left)\n"
+      == "1. How many grams is しめじ 「1パック」? In b: しめじ 1/2パック = 0.5 × 「1パック」 (10 min left)\n"
     expect command("questions ben").starts_with("2. Which ingredient is 「ブナピー」?")
 
     _ = command("answer aki 1 --grams 100")

@@ -2,7 +2,7 @@
 // The dictionary is tried first, and the editors' answers only where it's silent. `answers` are
 // always those from `questions.in_force`.
 import json { Json }
-import ./amounts { Amount, Count, Multiple }
+import ./amounts { Amount, Count, Multiple, tablespoon, tablespoon_milliliters }
 import ./dictionary { Dictionary, Grams, Weight }
 import ./questions { Answers, Question, same_except }
 import ./spelling
@@ -19,10 +19,6 @@ pub Resolved is Json { tag = :member("status") }
 // A reading has questions by their keys.
 pub data Reading { outcome: Outcome, consulted: List<Question> }
 pub type Outcome = resolved(Resolved) | unknown(Question)
-
-// Every volume is asked about as a tablespoon, so one answer also covers teaspoons and cups.
-const tablespoon = "大さじ1"
-const tablespoon_milliliters = 15
 
 spec fn agree_on(questions: [Question], first: Answers, second: Answers) -> Bool {
   every question in questions { first.get(question) == second.get(question) }
