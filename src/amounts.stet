@@ -11,6 +11,13 @@ type Whole = Int where 0 <= it <= 1_000_000
 // A measure is written as one of it would be: "大さじ1", "1パック" or "少々".
 pub data Amount { count: Count, measure: Text }
 
+// Returns `count` of this amount, or none if that comes to more than a million of its measure.
+pub fn Amount.times(self, count: Count) -> Amount? {
+  each: Number = @count
+  total = each.mul_div(count.units, 1_000_000, :half_up) else panic("both are at most a million")
+  Amount { count: try Count.of(total), measure: @measure }
+}
+
 // The measures whose size is the same for every ingredient.
 pub type Scale = grams(Multiple) | milliliters(Multiple) | other
 pub type Multiple = Int where 1 <= it <= 1000

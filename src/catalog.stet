@@ -1,9 +1,8 @@
 // Every recipe, waiting or released, kept up to date with the editors' answers.
-import ./amounts
 import ./dictionary { Dictionary }
 import ./questions { Answers, Question, are_numbered_apart, follows }
 import ./recipes { Notice, Recipe, Release, describes }
-import ./weighing { Reading, read_line, reads_as }
+import ./weighing { Need, Reading, read_line, reads_as }
 
 data Entry { recipe: Recipe, readings: List<Reading> }
 
@@ -284,25 +283,26 @@ pub data Wording { question: Question, text: Text }
 // as an example.
 pub fn Catalog.wording(self, key: Question) -> Wording? {
   for entry in @entries {
-    line = entry.recipe.first_line_awaiting(key, entry.readings) else continue
-    question = line.spell(key)
-    asking = match question {
+    at = recipes.first_awaiting(key, entry.readings) else continue
+    line = entry.recipe.ingredients[at]
+    need = line.need(entry.readings[at], @answers)
+    asking = match need.question {
       :name(_) => "Which ingredient is 「{line.name}」?"
       :measure(ingredient, "") => "How many grams is {ingredient} when no amount is given?"
       :measure(ingredient, measure) => "How many grams is {ingredient} 「{measure}」?"
     }
 
     source = if entry.recipe.title.is_blank() { entry.recipe.id } else { entry.recipe.title }
-    count = count_note(question, amounts.parse(line.amount).count)
-    return Wording { question, text: "{asking} In {source}: {line.name} {line.amount}{count}" }
+    text = "{asking} In {source}: {line.name} {line.amount}{count_note(need)}"
+    return Wording { question: need.question, text }
   }
 
   none
 }
 
 // Without this, an editor might give the weight of the whole line for one of its measure.
-fn count_note(question: Question, count: amounts.Count) -> Text {
-  :measure(_, measure) = question else return ""
-  if count == 1 or measure == amounts.tablespoon { return "" }
+fn count_note(need: Need) -> Text {
+  (:measure(_, measure), some(count)) = (need.question, need.count) else return ""
+  if count == 1 { return "" }
   " = {count.text().without_trailing_zeros()} × 「{measure}」"
 }

@@ -1,5 +1,5 @@
 import ./model { Choice, Dish, Item, Items, Model, summary }
-import ./samples { demo_dictionary, rule }
+import ./samples { demo_dictionary, means, rule }
 import ./weighing { Line }
 
 const pack = Question.measure("しめじ", "1パック")
@@ -91,6 +91,17 @@ test "a question gives its line's count, unless that's 1 or it's about a name or
   catalog.submit(recipe("a", [(name, amount)]))
   expect catalog.wording(catalog.waiting()[0].questions[0])?.text is some(text)
     and text.ends_with("? In a: {name} {amount}{ending}")
+}
+
+test "a question that a meaning leads to has the meaning's kana, and the multiplied count" {
+  var answers: Answers = Map()
+  rule(edit answers, bunapi, :ingredient("しめじ"))
+  rule(edit answers, :measure("しめじ", "半分"), means("1/2箱"))
+  rule(edit answers, :measure("しめじ", "1箱"), means("3ビン"))
+  var catalog = Catalog(demo_dictionary(), answers)
+  catalog.submit(recipe("a", [("ブナピー", "半分")]))
+  expect catalog.wording(:measure("しめじ", "1びん"))?.text
+    == "How many grams is しめじ 「1ビン」? In a: ブナピー 半分 = 1.5 × 「1ビン」"
 }
 
 fn order(dish: Dish, items: [Item]) -> Recipe {

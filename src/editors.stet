@@ -129,6 +129,7 @@ pub fn list_answers(workspace: Workspace) {
     ruling = match given.ruling {
       :ingredient(name) => name
       :grams(grams) => "{grams.text().without_trailing_zeros()} g"
+      :means(meaning) => "「{meaning.written}」"
       :unmeasurable => "unmeasurable"
     }
 
@@ -146,8 +147,8 @@ pub fn list_waiting(workspace: Workspace) {
   for recipe in inbox.accepted_recipes(workspace) {
     readings = recipe.ingredients.map(line => read_line(line, workspace.dictionary, answers))
     needs = recipes.unknowns(readings).map(question => {
-      line = recipe.first_line_awaiting(question, readings) else panic("it came from these lines")
-      need = subject(line.spell(question))
+      at = recipes.first_awaiting(question, readings) else panic("it came from these lines")
+      need = subject(recipe.ingredients[at].need(readings[at], answers).question)
       editor = holders.get(question) else return need
       "{need} (with {editor})"
     })

@@ -6,12 +6,23 @@ pub type Question =
   | name(key: Text)                           // Which ingredient is this?
   | measure(ingredient: Text, measure: Text)  // What does one of these weigh?
 
-pub type Ruling = ingredient(Text) | grams(Grams) | unmeasurable
+pub type Ruling = ingredient(Text) | grams(Grams) | means(Meaning) | unmeasurable
+
+// One of the measure is this much of the ingredient. It's kept as the editor typed it.
+pub data Meaning { written: Text }
+
+pub fn Meaning.amount(self) -> amounts.Amount { amounts.parse(@written) }
 
 // `number` is the one that the question was asked under. `version` goes up with each correction.
 pub data Answer { number: Int, version: Int, ruling: Ruling, editor: Text }
 
 pub type Answers = Map<Question, Answer>
+
+// Returns the key of the question that a measure raises, if the dictionary lacks it.
+pub fn Question.about(ingredient: Str, measure: Str) -> Question {
+  if amounts.scale(measure) is :milliliters(_) { return :measure(ingredient, amounts.tablespoon) }
+  :measure(ingredient, amounts.key(measure))
+}
 
 // An editor is asked in a cook's own kana. Two questions are the same if their keys are.
 pub fn Question.key(self) -> Question {
@@ -105,9 +116,13 @@ pub spec fn same_except(question: Question, first: Answers, second: Answers) -> 
   every other: Question { other == question or first.get(other) == second.get(other) }
 }
 
-pub table fits(question: Question, ruling: Ruling) -> Bool {
-  _              | :unmeasurable  => true
-  :name(_)       | :ingredient(_) => true
-  :measure(_, _) | :grams(_)      => true
-  _              | _              => false
+pub fn fits(question: Question, ruling: Ruling) -> Bool {
+  match ruling {
+    :unmeasurable => true
+    :ingredient(_) => question is :name(_)
+    :grams(_) => question is :measure(_, _)
+
+    // The answer about a tablespoon stands for every volume, so it has to be a weight.
+    :means(_) => question is :measure(_, measure) and amounts.key(measure) != amounts.tablespoon
+  }
 }

@@ -75,7 +75,7 @@ spec fn was_consulted(citation: Citation, readings: [Reading], answers: Answers)
 // What a notice has to say about a recipe. It's released exactly when all of its lines are
 // resolved, and then with every one of them, and with the answers that they used.
 pub spec fn describes(said: Release?, title: Str, readings: [Reading], answers: Answers) -> Bool {
-  released = said else return any reading in readings { reading.outcome is :unknown(_) }
+  released = said else return any reading in readings { reading.outcome is not :resolved(_) }
   released.title == title
     and released.ingredients.size == readings.size
     and (every at, reading in readings {
@@ -136,9 +136,8 @@ pub spec fn waits_for(readings: [Reading], question: Question) -> Bool {
   any reading in readings { reading.outcome == :unknown(question) }
 }
 
-pub fn Recipe.first_line_awaiting(self, question: Question, readings: [Reading]) -> read Line? {
-  at = try readings.find_where(reading => reading.outcome is :unknown(asked) and asked == question)
-  @ingredients[at]
+pub fn first_awaiting(question: Question, readings: [Reading]) -> Size? {
+  readings.find_where(reading => reading.outcome is :unknown(asked) and asked == question)
 }
 
 // Returns the questions that a recipe waits for, each once.

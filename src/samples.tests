@@ -2,7 +2,7 @@
 import io
 import json
 import ./dictionary { Dictionary }
-import ./questions { Answer, Answers, Question, Ruling }
+import ./questions { Answer, Answers, Meaning, Question, Ruling }
 import ./workspace { Workspace }
 
 pub const dictionary_json: [u8] = embed "../demo/dictionary.json"
@@ -17,6 +17,8 @@ pub fn rule(edit answers: Answers, question: Question, ruling: Ruling) {
     Answer { number: answers.size + 1, version: 1, ruling, editor: "aki" }
   }
 }
+
+pub fn means(written: Str) -> Ruling { :means(Meaning { written }) }
 
 pub fn demo_workspace() -> Workspace {
   io.make_folders("site")

@@ -18,7 +18,9 @@ pub Resolved is Json { tag = :member("status") }
 // `consulted` has each question that the outcome depends on, whether or not it has been answered.
 // A reading has questions by their keys.
 pub data Reading { outcome: Outcome, consulted: List<Question> }
-pub type Outcome = resolved(Resolved) | unknown(Question)
+
+// A line is stuck if its ingredient's own answers lead round a circle, or to too high a count.
+pub type Outcome = resolved(Resolved) | unknown(Question) | stuck(ingredient: Text)
 
 spec fn agree_on(questions: [Question], first: Answers, second: Answers) -> Bool {
   every question in questions { first.get(question) == second.get(question) }
@@ -79,7 +81,7 @@ pub fn read_line(line: Line, dictionary: Dictionary, answers: Answers) -> Readin
   // A line waits only for a question with no answer, and never gets past one.
   claim match result.outcome {
     :unknown(question) => result.consulted.has(question) and not answers.has(question)
-    :resolved(_) => every question in result.consulted { answers.has(question) }
+    :resolved(_) | :stuck(_) => every question in result.consulted { answers.has(question) }
   }
 
   // A line is unmeasurable only if the dictionary or an editor says so.
@@ -94,7 +96,7 @@ pub fn read_line(line: Line, dictionary: Dictionary, answers: Answers) -> Readin
       and weighed.amount == line.amount
       and is_weight_of(weighed, amounts.parse(line.amount), dictionary, answers)
     :resolved(:unmeasurable(marked)) => marked.name == line.name and marked.amount == line.amount
-    :unknown(_) => true
+    :unknown(_) | :stuck(_) => true
   }
 
   resolve(line, dictionary, answers)
@@ -129,35 +131,48 @@ fn resolve(line: Line, dictionary: Dictionary, answers: Answers) -> Reading {
       Reading { outcome: reading.outcome, consulted: [question] + reading.consulted }
     }
     :unmeasurable => Reading { outcome: line.unmeasurable(none), consulted: [question] }
-    :grams(_) => panic("the desk refuses a weight as the answer to a name")
+    :grams(_) | :means(_) => panic("the desk refuses an amount as the answer to a name")
   }
 }
 
+// Follows meanings from the cook's amount until it comes to one that's weighed or unmeasurable.
 fn weigh(line: Line, ingredient: Str, dictionary: Dictionary, answers: Answers) -> Reading {
-  amount = amounts.parse(line.amount)
-  if known_weight(ingredient, amount, dictionary) is some(grams) {
-    return Reading { outcome: line.weighed(ingredient, grams), consulted: [] }
-  }
-
-  if dictionary.is_unmeasurable(amount.measure) {
-    return Reading { outcome: line.unmeasurable(ingredient), consulted: [] }
-  }
-
-  scale = amounts.scale(amount.measure)
-  measure: Text = if scale is :milliliters(_) { tablespoon } else { amounts.key(amount.measure) }
-  question = Question.measure(ingredient, measure)
-  answer = answers.get(question) else return unanswered(question)
-  outcome = match answer.ruling {
-    :grams(each) => if scale is :milliliters(size) {
-      line.weighed(ingredient, times(each, amount.count, size, tablespoon_milliliters))
-    } else {
-      line.weighed(ingredient, times(each, amount.count))
+  var amount = amounts.parse(line.amount), consulted = List<Question>()
+  loop {
+    if known_weight(ingredient, amount, dictionary) is some(grams) {
+      return Reading { outcome: line.weighed(ingredient, grams), consulted }
     }
-    :unmeasurable => line.unmeasurable(ingredient)
-    :ingredient(_) => panic("the desk refuses a name as the answer to a measure")
+
+    if dictionary.is_unmeasurable(amount.measure) {
+      return Reading { outcome: line.unmeasurable(ingredient), consulted }
+    }
+
+    question = Question.about(ingredient, amount.measure)
+    if consulted.has(question) { break }
+    answer = answers.get(question)
+    consulted.push(question)
+    match (answer else break).ruling {
+      :means(meaning) => amount = meaning.amount().times(amount.count) else break
+      :grams(each) => {
+        return Reading { outcome: line.weighed(ingredient, ruled_weight(amount, each)), consulted }
+      }
+      :unmeasurable => return Reading { outcome: line.unmeasurable(ingredient), consulted }
+      :ingredient(_) => panic("the desk refuses a name as the answer to a measure")
+    }
   }
 
-  Reading { outcome, consulted: [question] }
+  Reading { outcome: dead_end(ingredient, consulted, answers), consulted }
+}
+
+fn dead_end(ingredient: Str, consulted: [Question], answers: Answers) -> Outcome {
+  open = consulted.first_where(question => not answers.has(question)) else return :stuck(ingredient)
+  :unknown(open)
+}
+
+// `each` is an editor's answer to the question about this amount's measure.
+fn ruled_weight(amount: Amount, each: Grams) -> Weight {
+  :milliliters(size) = amounts.scale(amount.measure) else return times(each, amount.count)
+  times(each, amount.count, size, tablespoon_milliliters)
 }
 
 fn known_weight(ingredient: Str, amount: Amount, dictionary: Dictionary) -> Weight? {
@@ -184,11 +199,25 @@ fn times(grams: Grams, count: Count, size: Multiple = 1, per: Multiple = 1) -> W
     else panic("the ranges of Grams and Count keep a weight in range")
 }
 
-// Returns a question that the line waits for, in the line's own kana.
-pub fn Line.spell(self, question: Question) -> Question {
-  :measure(ingredient, key) = question else return question
-  written = amounts.parse(@amount).measure
-  if amounts.key(written) == key { :measure(ingredient, written) } else { question }
+// What a line lacks, in the kana of the line or of the meaning that led it there. `count` is how
+// many of the measure it has, unless it's asked about as a name or as a tablespoon.
+pub data Need { question: Question, count: Count? }
+
+// `reading` is the line's own, and has to be waiting for an answer.
+pub fn Line.need(self, reading: Reading, answers: Answers) -> Need {
+  :unknown(question) = reading.outcome else panic("the line is waiting")
+  :measure(ingredient, key) = question else return Need { question, count: none }
+  if key == tablespoon { return Need { question, count: none } }
+
+  var amount = amounts.parse(@amount)
+  for passed in reading.consulted {
+    if passed == question { break }
+    if answers[passed].ruling is :means(meaning) {
+      amount = meaning.amount().times(amount.count) else panic("the line got past this meaning")
+    }
+  }
+
+  Need { question: :measure(ingredient, amount.measure), count: amount.count }
 }
 
 fn unanswered(question: Question) -> Reading {

@@ -1,4 +1,4 @@
-import ./samples { demo_dictionary, rule }
+import ./samples { demo_dictionary, means, rule }
 
 fn outcome(name: Str, amount: Str, answers: Answers = Map()) -> Text {
   match read_line(Line { name, amount }, demo_dictionary(), answers).outcome {
@@ -6,6 +6,7 @@ fn outcome(name: Str, amount: Str, answers: Answers = Map()) -> Text {
     :resolved(:unmeasurable(line)) => "{line.ingredient else "nothing"} unmeasurable"
     :unknown(:name(key)) => "{key}?"
     :unknown(:measure(ingredient, measure)) => "{ingredient} {measure}?"
+    :stuck(ingredient) => "{ingredient} stuck"
   }
 }
 
@@ -57,6 +58,64 @@ test "the answer to a name can lead to a question about its measure" {
   expect outcome("ブナピー", "2パック", answers) == "しめじ unmeasurable"
   rule(edit answers, :name("ぶなぴー"), :unmeasurable)
   expect outcome("ブナピー", "2パック", answers) == "nothing unmeasurable"
+}
+
+test "a meaning leads to the dictionary, to another answer or to a question" {
+  var answers: Answers = Map()
+  rule(edit answers, :measure("醤油", "大1"), means("大さじ1"))
+  rule(edit answers, :measure("豚肉", "1g前後"), means("1g"))
+  rule(edit answers, :measure("砂糖", "お好み量"), means("適量"))
+  rule(edit answers, :measure("味噌", "小1"), means("小さじ1"))
+  rule(edit answers, :measure("しめじ", "1袋"), means("２ぱっく"))
+  expect outcome("醤油", "大2", answers) == "醤油 36.00"
+  expect outcome("豚肉", "200g前後", answers) == "豚肉 200.00"
+  expect outcome("砂糖", "お好み量", answers) == "砂糖 unmeasurable"
+  expect outcome("味噌", "小2", answers) == "味噌 大さじ1?"
+  expect outcome("しめじ", "3袋", answers) == "しめじ 1パック?"
+  expect outcome("みりん", "大2", answers) == "みりん 大1?"
+
+  rule(edit answers, :measure("味噌", "大さじ1"), :grams(18))
+  rule(edit answers, :measure("しめじ", "1パック"), means("1/2株"))
+  rule(edit answers, :measure("しめじ", "1株"), :grams(170))
+  expect outcome("味噌", "小2", answers) == "味噌 12.00"
+  expect outcome("しめじ", "3袋", answers) == "しめじ 510.00"
+}
+
+test "the dictionary comes before a meaning, at the start of a chain or further on" {
+  var answers: Answers = Map()
+  rule(edit answers, :measure("卵", "1個"), means("1/6パック"))
+  rule(edit answers, :measure("卵", "1パック"), means("6個"))
+  expect outcome("卵", "2個", answers) == "卵 100.00"
+  expect outcome("卵", "2パック", answers) == "卵 600.00"
+}
+
+test "each meaning keeps the count to six places, and the weight is rounded once" {
+  var answers: Answers = Map()
+  rule(edit answers, :measure("玉ねぎ", "1切れ"), means("1/3個"))
+  expect outcome("玉ねぎ", "300切れ", answers) == "玉ねぎ 19999.98"
+
+  rule(edit answers, :measure("豚肉", "1枚"), means("0.5本"))
+  rule(edit answers, :measure("豚肉", "1本"), means("1000kg"))
+  expect outcome("豚肉", "0.000001枚", answers) == "豚肉 1.00"
+  rule(edit answers, :measure("豚肉", "1枚"), means("0.499999本"))
+  expect outcome("豚肉", "0.000001枚", answers) == "豚肉 0.00"
+}
+
+test "a line is stuck in a circle, or on the way into one" {
+  var answers: Answers = Map()
+  rule(edit answers, :measure("しめじ", "1箱"), means("2袋"))
+  rule(edit answers, :measure("しめじ", "1袋"), means("2パック"))
+  rule(edit answers, :measure("しめじ", "1パック"), means(each("1/2袋", "1パック", "1000箱")))
+  expect outcome("しめじ", each("1箱", "1袋", "0パック"), answers) == "しめじ stuck"
+}
+
+test "a line is stuck at a count above a million, even if a later meaning would lower it" {
+  var answers: Answers = Map()
+  rule(edit answers, :measure("しめじ", "1袋"), means("2パック"))
+  expect outcome("しめじ", "500000袋", answers) == "しめじ 1パック?"
+  expect outcome("しめじ", "500000.000001袋", answers) == "しめじ stuck"
+  rule(edit answers, :measure("しめじ", "1パック"), means(each("0.1g", "1000000g")))
+  expect outcome("しめじ", "1000000袋", answers) == "しめじ stuck"
 }
 
 // The volumes as NOTES.md gives them. The code's own table mustn't be used here.
@@ -112,6 +171,26 @@ test "grams, kilograms, pieces and packs are multiplied out" (pack: Hundredths, 
   for (unit, each) in [("g", 100), ("kg", 100_000), ("個", 5000), ("パック", pack)] {
     expect outcome("卵", "{decimal(count)}{unit}", answers)
       == "卵 {nearest(i128(count) * each, 100)}"
+  }
+}
+
+type Modest = Int where 1 <= it <= 100_000
+
+test "a line comes out as it would had the cook written the meant amount" (
+  count: Modest,
+  each_one: Modest,
+) {
+  var answers: Answers = Map()
+  rule(edit answers, :measure("味噌", "大さじ1"), :grams(17.77))
+  rule(edit answers, :measure("卵", "1パック"), :grams(333.33))
+  rule(edit answers, :measure("卵", "1枚"), :unmeasurable)
+  total = "{count * each_one / 10_000}.{(count * each_one % 10_000).zero_pad(4)}"
+  for name in ["味噌", "卵", "砂糖"] {
+    for pattern in ["#g", "小さじ#", "#カップ", "#個", "#パック", "#枚", "#ビン"] {
+      rule(edit answers, :measure(name, "1山"), means(pattern.replace("#", decimal(each_one))))
+      expect outcome(name, "{decimal(count)}山", answers)
+        == outcome(name, pattern.replace("#", total), answers)
+    }
   }
 }
 
