@@ -104,7 +104,7 @@ fn has_no_repeated_number(answers: Answers) -> Bool {
 pub table Refusal | message: LogLine {
   not_yours       | "that question isn't open with you; it may have been taken back"
   not_answered    | "no answer has that number"
-  wrong_kind      | "a name takes an ingredient, and a measure takes --grams"
+  wrong_kind      | "a name takes an ingredient, and a measure takes --grams or, unless it's 大さじ1, --means"
 }
 
 pub Refusal is Shown {
@@ -310,7 +310,7 @@ pub fn Desk.correct(edit self, editor: Str, number: Int, ruling: Ruling) {
     if succeeds and earlier.number == number {
       same_except(question, old @answers, @answers)
         and @answers.get(question) is some(now)
-        and if earlier.ruling == ruling {
+        and if earlier.ruling.is_same_as(ruling) {
           now == earlier
         } else {
           now.number == number
@@ -325,7 +325,7 @@ pub fn Desk.correct(edit self, editor: Str, number: Int, ruling: Ruling) {
     else fail Refusal.not_answered
   if not fits(question, ruling) { fail Refusal.wrong_kind }
   earlier = @answers[question]
-  if earlier.ruling == ruling { return }
+  if earlier.ruling.is_same_as(ruling) { return }
   @answers[question] = Answer { number, version: earlier.version + 1, ruling, editor }
 }
 

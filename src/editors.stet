@@ -7,10 +7,10 @@ import ./desk { Desk }
 import ./desk_file
 import ./dictionary { Dictionary, Grams }
 import ./inbox
-import ./questions { Answers, Question, Ruling, in_force }
+import ./questions { Answers, Meaning, Question, Ruling, in_force }
 import ./recipes
 import ./spelling
-import ./weighing { read_line }
+import ./weighing { leads_back, read_line }
 import ./workspace { Workspace }
 
 pub type Name = Text where not unicode.trim(it).is_empty(), "can't be blank"
@@ -19,17 +19,29 @@ pub data Reply {
   known: Name?,        // it's this known ingredient, in any of its spellings
   new: Name?,          // it's an ingredient that the dictionary lacks
   grams: Grams?,       // one of the measure weighs this much
+  means: Name?,        // one of the measure is this amount, as a cook would write it
   unmeasurable: Bool,  // such a line has no weight
 }
-  where [known is not none, new is not none, grams is not none, unmeasurable].count(given => given)
-      == 1, "give one of --is, --new, --grams and --unmeasurable"
+  where [
+    known is not none,
+    new is not none,
+    grams is not none,
+    means is not none,
+    unmeasurable,
+  ].count(given => given) == 1, "give one of --is, --new, --grams, --means and --unmeasurable"
 
 pub Reply is cli.Cli {
-  known as "--is NAME", new as "--new NAME", grams as "--grams GRAMS"
+  known as "--is NAME", new as "--new NAME", grams as "--grams GRAMS", means as "--means AMOUNT"
 }
 
 fn Reply.ruling(self, dictionary: Dictionary, desk: Desk) -> Ruling {
   if @grams is some(grams) { return :grams(grams) }
+  if @means is some(written) {
+    meaning = Meaning { written }
+    if meaning.amount().count == 0 { fail error.other("a meaning's count can't be zero") }
+    return :means(meaning)
+  }
+
   name = (@known else @new) else return :unmeasurable
   if find_ingredient(name, dictionary, desk.answers) is some(standard) {
     return :ingredient(standard)
@@ -93,13 +105,31 @@ pub fn sign_off(workspace: Workspace, editor: Str) {
 pub fn answer(workspace: Workspace, editor: Str, number: Int, reply: Reply) {
   _ = desk_file.update(workspace, (edit desk) => {
     desk.answer(editor, number, reply.ruling(workspace.dictionary, desk))
+    refuse_circle(desk.answers, number, workspace.dictionary)
   })
 }
 
 pub fn correct(workspace: Workspace, editor: Str, number: Int, reply: Reply) {
   _ = desk_file.update(workspace, (edit desk) => {
     desk.correct(editor, number, reply.correction(workspace.dictionary, desk, number))
+    refuse_circle(desk.answers, number, workspace.dictionary)
   })
+}
+
+// `given` already has the reply, under `number`. If this fails, the desk isn't saved.
+fn refuse_circle(given: Answers, number: Int, dictionary: Dictionary) {
+  for asked, reply in given {
+    if reply.number == number
+        and reply.ruling is :means(meaning)
+        and leads_back(
+          asked.current(dictionary),
+          meaning,
+          dictionary,
+          in_force(given, dictionary),
+        ) {
+      fail error.other("that meaning leads the measure back to itself")
+    }
+  }
 }
 
 pub fn skip(workspace: Workspace, editor: Str, number: Int) {

@@ -537,6 +537,108 @@ test "of a saved desk's questions that differ in kana, only the first stays, unl
   })
 }
 
+// Runs an editor's command that has to fail and leave the desk as it was. Returns its message.
+fn refusal(words: Str, exit_code: Int = 1) -> Text {
+  before = read_file("site/state/desk.json")
+  outcome = run_command("site {words}")
+  expect outcome.exit_code == exit_code and outcome.stdout == ""
+  expect read_file("site/state/desk.json") == before
+  outcome.stderr
+}
+
+test "a recipe waits for the measure that's meant, and follows a correction at either step"
+    with scenarios {
+  with_site(() => {
+    process = start_worker()
+    submit(submission("a", "シメジ", "3袋"))
+    for words in ["on aki", "answer aki 1 --means ２パック"] { _ = command(words) }
+    expect command("questions aki")
+      == "2. How many grams is しめじ 「1パック」? In a: シメジ 3袋 = 6 × 「1パック」 (10 min left)\n"
+    _ = command("answer aki 2 --grams 100")
+    expect read_file("site/outbox/00000001.jsonl") is some(batch)
+      and batch.contains(`"name":"シメジ","amount":"3袋"`)
+
+    _ = command("correct ben 1 --means 2.0ぱっく")
+    expect command("answers").starts_with("1. しめじ 「1袋」 = 「２パック」 (aki, version 1)\n")
+    for reply in [
+      "2 --grams 90", "1 --grams 50", "1 --means 1パック", "2 --means 1株", "1 --unmeasurable",
+    ] {
+      _ = command("correct ben {reply}")
+    }
+
+    expect outbox_notices().map(notice => summary(notice)) == [
+      `a1 ["しめじ=600"] [(1, 1), (2, 1)]`,
+      `a2 ["しめじ=540"] [(1, 1), (2, 2)]`,
+      `a3 ["しめじ=150"] [(1, 2)]`,
+      `a4 ["しめじ=270"] [(1, 3), (2, 2)]`,
+      "a5 withdrawn",
+      `a6 ["しめじ=-"] [(1, 4)]`,
+    ]
+    stop(process)
+  })
+}
+
+test "a meaning is refused for a name or a tablespoon, or if it's zero or blank" with scenarios {
+  with_site(() => {
+    process = start_worker()
+    submit(
+      submission("a", "ケール", "1枚")
+        + submission("b", "みそ", "小さじ1")
+        + submission("c", "みそ", "1袋")
+    )
+    _ = command("on aki")
+    stop(process)
+
+    for verb in ["answer", "correct"] {
+      for number in [1, 2] {
+        expect refusal("{verb} aki {number} --means 15g").contains("--means")
+      }
+
+      for zero in ["0g", "大さじ0", "0.0パック", "0/2個"] {
+        expect refusal("{verb} aki 3 --means {zero}").contains("zero")
+      }
+
+      for reply in [
+        `--means ""`,
+        "--means \u{3000}",
+        "--means 1g --grams 1",
+        "--means 1g --unmeasurable",
+      ] {
+        _ = refusal("{verb} aki 3 {reply}", 2)
+      }
+
+      for number in 1..=3 { _ = command("answer aki {number} --unmeasurable") }
+    }
+  })
+}
+
+test "a reply that leads a measure back to itself is refused, whatever its kana, count or name"
+    with scenarios {
+  with_site(() => {
+    write_desk(open: [saved_question(4, "しめじ", "1ビン", "aki")], answers: [
+      saved_weight(1, "ぶなしめじ", "1袋", 100),
+      saved_weight(2, "しめじ", "1箱", 100),
+      saved_weight(3, "味噌", "1袋", 100),
+    ])
+    for reply in ["1 --means 1000000びん", "2 --means 1000000袋", "3 --means 1箱"] {
+      _ = command("correct aki {reply}")
+    }
+
+    for meant in ["1ビン", "2びん", "1袋", "3箱"] {
+      expect refusal("answer aki 4 --means {meant}").contains("back to itself")
+    }
+
+    expect refusal("correct aki 1 --means 1箱").contains("back to itself")
+
+    // Once the dictionary has a measure on the way, no line would go round.
+    write_file(
+      "site/dictionary.json",
+      `{"ingredients":[{"name":"しめじ","spellings":["ぶなしめじ"],"grams":{"1袋":90}}]}`,
+    )
+    _ = command("answer aki 4 --means 3箱")
+  })
+}
+
 test "a damaged record stops the worker, before it can reuse a number or a revision"
     with scenarios {
   with_site(() => {

@@ -13,6 +13,13 @@ pub data Meaning { written: Text }
 
 pub fn Meaning.amount(self) -> amounts.Amount { amounts.parse(@written) }
 
+// Two meanings are the same if they have one count and one measure, however they were typed.
+pub fn Ruling.is_same_as(self, other: Ruling) -> Bool {
+  (:means(first), :means(second)) = (self, other) else return self == other
+  (one, another) = (first.amount(), second.amount())
+  one.count == another.count and amounts.key(one.measure) == amounts.key(another.measure)
+}
+
 // `number` is the one that the question was asked under. `version` goes up with each correction.
 pub data Answer { number: Int, version: Int, ruling: Ruling, editor: Text }
 

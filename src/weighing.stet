@@ -4,7 +4,7 @@
 import json { Json }
 import ./amounts { Amount, Count, Multiple, tablespoon, tablespoon_milliliters }
 import ./dictionary { Dictionary, Grams, Weight }
-import ./questions { Answers, Question, same_except }
+import ./questions { Answers, Meaning, Question, same_except }
 import ./spelling
 
 // A line as the cook wrote it.
@@ -167,6 +167,30 @@ fn weigh(line: Line, ingredient: Str, dictionary: Dictionary, answers: Answers) 
 fn dead_end(ingredient: Str, consulted: [Question], answers: Answers) -> Outcome {
   open = consulted.first_where(question => not answers.has(question)) else return :stuck(ingredient)
   :unknown(open)
+}
+
+// Says whether a meaning leads back to the question that it answers, whatever the counts. As for a
+// line, the way ends at a measure that the dictionary has.
+pub fn leads_back(
+  start: Question,
+  meaning: Meaning,
+  dictionary: Dictionary,
+  answers: Answers,
+) -> Bool {
+  :measure(ingredient, _) = start else return false
+  var amount = meaning.amount(), passed = Set<Question>()
+  loop {
+    question = Question.about(ingredient, amount.measure)
+    if question == start { return true }
+    if known_weight(ingredient, amount, dictionary) is not none
+        or dictionary.is_unmeasurable(amount.measure)
+        or not passed.add(question) {
+      return false
+    }
+
+    some(:means(next)) = answers.get(question)?.ruling else return false
+    amount = next.amount()
+  }
 }
 
 // `each` is an editor's answer to the question about this amount's measure.
