@@ -255,13 +255,16 @@ pub fn Catalog.ahead_of(self, given: Answers) -> List<Text> {
   recipes.ahead_of(@history.latest, given).filter(id => @positions.has(id))
 }
 
-pub data Waiting { id: Text, questions: List<Question> }
+// A recipe that has a stuck line won't be released by answers to its questions.
+pub data Waiting { id: Text, questions: List<Question>, is_stuck: Bool = false }
 
 // Returns the parked recipes, oldest first.
 pub fn Catalog.waiting(self) -> List<Waiting> {
   @entries.filter_map(entry => {
     unknowns = recipes.unknowns(entry.readings)
-    if unknowns.is_empty() { none } else { Waiting { id: entry.recipe.id, questions: unknowns } }
+    is_stuck = entry.readings.any(reading => reading.outcome is :stuck(_))
+    if unknowns.is_empty() and not is_stuck { return none }
+    Waiting { id: entry.recipe.id, questions: unknowns, is_stuck }
   })
 }
 
@@ -283,7 +286,8 @@ pub data Wording { question: Question, text: Text }
 // as an example.
 pub fn Catalog.wording(self, key: Question) -> Wording? {
   for entry in @entries {
-    at = recipes.first_awaiting(key, entry.readings) else continue
+    at = entry.readings.find_where(reading => reading.outcome is :unknown(asked) and asked == key)
+      else continue
     line = entry.recipe.ingredients[at]
     need = line.need(entry.readings[at], @answers)
     asking = match need.question {

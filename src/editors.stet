@@ -3,14 +3,14 @@ import cli
 import error
 import printf
 import unicode
+import ./amounts
 import ./desk { Desk }
 import ./desk_file
 import ./dictionary { Dictionary, Grams }
 import ./inbox
 import ./questions { Answers, Meaning, Question, Ruling, in_force }
-import ./recipes
 import ./spelling
-import ./weighing { leads_back, read_line }
+import ./weighing { Reading, leads_back, read_line }
 import ./workspace { Workspace }
 
 pub type Name = Text where not unicode.trim(it).is_empty(), "can't be blank"
@@ -175,16 +175,33 @@ pub fn list_waiting(workspace: Workspace) {
   answers = in_force(desk.answers, workspace.dictionary)
   holders = Map.of(desk.open, held => (held.question.current(workspace.dictionary), held.editor))
   for recipe in inbox.accepted_recipes(workspace) {
-    readings = recipe.ingredients.map(line => read_line(line, workspace.dictionary, answers))
-    needs = recipes.unknowns(readings).map(question => {
-      at = recipes.first_awaiting(question, readings) else panic("it came from these lines")
-      need = subject(recipe.ingredients[at].need(readings[at], answers).question)
-      editor = holders.get(question) else return need
-      "{need} (with {editor})"
-    })
+    var listed = Set<(Question, Text)>(), needs = List<Text>()
+    for line in recipe.ingredients {
+      reading = read_line(line, workspace.dictionary, answers)
+      (question, note): (Question, Text) = match reading.outcome {
+        :resolved(_) => continue
+        :unknown(key) => (
+          line.need(reading, answers).question,
+          holders.get(key).map(editor => " (with {editor})") else "",
+        )
+        :stuck(ingredient) => (
+          :measure(ingredient, amounts.parse(line.amount).measure),
+          " (check answers {meanings_followed(reading, answers).join(", ")})",
+        )
+      }
+
+      if listed.add((question.key(), note)) { needs.push("{subject(question)}{note}") }
+    }
 
     if not needs.is_empty() { print("{recipe.id}: {needs.join(", ")}") }
   }
+}
+
+// Returns their numbers, lowest first.
+fn meanings_followed(reading: Reading, answers: Answers) -> List<Text> {
+  followed =
+    reading.consulted.map(question => answers[question]).filter(given => given.ruling is :means(_))
+  followed.map(given => given.number).sorted().map(number => "{number}")
 }
 
 fn subject(question: Question) -> Text {

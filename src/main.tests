@@ -639,6 +639,53 @@ test "a reply that leads a measure back to itself is refused, whatever its kana,
   })
 }
 
+test "a dictionary that joins two ingredients into a circle parks its lines until it's mended"
+    with scenarios {
+  with_site(() => {
+    write_file("site/dictionary.json", `{"ingredients":[{"name":"しめじ"},{"name":"ぶなしめじ"}]}`)
+    write_desk(answers: [
+      saved_weight(1, "ぶなしめじ", "1パック", 100),
+      saved_weight(2, "しめじ", "1袋", 100),
+      saved_weight(3, "しめじ", "1パック", 100),
+      saved_weight(4, "しめじ", "1箱", 100),
+      `[{"name":"ぶなぴー"},{"number":5,"version":1,"ruling":{"ingredient":"しめじ"},"editor":"aki"}]`,
+    ])
+    write_accepted([("しめじ", "3袋"), ("ブナピー", "1箱")])
+    for reply in ["1 --means 1/2袋", "2 --means 2パック", "4 --means 3袋"] {
+      _ = command("correct aki {reply}")
+    }
+
+    stop(start_worker())
+    write_file("site/dictionary.json", dictionary_json)
+    process = start_worker()
+
+    // This one leads into the circle, but not back to itself.
+    _ = command("correct aki 4 --means 2袋")
+    expect command("waiting").lines()
+      == ["1: しめじ 「1袋」 (check answers 1, 2)", "2: しめじ 「1箱」 (check answers 1, 2, 4)"]
+    expect command("questions aki") == ""
+    _ = command("correct aki 1 --grams 90")
+    expect delivered() == ["11 600", "21 600", "12 withdrawn", "22 withdrawn", "13 540", "23 360"]
+    stop(process)
+  })
+}
+
+test "a line whose count passes a million is listed once, beside its recipe's questions"
+    with scenarios {
+  with_site(() => {
+    write_desk(answers: [saved_weight(1, "味噌", "1ビン", 100)])
+    _ = command("correct aki 1 --means 1000パック")
+    process = start_worker()
+    submit(
+      `{"id":"a","ingredients":[{"name":"みそ","amount":"1001びん"},{"name":"豚肉","amount":"1枚"},`
+        + `{"name":"みそ","amount":"2000ビン"}]}`
+    )
+    expect command("waiting") == "a: 味噌 「1びん」 (check answers 1), 豚肉 「1枚」 (with aki)\n"
+    expect command("questions aki").lines().size == 1 and delivered().is_empty()
+    stop(process)
+  })
+}
+
 test "a damaged record stops the worker, before it can reuse a number or a revision"
     with scenarios {
   with_site(() => {

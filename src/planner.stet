@@ -43,7 +43,8 @@ pub fn free_editors(desk: Desk, max_load: Load) -> List<Text> {
 // A question is stuck if every editor on duty has passed on it.
 data Candidate { question: Question, is_stuck: Bool, recipes: Int = 0 }
 
-// `candidates` are oldest first. A group is a sorted list of positions there, with a recipe count.
+// `candidates` are oldest first. A group is a sorted list of positions there, with a count of the
+// recipes that those answers would release.
 type Backlog { candidates: List<Candidate> = [], groups: Map<List<Size>, Int> = Map() }
 
 fn Backlog.new(waiting: [Waiting], desk: Desk) -> Backlog {
@@ -63,7 +64,7 @@ fn Backlog.new(waiting: [Waiting], desk: Desk) -> Backlog {
       group.push(position)
     }
 
-    backlog.groups.increment(group.sorted())
+    backlog.groups.get_or_insert(group.sorted(), 0) += if recipe.is_stuck { 0 } else { 1 }
   }
 
   backlog

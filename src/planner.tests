@@ -1,7 +1,11 @@
-// Each word is a recipe, and each of its letters is a question that it waits for.
+// Each word is a recipe, and each of its letters is a question that it waits for. A ! is a stuck
+// line.
 fn waiting(recipes: Str) -> List<Waiting> {
-  recipes.words()
-    .map(word => Waiting { id: word, questions: word.chars.map(c => Question.name("{c}")) })
+  recipes.words().map(word => Waiting {
+    id: word,
+    questions: word.trim_suffix("!").chars.map(c => Question.name("{c}")),
+    is_stuck: word.ends_with("!"),
+  })
 }
 
 fn desk_with(editors: [Str]) -> Desk {
@@ -59,6 +63,10 @@ test "the partner of a question that nobody can answer goes last" {
   expect deal(edit desk, "ab ab ab c", 1) == "1a"
   desk.skip("1", 1, Moment.epoch())
   expect deal(edit desk, "ab ab ab c", 3) == "1c 1b"
+}
+
+test "a recipe with a stuck line is asked about, but after those that answers would release" {
+  expect order("a! a! a! ! bc") == "b c a"
 }
 
 type Letter = a | b | c | d

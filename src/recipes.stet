@@ -136,10 +136,6 @@ pub spec fn waits_for(readings: [Reading], question: Question) -> Bool {
   any reading in readings { reading.outcome == :unknown(question) }
 }
 
-pub fn first_awaiting(question: Question, readings: [Reading]) -> Size? {
-  readings.find_where(reading => reading.outcome is :unknown(asked) and asked == question)
-}
-
 // Returns the questions that a recipe waits for, each once.
 pub fn unknowns(readings: [Reading]) -> List<Question> {
   claim every question: Question { result.has(question) == waits_for(readings, question) }
