@@ -1,6 +1,6 @@
 // Every recipe, waiting or released, kept up to date with the editors' answers.
 import ./dictionary { Dictionary }
-import ./questions { Answers, Question, are_numbered_apart, follows }
+import ./questions { Answers, InForce, Question, are_numbered_apart, in_step, is_newly_answered }
 import ./recipes { Notice, Recipe, Release, describes }
 import ./weighing { Need, Reading, read_line, reads_as }
 
@@ -8,7 +8,7 @@ data Entry { recipe: Recipe, readings: List<Reading> }
 
 pub type Catalog {
   dictionary: Dictionary,
-  answers: Answers,
+  answers: InForce,
   entries: List<Entry> = [],
   positions: Map<Text, Size> = Map(),
   history: History,
@@ -34,13 +34,13 @@ pub type Catalog {
     }
   }
 
-spec fn is_current(entry: Entry, dictionary: Dictionary, answers: Answers) -> Bool {
+spec fn is_current(entry: Entry, dictionary: Dictionary, answers: InForce) -> Bool {
   entry.readings.size == entry.recipe.ingredients.size and every at, reading in entry.readings {
     reads_as(entry.recipe.ingredients[at], reading, dictionary, answers)
   }
 }
 
-spec fn is_announced(entry: Entry, latest: Map<Text, Notice>, answers: Answers) -> Bool {
+spec fn is_announced(entry: Entry, latest: Map<Text, Notice>, answers: InForce) -> Bool {
   describes(latest.get(entry.recipe.id)?.recipe, entry.recipe.title, entry.readings, answers)
 }
 
@@ -68,7 +68,7 @@ spec fn is_sent_once(id: Str, before: History, after: History) -> Bool {
 // `issued` has the latest notice of each recipe from earlier runs.
 pub fn Catalog.new(
   take dictionary: Dictionary,
-  take answers: Answers = Map(),
+  take answers: InForce = InForce {},
   take issued: Map<Text, Notice> = Map(),
 ) -> Catalog {
   claim result.history.outgoing.is_empty() and result.history.latest == issued
@@ -99,7 +99,7 @@ pub fn Catalog.submit(edit self, take recipe: Recipe) {
 
 pub fn Catalog.submission_count(self) -> Int { @submissions }
 
-fn read_recipe(take recipe: Recipe, dictionary: Dictionary, answers: Answers) -> Entry {
+fn read_recipe(take recipe: Recipe, dictionary: Dictionary, answers: InForce) -> Entry {
   claim is_current(result, dictionary, answers)
   claim result.recipe == recipe
 
@@ -108,14 +108,15 @@ fn read_recipe(take recipe: Recipe, dictionary: Dictionary, answers: Answers) ->
 }
 
 // Applies whichever of `answers` are new or corrected.
-pub fn Catalog.learn(edit self, take answers: Answers) {
+pub fn Catalog.learn(edit self, take answers: InForce) {
   claim identical(@answers, old answers)
   claim @entries.size == old @entries.size
     and every at, entry in old @entries { @entries[at].recipe == entry.recipe }
 
   // A released recipe is reissued, once, if it used an answer that has been corrected. Otherwise it
-  // gets no notice. The desk's claims say that its answers meet this condition.
-  spec is_from_desk = follows(old @answers, old answers) and are_numbered_apart(old answers)
+  // gets no notice, unless it used a shared meaning where its ingredient now has its own answer.
+  // The desk's claims say that its answers meet this condition.
+  spec is_from_desk = in_step(old @answers, old answers)
   claim if is_from_desk {
     every entry in old @entries {
       if (old @history).is_released(entry.recipe.id) {
@@ -123,6 +124,7 @@ pub fn Catalog.learn(edit self, take answers: Answers) {
           is_sent_once(entry.recipe.id, old @history, @history)
         } else {
           is_quiet(entry.recipe.id, old @history, @history)
+            or gained_own_answer(entry, old @answers, @answers)
         }
       }
     }
@@ -134,7 +136,11 @@ pub fn Catalog.learn(edit self, take answers: Answers) {
         id = (old @entries)[at].recipe.id
         has_changed = @history.latest.get(id) != (old @history).latest.get(id)
         if (old @history).is_released(id) {
-          has_changed == used_corrected((old @entries)[at], @answers, answers)
+          if used_corrected((old @entries)[at], @answers, answers) {
+            has_changed
+          } else {
+            not has_changed or gained_own_answer((old @entries)[at], @answers, answers)
+          }
         }
       }
     }
@@ -167,11 +173,15 @@ pub fn Catalog.learn(edit self, take answers: Answers) {
   @answers = answers
 }
 
-spec fn used_corrected(entry: Entry, before: Answers, after: Answers) -> Bool {
+spec fn used_corrected(entry: Entry, before: InForce, after: InForce) -> Bool {
   any reading in entry.readings {
-    any question in reading.consulted {
-      before.get(question) is some(used) and after.get(question)?.version != used.version
-    }
+    any question in reading.consulted { before.get(question) is some(used) and after.lacks(used) }
+  }
+}
+
+spec fn gained_own_answer(entry: Entry, before: InForce, after: InForce) -> Bool {
+  any reading in entry.readings {
+    any question in reading.consulted { is_newly_answered(question, before, after) }
   }
 }
 
@@ -180,32 +190,33 @@ proof fn is_outdated(
   was: Entry,
   now: Entry,
   latest: Map<Text, Notice>,
-  before: Answers,
-  after: Answers,
+  before: InForce,
+  after: InForce,
 ) {
-  require follows(before, after), are_numbered_apart(after), now.recipe.id == was.recipe.id
+  require in_step(before, after), now.recipe.id == was.recipe.id
   require latest.get(was.recipe.id)?.recipe is not none
   require is_announced(was, latest, before), is_affected(was, before, after)
-  claim used_corrected(was, before, after) and not is_announced(now, latest, after)
+  claim used_corrected(was, before, after) or gained_own_answer(was, before, after)
+  claim if used_corrected(was, before, after) { not is_announced(now, latest, after) }
 }
 
-fn is_affected(entry: Entry, before: Answers, after: Answers) -> Bool {
+fn is_affected(entry: Entry, before: InForce, after: InForce) -> Bool {
   entry.readings.any(reading => {
-    reading.consulted.any(question => before.get(question) != after.get(question))
+    reading.consulted.any(question => not before.agrees_with(after, question))
   })
 }
 
-proof fn stays_current(entry: Entry, dictionary: Dictionary, before: Answers, after: Answers) {
+proof fn stays_current(entry: Entry, dictionary: Dictionary, before: InForce, after: InForce) {
   require is_current(entry, dictionary, before), not is_affected(entry, before, after)
   claim is_current(entry, dictionary, after)
 }
 
-proof fn stays_announced(entry: Entry, latest: Map<Text, Notice>, before: Answers, after: Answers) {
+proof fn stays_announced(entry: Entry, latest: Map<Text, Notice>, before: InForce, after: InForce) {
   require is_announced(entry, latest, before), not is_affected(entry, before, after)
   claim is_announced(entry, latest, after)
 }
 
-fn History.review(edit self, entry: Entry, answers: Answers) {
+fn History.review(edit self, entry: Entry, answers: InForce) {
   claim is_announced(entry, @latest, answers)
   claim is_quiet(entry.recipe.id, old self, self) or is_sent_once(entry.recipe.id, old self, self)
   claim every id: Text { id == entry.recipe.id or is_quiet(id, old self, self) }

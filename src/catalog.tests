@@ -1,5 +1,5 @@
 import ./model { Choice, Dish, Item, Items, Model, summary }
-import ./samples { demo_dictionary, means, rule }
+import ./samples { counted, demo_dictionary, means, means_for_all, rule }
 import ./weighing { Line }
 
 const pack = Question.measure("しめじ", "1パック")
@@ -31,23 +31,23 @@ test "answers release recipes, and corrections reissue or withdraw the ones that
     == [Waiting { id: "b", questions: [pack] }, Waiting { id: "c", questions: [bunapi] }]
 
   rule(edit answers, bunapi, :ingredient("しめじ"))
-  catalog.learn(answers)
+  catalog.learn(counted(answers))
   expect catalog.news().is_empty()
 
   rule(edit answers, pack, :grams(100))
-  catalog.learn(answers)
+  catalog.learn(counted(answers))
   expect catalog.news() == ["b1 50 100", "c1 200"]
 
   rule(edit answers, pack, :grams(90))
-  catalog.learn(answers)
+  catalog.learn(counted(answers))
   expect catalog.news() == ["b2 50 90", "c2 180"]
 
   rule(edit answers, bunapi, :ingredient("豚肉"))
-  catalog.learn(answers)
+  catalog.learn(counted(answers))
   expect catalog.news() == ["c3 withdrawn"]
 
   rule(edit answers, pack, :unmeasurable)
-  catalog.learn(answers)
+  catalog.learn(counted(answers))
   expect catalog.news() == ["b3 50 -"]
 }
 
@@ -98,10 +98,40 @@ test "a question that a meaning leads to has the meaning's kana, and the multipl
   rule(edit answers, bunapi, :ingredient("しめじ"))
   rule(edit answers, :measure("しめじ", "半分"), means("1/2箱"))
   rule(edit answers, :measure("しめじ", "1箱"), means("3ビン"))
-  var catalog = Catalog(demo_dictionary(), answers)
+  var catalog = Catalog(demo_dictionary(), counted(answers))
   catalog.submit(recipe("a", [("ブナピー", "半分")]))
   expect catalog.wording(:measure("しめじ", "1びん"))?.text
     == "How many grams is しめじ 「1ビン」? In a: ブナピー 半分 = 1.5 × 「1ビン」"
+}
+
+test "a shared meaning's correction reissues its users, and an own answer takes its place" {
+  var catalog = Catalog(demo_dictionary()), answers: Answers = Map()
+  for (id, name) in [("a", "醤油"), ("b", "砂糖"), ("c", "塩"), ("d", "豚肉")] {
+    catalog.submit(recipe(id, [(name, "大2")]))
+  }
+
+  steps: List<(Text, questions.Ruling, List<Text>)> = [
+    ("醤油", means("大さじ1"), ["a1 36"]),
+    ("醤油", means_for_all("大さじ1"), ["a2 36", "b1 18", "c1 36"]),
+    ("塩", :grams(15), ["c2 30"]),
+    ("醤油", means_for_all("小さじ1"), ["a3 12", "b2 6"]),
+    ("醤油", means("小さじ1"), ["a4 12", "b3 withdrawn"]),
+  ]
+  for (name, ruling, news) in steps {
+    rule(edit answers, :measure(name, "大1"), ruling)
+    catalog.learn(counted(answers))
+    expect catalog.news() == news
+  }
+}
+
+test "a question that a shared meaning didn't settle has the count from before that meaning" {
+  var answers: Answers = Map()
+  rule(edit answers, :measure("しめじ", "1箱"), means("3ビン"))
+  rule(edit answers, :measure("味噌", "1びん"), means_for_all("5袋"))
+  var catalog = Catalog(demo_dictionary(), counted(answers))
+  catalog.submit(recipe("a", [("しめじ", "2箱")]))
+  expect catalog.wording(:measure("しめじ", "1びん"))?.text
+    == "How many grams is しめじ 「1ビン」? In a: しめじ 2箱 = 6 × 「1ビン」"
 }
 
 fn order(dish: Dish, items: [Item]) -> Recipe {
@@ -133,7 +163,7 @@ type Extra = List<(Item, Choice)> where it.size <= 2
 type Fate = carries_on | stops_before_sending | stops_after_sending
 
 fn restarted(model: Model, answers: Answers, issued: Map<Text, Notice>) -> Catalog {
-  var catalog = Catalog(demo_dictionary(), answers, issued)
+  var catalog = Catalog(demo_dictionary(), counted(answers), issued)
   for dish, items in model.dishes { catalog.submit(order(dish, items)) }
   catalog
 }
@@ -152,7 +182,7 @@ fn check_steps(steps: [(Change, Fate)]) {
           model.decide(item, decide(edit answers, item, choice), choice)
         }
 
-        catalog.learn(answers)
+        catalog.learn(counted(answers))
       }
     }
 

@@ -8,7 +8,7 @@ import ./desk { Desk }
 import ./desk_file
 import ./dictionary { Dictionary, Grams }
 import ./inbox
-import ./questions { Answers, Meaning, Question, Ruling, in_force }
+import ./questions { Answers, InForce, Meaning, Question, Ruling, in_force }
 import ./spelling
 import ./weighing { Reading, leads_back, read_line }
 import ./workspace { Workspace }
@@ -154,7 +154,7 @@ pub fn list_questions(workspace: Workspace, editor: Str) {
 
 pub fn list_answers(workspace: Workspace) {
   answers = desk_file.load(workspace).answers
-  counted = in_force(answers, workspace.dictionary)
+  counted = in_force(answers, workspace.dictionary).own
   for question, given in answers {
     ruling = match given.ruling {
       :ingredient(name) => name
@@ -198,9 +198,10 @@ pub fn list_waiting(workspace: Workspace) {
 }
 
 // Returns their numbers, lowest first.
-fn meanings_followed(reading: Reading, answers: Answers) -> List<Text> {
-  followed =
-    reading.consulted.map(question => answers[question]).filter(given => given.ruling is :means(_))
+fn meanings_followed(reading: Reading, answers: InForce) -> List<Text> {
+  followed = reading.consulted
+    .map(question => answers.own[question])
+    .filter(given => given.ruling is :means(_))
   followed.map(given => given.number).sorted().map(number => "{number}")
 }
 

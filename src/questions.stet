@@ -9,15 +9,18 @@ pub type Question =
 pub type Ruling = ingredient(Text) | grams(Grams) | means(Meaning) | unmeasurable
 
 // One of the measure is this much of the ingredient. It's kept as the editor typed it.
-pub data Meaning { written: Text }
+pub data Meaning { written: Text, is_shared: Bool = false }
 
 pub fn Meaning.amount(self) -> amounts.Amount { amounts.parse(@written) }
 
-// Two meanings are the same if they have one count and one measure, however they were typed.
+// Two meanings are the same if they have one count and one measure, however they were typed, and
+// are shared alike.
 pub fn Ruling.is_same_as(self, other: Ruling) -> Bool {
   (:means(first), :means(second)) = (self, other) else return self == other
   (one, another) = (first.amount(), second.amount())
-  one.count == another.count and amounts.key(one.measure) == amounts.key(another.measure)
+  one.count == another.count
+    and amounts.key(one.measure) == amounts.key(another.measure)
+    and first.is_shared == second.is_shared
 }
 
 // `number` is the one that the question was asked under. `version` goes up with each correction.
@@ -43,9 +46,47 @@ pub fn Question.current(self, dictionary: Dictionary) -> Question {
   :measure(dictionary.current_name(ingredient), amounts.key(measure))
 }
 
-// The desk keeps each answer as it was given. This files them under the questions that lines raise
-// now. Where several cover one, the lowest number counts.
-pub fn in_force(given: Answers, dictionary: Dictionary) -> Answers {
+// Returns the key of the measure that this ruling gives a meaning for every ingredient, if it does.
+pub fn shared_measure(question: Question, ruling: Ruling) -> Text? {
+  (:measure(_, measure), :means(meaning)) = (question, ruling) else return none
+  if meaning.is_shared { amounts.key(measure) } else { none }
+}
+
+// The answers that lines are read by. `shared` has the shared meanings, by their measures' keys.
+pub data InForce { own: Answers = Map(), shared: Map<Text, Answer> = Map() }
+
+// An ingredient's own answer comes before a shared meaning.
+pub fn InForce.get(self, question: Question) -> read Answer? {
+  if @own.get(question) is some(answer) { return answer }
+  :measure(_, key) = question else return none
+  @shared.get(key)
+}
+
+// Says whether a line that comes to this question finds the same in both.
+pub fn InForce.agrees_with(self, other: InForce, question: Question) -> Bool {
+  (mine, theirs) = (@own.get(question), other.own.get(question))
+  if mine is not none or theirs is not none { return mine == theirs }
+  :measure(_, key) = question else return true
+  @shared.get(key) == other.shared.get(key)
+}
+
+// The desk keeps each answer as it was given. This files them as lines look them up now.
+pub fn in_force(given: Answers, dictionary: Dictionary) -> InForce {
+  InForce { own: own_answers(given, dictionary), shared: shared_meanings(given) }
+}
+
+// This includes a meaning that has been replaced for its own ingredient.
+fn shared_meanings(given: Answers) -> Map<Text, Answer> {
+  var shared = Map<Text, Answer>()
+  for asked, answer in given {
+    if shared_measure(asked, answer.ruling) is some(key) { shared[key] = answer }
+  }
+
+  shared
+}
+
+// Where several answers cover one question, the lowest number counts.
+fn own_answers(given: Answers, dictionary: Dictionary) -> Answers {
   claim are_in_force(result, given, dictionary)
 
   var counted: Answers = Map()
@@ -88,8 +129,50 @@ pub proof fn stay_in_step(earlier: Answers, later: Answers, dictionary: Dictiona
     }
   }
 
-  claim are_numbered_apart(in_force(later, dictionary))
-  claim follows(in_force(earlier, dictionary), in_force(later, dictionary))
+  require shares_once(later)
+
+  // An answer that a line could use goes out of force exactly when it's corrected.
+  claim every question: Question {
+    if in_force(earlier, dictionary).get(question) is some(used) {
+      in_force(later, dictionary).lacks(used)
+        == any _, now in later { now.number == used.number and now.version != used.version }
+    }
+  }
+
+  claim in_step(in_force(earlier, dictionary), in_force(later, dictionary))
+}
+
+// No measure has two shared meanings, whatever its kana.
+pub spec fn shares_once(given: Answers) -> Bool {
+  every question, answer in given {
+    every other, rival in given {
+      if shared_measure(question, answer.ruling) is some(key) {
+        shared_measure(other, rival.ruling) != key or other == question
+      }
+    }
+  }
+}
+
+// This version of the answer isn't in force for any ingredient.
+pub spec fn InForce.lacks(self, used: Answer) -> Bool {
+  (every _, now in @own { now.number != used.number or now.version != used.version })
+    and every _, now in @shared { now.number != used.number or now.version != used.version }
+}
+
+// The question's ingredient has been given an answer of its own.
+pub spec fn is_newly_answered(question: Question, earlier: InForce, later: InForce) -> Bool {
+  not earlier.own.has(question) and later.own.has(question)
+}
+
+// What a line finds only changes by a correction, or by its ingredient's first answer of its own.
+pub spec fn in_step(earlier: InForce, later: InForce) -> Bool {
+  every question: Question {
+    if earlier.get(question) is some(used) {
+      earlier.agrees_with(later, question)
+        or later.lacks(used)
+        or is_newly_answered(question, earlier, later)
+    }
+  }
 }
 
 // Counting never gets near the end of an Int, so a saved number, version or revision that has is

@@ -1,6 +1,6 @@
 // A recipe as it arrives, and as it goes out.
 import json { Json }
-import ./questions { Answer, Answers, Question, are_numbered_apart }
+import ./questions { Answer, Answers, InForce, Question, are_numbered_apart }
 import ./weighing { Line, Reading, Resolved }
 
 pub type Id = Text where not it.is_blank(), "can't be blank"
@@ -53,18 +53,18 @@ pub fn ahead_of(latest: Map<Text, Notice>, given: Answers) -> List<Text> {
 }
 
 // The citations are those of the answers that the lines consulted, all of them and no others.
-pub spec fn cites_exactly(cited: [Citation], readings: [Reading], answers: Answers) -> Bool {
+pub spec fn cites_exactly(cited: [Citation], readings: [Reading], answers: InForce) -> Bool {
   (every reading in readings { cites_all(cited, reading.consulted, answers) })
     and every citation in cited { was_consulted(citation, readings, answers) }
 }
 
-spec fn cites_all(cited: [Citation], questions: [Question], answers: Answers) -> Bool {
+spec fn cites_all(cited: [Citation], questions: [Question], answers: InForce) -> Bool {
   every question in questions {
     answers.get(question) is some(answer) and any citation in cited { citation.is_of(answer) }
   }
 }
 
-spec fn was_consulted(citation: Citation, readings: [Reading], answers: Answers) -> Bool {
+spec fn was_consulted(citation: Citation, readings: [Reading], answers: InForce) -> Bool {
   any reading in readings {
     any question in reading.consulted {
       answers.get(question) is some(answer) and citation.is_of(answer)
@@ -74,7 +74,7 @@ spec fn was_consulted(citation: Citation, readings: [Reading], answers: Answers)
 
 // What a notice has to say about a recipe. It's released exactly when all of its lines are
 // resolved, and then with every one of them, and with the answers that they used.
-pub spec fn describes(said: Release?, title: Str, readings: [Reading], answers: Answers) -> Bool {
+pub spec fn describes(said: Release?, title: Str, readings: [Reading], answers: InForce) -> Bool {
   released = said else return any reading in readings { reading.outcome is not :resolved(_) }
   released.title == title
     and released.ingredients.size == readings.size
@@ -85,7 +85,7 @@ pub spec fn describes(said: Release?, title: Str, readings: [Reading], answers: 
 }
 
 // `readings` has one item for each of the recipe's lines.
-pub fn release(title: Str, readings: [Reading], answers: Answers) -> Release? {
+pub fn release(title: Str, readings: [Reading], answers: InForce) -> Release? {
   // A recipe is released exactly when all of its lines are resolved, and none is left out.
   claim (result is not none) == readings.all(reading => reading.outcome is :resolved(_))
   claim if result is some(released) {
@@ -105,7 +105,7 @@ pub fn release(title: Str, readings: [Reading], answers: Answers) -> Release? {
   Release { title, ingredients, answers: citations(readings, answers) }
 }
 
-fn citations(readings: [Reading], answers: Answers) -> List<Citation> {
+fn citations(readings: [Reading], answers: InForce) -> List<Citation> {
   claim cites_exactly(result, readings, answers)
 
   var cited = Set<Citation>()

@@ -2,7 +2,7 @@
 import io
 import json
 import ./dictionary { Dictionary }
-import ./questions { Answer, Answers, Meaning, Question, Ruling }
+import ./questions { Answer, Answers, InForce, Meaning, Question, Ruling, in_force }
 import ./workspace { Workspace }
 
 pub const dictionary_json: [u8] = embed "../demo/dictionary.json"
@@ -19,6 +19,10 @@ pub fn rule(edit answers: Answers, question: Question, ruling: Ruling) {
 }
 
 pub fn means(written: Str) -> Ruling { :means(Meaning { written }) }
+
+pub fn means_for_all(written: Str) -> Ruling { :means(Meaning { written, is_shared: true }) }
+
+pub fn counted(answers: Answers) -> InForce { in_force(answers, demo_dictionary()) }
 
 pub fn demo_workspace() -> Workspace {
   io.make_folders("site")

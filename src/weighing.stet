@@ -1,10 +1,9 @@
 // Turns one line of a recipe into a standard ingredient and a weight, or else into a question.
-// The dictionary is tried first, and the editors' answers only where it's silent. `answers` are
-// always those from `questions.in_force`.
+// The dictionary is tried first, and the editors' answers only where it's silent.
 import json { Json }
 import ./amounts { Amount, Count, Multiple, tablespoon, tablespoon_milliliters }
 import ./dictionary { Dictionary, Grams, Weight }
-import ./questions { Answers, Meaning, Question, same_except }
+import ./questions { InForce, Meaning, Question, same_except }
 import ./spelling
 
 // A line as the cook wrote it.
@@ -22,8 +21,8 @@ pub data Reading { outcome: Outcome, consulted: List<Question> }
 // A line is stuck if its ingredient's own answers lead round a circle, or to too high a count.
 pub type Outcome = resolved(Resolved) | unknown(Question) | stuck(ingredient: Text)
 
-spec fn agree_on(questions: [Question], first: Answers, second: Answers) -> Bool {
-  every question in questions { first.get(question) == second.get(question) }
+spec fn agree_on(questions: [Question], first: InForce, second: InForce) -> Bool {
+  every question in questions { first.agrees_with(second, question) }
 }
 
 // The line reads this way under `answers`, whatever becomes of those that it didn't consult.
@@ -31,9 +30,9 @@ pub spec fn reads_as(
   line: Line,
   reading: Reading,
   dictionary: Dictionary,
-  answers: Answers,
+  answers: InForce,
 ) -> Bool {
-  every others: Answers {
+  every others: InForce {
     if agree_on(reading.consulted, answers, others) {
       if resolve(line, dictionary, others) returns fresh { reading == fresh }
     }
@@ -53,7 +52,7 @@ spec fn is_weight_of(
   line: Weighed,
   amount: Amount,
   dictionary: Dictionary,
-  answers: Answers,
+  answers: InForce,
 ) -> Bool {
   scale = amounts.scale(amount.measure)
   if scale is :grams(size) { return is_rounded(line.grams, amount.count, 100 * size, 1) }
@@ -74,14 +73,15 @@ spec fn is_weight_of(
     and is_rounded(line.grams, amount.count, each.units, 1)
 }
 
-pub fn read_line(line: Line, dictionary: Dictionary, answers: Answers) -> Reading {
+pub fn read_line(line: Line, dictionary: Dictionary, answers: InForce) -> Reading {
   // No answer or correction can change a line that didn't consult it.
   claim reads_as(line, result, dictionary, answers)
 
   // A line waits only for a question with no answer, and never gets past one.
   claim match result.outcome {
-    :unknown(question) => result.consulted.has(question) and not answers.has(question)
-    :resolved(_) | :stuck(_) => every question in result.consulted { answers.has(question) }
+    :unknown(question) => result.consulted.has(question) and not answers.own.has(question)
+    :resolved(_) => every question in result.consulted { answers.get(question) is not none }
+    :stuck(_) => every question in result.consulted { answers.own.has(question) }
   }
 
   // A line is unmeasurable only if the dictionary or an editor says so.
@@ -106,25 +106,25 @@ pub fn read_line(line: Line, dictionary: Dictionary, answers: Answers) -> Readin
 pub proof fn needs_what_it_consults(
   line: Line,
   dictionary: Dictionary,
-  answers: Answers,
+  answers: InForce,
   question: Question,
-  fewer: Answers,
+  fewer: InForce,
 ) {
-  require same_except(question, answers, fewer), not fewer.has(question)
+  require same_except(question, answers.own, fewer.own), fewer.get(question) is none
   claim if resolve(line, dictionary, answers) returns reading and reading.consulted.has(question) {
     if resolve(line, dictionary, fewer) returns without { without.outcome == :unknown(question) }
   }
 }
 
 // This is apart from `read_line` so that its first claim can compare two calls.
-fn resolve(line: Line, dictionary: Dictionary, answers: Answers) -> Reading {
+fn resolve(line: Line, dictionary: Dictionary, answers: InForce) -> Reading {
   key = spelling.key(line.name)
   if dictionary.standard_name(key) is some(ingredient) {
     return weigh(line, ingredient, dictionary, answers)
   }
 
   question = Question.name(key)
-  answer = answers.get(question) else return unanswered(question)
+  answer = answers.own.get(question) else return unanswered(question)
   match answer.ruling {
     :ingredient(named) => {
       reading = weigh(line, dictionary.current_name(named), dictionary, answers)
@@ -136,7 +136,7 @@ fn resolve(line: Line, dictionary: Dictionary, answers: Answers) -> Reading {
 }
 
 // Follows meanings from the cook's amount until it comes to one that's weighed or unmeasurable.
-fn weigh(line: Line, ingredient: Str, dictionary: Dictionary, answers: Answers) -> Reading {
+fn weigh(line: Line, ingredient: Str, dictionary: Dictionary, answers: InForce) -> Reading {
   var amount = amounts.parse(line.amount), consulted = List<Question>()
   loop {
     if known_weight(ingredient, amount, dictionary) is some(grams) {
@@ -164,8 +164,10 @@ fn weigh(line: Line, ingredient: Str, dictionary: Dictionary, answers: Answers) 
   Reading { outcome: dead_end(ingredient, consulted, answers), consulted }
 }
 
-fn dead_end(ingredient: Str, consulted: [Question], answers: Answers) -> Outcome {
-  open = consulted.first_where(question => not answers.has(question)) else return :stuck(ingredient)
+// A shared meaning that leads nowhere isn't used, so the line waits at the first one that it tried.
+fn dead_end(ingredient: Str, consulted: [Question], answers: InForce) -> Outcome {
+  open =
+    consulted.first_where(question => not answers.own.has(question)) else return :stuck(ingredient)
   :unknown(open)
 }
 
@@ -175,7 +177,7 @@ pub fn leads_back(
   start: Question,
   meaning: Meaning,
   dictionary: Dictionary,
-  answers: Answers,
+  answers: InForce,
 ) -> Bool {
   :measure(ingredient, _) = start else return false
   var amount = meaning.amount(), passed = Set<Question>()
@@ -188,7 +190,7 @@ pub fn leads_back(
       return false
     }
 
-    some(:means(next)) = answers.get(question)?.ruling else return false
+    some(:means(next)) = answers.own.get(question)?.ruling else return false
     amount = next.amount()
   }
 }
@@ -228,7 +230,7 @@ fn times(grams: Grams, count: Count, size: Multiple = 1, per: Multiple = 1) -> W
 pub data Need { question: Question, count: Count? }
 
 // `reading` is the line's own, and has to be waiting for an answer.
-pub fn Line.need(self, reading: Reading, answers: Answers) -> Need {
+pub fn Line.need(self, reading: Reading, answers: InForce) -> Need {
   :unknown(question) = reading.outcome else panic("the line is waiting")
   :measure(ingredient, key) = question else return Need { question, count: none }
   if key == tablespoon { return Need { question, count: none } }
@@ -236,7 +238,7 @@ pub fn Line.need(self, reading: Reading, answers: Answers) -> Need {
   var amount = amounts.parse(@amount)
   for passed in reading.consulted {
     if passed == question { break }
-    if answers[passed].ruling is :means(meaning) {
+    if answers.own[passed].ruling is :means(meaning) {
       amount = meaning.amount().times(amount.count) else panic("the line got past this meaning")
     }
   }

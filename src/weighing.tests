@@ -1,7 +1,8 @@
-import ./samples { demo_dictionary, means, rule }
+import ./questions { Answers }
+import ./samples { counted, demo_dictionary, means, means_for_all, rule }
 
 fn outcome(name: Str, amount: Str, answers: Answers = Map()) -> Text {
-  match read_line(Line { name, amount }, demo_dictionary(), answers).outcome {
+  match read_line(Line { name, amount }, demo_dictionary(), counted(answers)).outcome {
     :resolved(:weighed(line)) => "{line.ingredient} {line.grams}"
     :resolved(:unmeasurable(line)) => "{line.ingredient else "nothing"} unmeasurable"
     :unknown(:name(key)) => "{key}?"
@@ -118,6 +119,40 @@ test "a line is stuck at a count above a million, even if a later meaning would 
   expect outcome("しめじ", "1000000袋", answers) == "しめじ stuck"
 }
 
+test "a shared meaning comes after the dictionary and an ingredient's own answer" {
+  var answers: Answers = Map()
+  rule(edit answers, :measure("豚肉", "1個"), means_for_all("30g"))
+  rule(edit answers, :measure("しめじ", "1個"), :grams(5))
+  expect outcome("卵", "2個", answers) == "卵 100.00"
+  expect outcome("しめじ", "2個", answers) == "しめじ 10.00"
+  expect outcome("味噌", "2コ", answers) == "味噌 60.00"
+}
+
+test "a shared meaning is used only where it leads to a weight or to unmeasurable" {
+  var answers: Answers = Map()
+  rule(edit answers, :measure("醤油", "大1"), means_for_all("大さじ1"))
+  rule(edit answers, :measure("醤油", "1山"), means_for_all("大2"))
+  rule(edit answers, :measure("玉ねぎ", "1盛り"), means("2山"))
+  expect outcome("砂糖", "2山", answers) == "砂糖 36.00"
+  expect outcome("砂糖", "500001山", answers) == "砂糖 1山?"
+  expect outcome("玉ねぎ", "大1", answers) == "玉ねぎ 大1?"
+  expect outcome("玉ねぎ", each("1山", "1盛り"), answers) == "玉ねぎ 1山?"
+
+  rule(edit answers, :measure("玉ねぎ", "大さじ1"), :unmeasurable)
+  expect outcome("玉ねぎ", each("大1", "1山", "1盛り"), answers) == "玉ねぎ unmeasurable"
+}
+
+test "a circle that's reached or closed by a shared meaning raises the ingredient's own question" {
+  var answers: Answers = Map()
+  rule(edit answers, :measure("味噌", "1袋"), means_for_all("2パック"))
+  rule(edit answers, :measure("しめじ", "1パック"), means_for_all("1/2袋"))
+  rule(edit answers, :measure("豚肉", "1パック"), means("1枚"))
+  rule(edit answers, :measure("豚肉", "1枚"), means("1パック"))
+  expect outcome("卵", "1袋", answers) == "卵 1袋?"
+  expect outcome("味噌", "1袋", answers) == "味噌 1パック?"
+  expect outcome("豚肉", "1袋", answers) == "豚肉 1袋?"
+}
+
 // The volumes as NOTES.md gives them. The code's own table mustn't be used here.
 table Volume | prefix: Str | suffix: Str | milliliters: Int {
   milliliter | ""          | "ml"        | 1
@@ -156,8 +191,11 @@ test "a volume is weighed by its own entry, or else the first one, or else an ed
   for volume in Volume.all {
     basis = if listed.has(volume) { volume } else { listed.keys().first() else :tablespoon }
     grams = listed.get(basis) else spoonful
-    reading =
-      read_line(Line { name: "粉", amount: volume.written(decimal(count)) }, dictionary, answers)
+    reading = read_line(
+      Line { name: "粉", amount: volume.written(decimal(count)) },
+      dictionary,
+      InForce { own: answers },
+    )
     expect reading.outcome is :resolved(:weighed(line))
       and "{line.grams}"
         == nearest(i128(count) * grams * volume.milliliters, 100 * basis.milliliters)
@@ -241,7 +279,7 @@ fn weight_given(amount: Str, other: Str, is_listed: Bool) -> Weight? {
   grams = if is_listed { "\"{other}\":30" } else { "" }
   dictionary = Dictionary.parse(`{"ingredients":[{"name":"粉","grams":{` + grams + "}}]}")
   var given: Answers = Map()
-  if read_line(Line { name: "粉", amount: other }, dictionary, given).outcome
+  if read_line(Line { name: "粉", amount: other }, dictionary, InForce {}).outcome
       is :unknown(question) {
     rule(edit given, question, :grams(30))
   }
