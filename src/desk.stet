@@ -1,7 +1,8 @@
 // What the worker and the editors share: who is on duty, who has which question, and the answers.
 import json { Json }
 import ./questions {
-  Answer, Answers, Question, Ruling, are_numbered_apart, fits, follows, same_except,
+  Answer, Answers, Question, Ruling, are_numbered_apart, fits, follows, same_except, shared_measure,
+  shares_once,
 }
 import ./spelling { editor_key }
 
@@ -30,6 +31,11 @@ pub type Desk {
   // mended it, so it can't be asked of every desk that's read.
   claim every method {
     if asks_once(old @open, old @answers) { asks_once(@open, @answers) }
+  }
+
+  // A measure is never given a second shared meaning.
+  claim every method {
+    if shares_once(old @answers) { shares_once(@answers) }
   }
 
   // No two open questions or answers share a number.
@@ -109,6 +115,36 @@ pub table Refusal | message: LogLine {
 
 pub Refusal is Shown {
   fn text(self) -> LogLine { @message }
+}
+
+pub data AlreadyShared { number: Int }
+
+pub AlreadyShared is Shown {
+  fn text(self) -> LogLine {
+    "answer {@number} already gives that measure a meaning for all"
+  }
+}
+
+// The ruling would give the question's measure a second shared meaning.
+spec fn is_second_share(question: Question, ruling: Ruling, answers: Answers) -> Bool {
+  shared_measure(question, ruling) is some(key) and any other, given in answers {
+    other != question and shared_measure(other, given.ruling) == key
+  }
+}
+
+fn refuse_second_share(question: Question, ruling: Ruling, answers: Answers) {
+  claim fails == is_second_share(question, ruling, answers)
+
+  key = shared_measure(question, ruling) else return
+  for other, given in answers {
+    if other != question and shared_measure(other, given.ruling) == key {
+      fail AlreadyShared { number: given.number }
+    }
+  }
+}
+
+spec fn suits(question: Question, ruling: Ruling, answers: Answers) -> Bool {
+  fits(question, ruling) and not is_second_share(question, ruling, answers)
 }
 
 pub fn Desk.new() -> Desk { Desk {} }
@@ -268,11 +304,11 @@ pub fn Desk.answer(edit self, editor: Str, number: Int, ruling: Ruling) {
 
   claim if fails { identical(self, old self) }
 
-  // The holder's answer is accepted if it's of the right kind. It's filed under the question that
+  // The holder's answer is accepted if it suits the question. It's filed under the question that
   // they were asked and no other, and closes just that one.
   claim every held in old @open {
     if held.number == number and held.editor == editor {
-      succeeds == fits(held.question, ruling)
+      succeeds == suits(held.question, ruling, old @answers)
         and if succeeds {
           @answers.get(held.question) == given
             and same_except(held.question, old @answers, @answers)
@@ -287,6 +323,7 @@ pub fn Desk.answer(edit self, editor: Str, number: Int, ruling: Ruling) {
 
   question = @question_held(editor, number)
   if not fits(question, ruling) { fail Refusal.wrong_kind }
+  refuse_second_share(question, ruling, @answers)
   @open.retain(assignment => assignment.question != question)
   prove every one in @open { @open.count(other => other.question == one.question) == 1 }
   @answers[question] = answer
@@ -299,8 +336,9 @@ pub fn Desk.correct(edit self, editor: Str, number: Int, ruling: Ruling) {
   }
 
   // A correction is accepted exactly when an answer has that number and the ruling suits it.
-  claim succeeds
-    == any question, earlier in old @answers { earlier.number == number and fits(question, ruling) }
+  claim succeeds == any question, earlier in old @answers {
+    earlier.number == number and suits(question, ruling, old @answers)
+  }
 
   claim if fails { identical(self, old self) }
   claim @open == old @open
@@ -324,6 +362,7 @@ pub fn Desk.correct(edit self, editor: Str, number: Int, ruling: Ruling) {
   question = @answers.keys().first_where(each => @answers[each].number == number)
     else fail Refusal.not_answered
   if not fits(question, ruling) { fail Refusal.wrong_kind }
+  refuse_second_share(question, ruling, @answers)
   earlier = @answers[question]
   if earlier.ruling.is_same_as(ruling) { return }
   @answers[question] = Answer { number, version: earlier.version + 1, ruling, editor }

@@ -20,6 +20,7 @@ pub data Reply {
   new: Name?,          // it's an ingredient that the dictionary lacks
   grams: Grams?,       // one of the measure weighs this much
   means: Name?,        // one of the measure is this amount, as a cook would write it
+  for_all: Bool,       // that meaning goes for every other ingredient too
   unmeasurable: Bool,  // such a line has no weight
 }
   where [
@@ -28,7 +29,8 @@ pub data Reply {
     grams is not none,
     means is not none,
     unmeasurable,
-  ].count(given => given) == 1, "give one of --is, --new, --grams, --means and --unmeasurable"
+  ].count(given => given) == 1, "give one of --is, --new, --grams, --means and --unmeasurable",
+    means is not none or not for_all, "--for-all needs --means"
 
 pub Reply is cli.Cli {
   known as "--is NAME", new as "--new NAME", grams as "--grams GRAMS", means as "--means AMOUNT"
@@ -37,7 +39,7 @@ pub Reply is cli.Cli {
 fn Reply.ruling(self, dictionary: Dictionary, desk: Desk) -> Ruling {
   if @grams is some(grams) { return :grams(grams) }
   if @means is some(written) {
-    meaning = Meaning { written }
+    meaning = Meaning { written, is_shared: @for_all }
     if meaning.amount().count == 0 { fail error.other("a meaning's count can't be zero") }
     return :means(meaning)
   }
@@ -159,7 +161,7 @@ pub fn list_answers(workspace: Workspace) {
     ruling = match given.ruling {
       :ingredient(name) => name
       :grams(grams) => "{grams.text().without_trailing_zeros()} g"
-      :means(meaning) => "「{meaning.written}」"
+      :means(meaning) => "「{meaning.written}」" + if meaning.is_shared { " for all" } else { "" }
       :unmeasurable => "unmeasurable"
     }
 

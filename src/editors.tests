@@ -19,7 +19,14 @@ type Step = answer_name(Typed) | correct_name(u8, Typed) | ask_measure(u8) | ans
 type Steps = List<Step> where it.size <= 12
 
 fn new_reply(typed: Typed) -> Reply {
-  Reply { known: none, new: typed.text, grams: none, means: none, unmeasurable: false }
+  Reply {
+    known: none,
+    new: typed.text,
+    grams: none,
+    means: none,
+    for_all: false,
+    unmeasurable: false,
+  }
 }
 
 // Returns the question's number, unless it's open or answered already.
@@ -83,7 +90,15 @@ test "whatever editors type, an ingredient has one spelling on the desk" (steps:
         ingredient = named_by(workspace, numbers[Int(pick) % numbers.size])
         number = ask(workspace, :measure(ingredient.text, "1枚")) else continue
         if step is :answer_measure(_) {
-          reply = Reply { known: none, new: none, grams: 5, means: none, unmeasurable: false }
+          reply = Reply {
+            known: none,
+            new: none,
+            grams: 5,
+            means: none,
+            for_all: false,
+            unmeasurable: false,
+          }
+
           answer(workspace, "aki", number, reply)
         }
       }

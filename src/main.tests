@@ -603,6 +603,8 @@ test "a meaning is refused for a name or a tablespoon, or if it's zero or blank"
         "--means \u{3000}",
         "--means 1g --grams 1",
         "--means 1g --unmeasurable",
+        "--for-all",
+        "--grams 1 --for-all",
       ] {
         _ = refusal("{verb} aki 3 {reply}", 2)
       }
@@ -683,6 +685,130 @@ test "a line whose count passes a million is listed once, beside its recipe's qu
     expect command("waiting") == "a: 味噌 「1びん」 (check answers 1), 豚肉 「1枚」 (with aki)\n"
     expect command("questions aki").lines().size == 1 and delivered().is_empty()
     stop(process)
+  })
+}
+
+fn write_seasonings() {
+  write_file(
+    "site/dictionary.json",
+    `{"ingredients":[{"name":"醤油","grams":{"大さじ1":18}},{"name":"みりん","grams":{"小さじ1":6}},`
+      + `{"name":"味噌"},{"name":"玉ねぎ","grams":{"1個":200}},{"name":"しめじ"},{"name":"キャベツ"}]}`,
+  )
+}
+
+test "what's waiting follows the meanings that are given, shared and no longer shared"
+    with scenarios {
+  with_site(() => {
+    write_seasonings()
+    write_desk(
+      ["aki", "ben"],
+      open: [
+        saved_question(3, "醤油", "大1", "aki"),
+        saved_question(4, "しめじ", "1袋", "aki"),
+        saved_question(5, "キャベツ", "半分", "aki"),
+        saved_question(6, "玉ねぎ", "大1", "ben"),
+      ],
+      answers: [saved_weight(1, "しめじ", "1パック", 100), saved_weight(2, "味噌", "大さじ1", 18)],
+    )
+    write_accepted([
+      ("醤油", "大2"),
+      ("みりん", "大1"),
+      ("味噌", "大1/2"),
+      ("玉ねぎ", "大1"),
+      ("しめじ", "3袋"),
+      ("キャベツ", "半分"),
+      ("玉ねぎ", "半分"),
+      ("しめじ", "半分"),
+    ])
+    for reply in ["3 --means 大さじ1 --for-all", "4 --means 2パック", "5 --means 1/2個 --for-all"] {
+      expect command("answer aki {reply}") == ""
+    }
+
+    left = "4: 玉ねぎ 「大1」 (with ben)\n6: キャベツ 「1個」\n8: しめじ 「半分」\n"
+    expect command("waiting") == left
+    _ = refusal("correct ben 1 --means 1/2袋")
+    expect command("correct ben 3 --means 大さじ1") == ""
+    expect command("waiting") == "2: みりん 「大1」\n3: 味噌 「大1」\n" + left
+    expect command("answers").lines() == [
+      "1. しめじ 「1パック」 = 100 g (aki, version 1)",
+      "2. 味噌 「大さじ1」 = 18 g (aki, version 1)",
+      "3. 醤油 「大1」 = 「大さじ1」 (ben, version 2)",
+      "4. しめじ 「1袋」 = 「2パック」 (aki, version 1)",
+      "5. キャベツ 「半分」 = 「1/2個」 for all (aki, version 1)",
+    ]
+  })
+}
+
+test "once onions have a spoon weight, 大1 is a spoonful of them, unless the dictionary lists it"
+    with scenarios {
+  with_site(() => {
+    var process = start_worker()
+    submit(
+      submission("a", "醤油", "大2")
+        + submission("b", "玉ねぎ", "大1")
+        + submission("c", "玉ねぎ", "小さじ1")
+    )
+    for words in ["on aki", "answer aki 1 --means 大さじ1 --for-all"] { _ = command(words) }
+    expect command("questions aki").starts_with("2. How many grams is 玉ねぎ 「大1」?")
+    _ = command("answer aki 3 --grams 12")
+    expect command("questions aki") == "" and delivered() == ["a1 36", "b1 12", "c1 4"]
+
+    stop(process)
+    write_file("site/dictionary.json", dictionary_json.replace(`"1個": 200`, `"大1": 300`))
+    stop(start_worker())
+    expect delivered()[3..] == ["b2 300"]
+  })
+}
+
+test "a measure has one shared meaning in any kana, which outlasts its answer's replacement"
+    with scenarios {
+  with_site(() => {
+    write_desk(
+      open: [saved_question(3, "塩", "1びん", "aki"), saved_question(4, "砂糖", "1ビン", "aki")],
+      answers: [
+        saved_weight(1, "しめじ", "1ビン", 100),
+        saved_weight(2, "ぶなしめじ", "1ビン", 90),
+      ],
+    )
+    write_accepted([("しめじ", "1びん"), ("味噌", "2びん")])
+    _ = command("correct aki 2 --means 50g --for-all")
+    for words in ["answer aki 3", "correct aki 1"] {
+      expect refusal("{words} --means 50g --for-all").contains("answer 2 ")
+    }
+
+    _ = command("correct aki 2 --means 60g --for-all")
+    expect command("answers").ends_with("「60g」 for all (aki, version 3) (replaced by 1)\n")
+    _ = command("correct aki 2 --means 60グラム --for-all")
+    expect command("answers").contains("「60g」 for all (aki, version 3)")
+    _ = command("answer aki 4 --means 1カップ")
+    process = start_worker()
+
+    // An editor who missed the confirmation may send the same answer again.
+    submit(submission("a", "豚肉", "1枚"))
+    for _ in 0..2 { _ = command("answer aki 5 --means 20g --for-all") }
+    for reply in ["2 --grams 60", "4 --means 70g --for-all"] { _ = command("correct aki {reply}") }
+    expect delivered() == ["11 100", "21 120", "a1 20", "22 withdrawn", "23 140"]
+    stop(process)
+  })
+}
+
+test "two editors at once can't share two meanings for a measure, or close a circle"
+    with scenarios {
+  with_site(() => {
+    write_desk(
+      ["aki", "ben"],
+      [
+        saved_question(1, "しめじ", "1袋", "aki"),
+        saved_question(2, "味噌", "1袋", "ben"),
+        saved_question(3, "しめじ", "1箱", "ben"),
+      ],
+    )
+    second = each("2 --means 500g --for-all", "3 --means 4袋")
+    check_concurrent(
+      "site answer aki 1 --means 1/4箱 --for-all",
+      "site answer ben {second}",
+      reads: ["site answers"],
+    )
   })
 }
 
