@@ -8,6 +8,7 @@ import server/scenarios {
   remove_file, run_command, start_command, wait, write_file,
 }
 import ./day { outbox_notices }
+import ./meanings
 import ./model { summary }
 import ./renames
 import ./samples { dictionary_json, submission }
@@ -1044,4 +1045,29 @@ test "weights follow an ingredient from any dictionary to any other, and back" w
       [:publish(one)] + answers + [:publish(another)] + answers + [:publish(one)]
     )
   })
+}
+
+test "through drawn meanings and corrections, the notices and questions are the model's" (
+  events: meanings.Events,
+) with scenarios {
+  set_time_limit(120s)
+  with_site(() => meanings.check_meanings(events))
+}
+
+test "an own answer that's given after a shared meaning comes first, and may close a circle"
+    with scenarios {
+  set_time_limit(120s)
+  late: meanings.Reply = each(:grams(9), :means(:third, :bag), :shares(:thousand, :box))
+  with_site(() => meanings.check_meanings([
+    :stop,
+    :answer(0, :shares(:two, :pack)),
+    :answer(3, late),
+    :answer(5, :grams(99)),
+    :publish(:apart),
+    :answer(0, :means(:thousand, :box)),
+    :correct(2, :shares(:thousand, :gram)),
+    :stop,
+    :correct(0, :shares(:third, :gram)),
+    :answer(0, :unmeasurable),
+  ]))
 }

@@ -1,0 +1,218 @@
+// Takes the whole program through drawn meanings, corrections and dictionaries. What it should say
+// is worked out afresh after each, from the rules in NOTES.md.
+import server/scenarios { HostProcess, run_command, start_command, wait, write_file }
+import ./day { outbox_notices }
+import ./dictionary { Weight }
+import ./model { summary }
+import ./samples { submission }
+
+pub table Edition | entries: Str {
+  apart           | `{"name":"しめじ"},{"name":"ぶなしめじ"},{"name":"味噌"}`
+  joined          | `{"name":"しめじ","spellings":["ぶなしめじ"]},{"name":"味噌"}`
+  listed          | `{"name":"しめじ","grams":{"1袋":500}},{"name":"ぶなしめじ"},{"name":"味噌"}`
+}
+
+table Food | written: Str {
+  shimeji  | "しめじ"
+  buna     | "ぶなしめじ"
+  miso     | "味噌"
+}
+
+pub table Unit | written: Str {
+  bag          | "袋"
+  pack         | "パック"
+  box          | "箱"
+  gram         | "g"
+}
+
+pub table Factor | written: Str | millionths: Int {
+  third          | "1/3"        | 333_333
+  two            | "2"          | 2_000_000
+  thousand       | "1000"       | 1_000_000_000
+}
+
+pub type Reply = grams(u8) | unmeasurable | means(Factor, Unit) | shares(Factor, Unit)
+
+// A u8 picks one of the open questions, or one of the answers. While the worker is stopped, an
+// editor can answer a question that a shared meaning has settled.
+pub type Event = answer(u8, Reply) | correct(u8, Reply) | publish(Edition) | stop
+pub type Events = List<Event> where it.size <= 14
+
+data Measure { food: Food, unit: Unit }
+data Given { number: Int, measure: Measure, reply: Reply, version: Int = 1 }
+data Sent { measure: Measure, revision: Int = 0, said: Text = "withdrawn" }
+type Verdict = comes_to(Text, used: List<Given>) | asks(Unit) | stuck(followed: List<Given>)
+
+type Site {
+  edition: Edition = :apart,
+  worker: HostProcess? = none,
+  recipes: List<Sent> = [],
+  answers: List<Given> = [],
+  expected: List<Text> = [],
+}
+
+fn Reply.words(self) -> Text {
+  match self {
+    :grams(grams) => "--grams {Int(grams) + 1}"
+    :unmeasurable => "--unmeasurable"
+    :means(factor, unit) => "--means {factor.written}{unit.written}"
+    :shares(factor, unit) => "--means {factor.written}{unit.written} --for-all"
+  }
+}
+
+fn Site.current(self, measure: Measure) -> Measure {
+  is_joined = @edition is :joined and measure.food is :buna
+  if is_joined { Measure { ..measure, food: :shimeji } } else { measure }
+}
+
+fn Site.listed_grams(self, measure: Measure) -> Int? {
+  if measure.unit is :gram { return 1 }
+  if @edition is :listed and measure == Measure { food: :shimeji, unit: :bag } { 500 } else { none }
+}
+
+fn Site.own(self, measure: Measure) -> Given? {
+  @answers.filter(given => @current(given.measure) == measure).min_by(given => given.number)
+}
+
+fn Site.shared(self, unit: Unit) -> Given? {
+  @answers.first_where(given => given.measure.unit == unit and given.reply is :shares(_, _))
+}
+
+fn grams_text(millionths: Int, each: Int) -> Text {
+  Weight.units((millionths * each + 5000) / 10_000).text().without_trailing_zeros()
+}
+
+fn Site.verdict(self, measure: Measure, millionths: Int, used: [Given]) -> Verdict {
+  if millionths > 1_000_000 * 1_000_000 { return :stuck(copy used) }
+  if @listed_grams(measure) is some(each) {
+    return :comes_to(grams_text(millionths, each), copy used)
+  }
+
+  own = @own(measure)
+  given = (own else @shared(measure.unit)) else return :asks(measure.unit)
+  if used.has(given) { return :stuck(copy used) }
+  verdict: Verdict = match given.reply {
+    :grams(grams) => :comes_to(grams_text(millionths, Int(grams) + 1), used + [given])
+    :unmeasurable => :comes_to("-", used + [given])
+    :means(factor, unit) | :shares(factor, unit) => {
+      product = (i128(millionths) * factor.millionths + 500_000) / 1_000_000
+      @verdict(Measure { ..measure, unit }, Int(product), used + [given])
+    }
+  }
+
+  if own is none and verdict is not :comes_to(_, _) { :asks(measure.unit) } else { verdict }
+}
+
+fn Site.leads_to(self, goal: Measure, reply: Reply, steps: Int) -> Bool {
+  (:means(_, unit) | :shares(_, unit)) = reply else return false
+  next = Measure { ..goal, unit }
+  if next == goal { return true }
+  if steps == 0 or @listed_grams(next) is not none { return false }
+  @own(next) is some(given) and @leads_to(goal, given.reply, steps - 1)
+}
+
+// Runs the command, and says whether it was accepted.
+fn Site.send(self, verb: Str, given: Given) -> Bool {
+  is_second = given.reply is :shares(_, _)
+    and @shared(given.measure.unit) is some(first)
+    and first.number != given.number
+  is_refused = is_second or @leads_to(@current(given.measure), given.reply, Unit.all.size)
+  expect run_command("site {verb} aki {given.number} {given.reply.words()}").exit_code
+    == if is_refused { 1 } else { 0 }
+  not is_refused
+}
+
+fn open_questions() -> List<(Int, Measure)> {
+  run_command("site questions aki").stdout.lines().map(line => {
+    [number, _, _, _, _, name, measure, ..] = line.words().list() else panic("it's about a measure")
+    (
+      number.trim_suffix(".").to_int() else panic("a question begins with its number"),
+      Measure {
+        food: Food.all.first_where(food => food.written == name) else panic("it's a food"),
+        unit: Unit.all.first_where(unit => measure == "「1{unit.written}」?")
+          else panic("it's a unit"),
+      },
+    )
+  })
+}
+
+fn Site.check(edit self) {
+  if @worker is none { return }
+  wait(1s)
+  var waiting = List<Text>(), asked = Set<Measure>()
+  for at in 0..@recipes.size {
+    measure = @current(@recipes[at].measure)
+    name = measure.food.written
+    var said = "withdrawn"
+    match @verdict(measure, 2_000_000, []) {
+      :comes_to(grams, used) => {
+        said = "[\"{name}={grams}\"] {used.map(given => (given.number, given.version)).sorted()}"
+      }
+      :asks(unit) => {
+        asked.add(Measure { ..measure, unit })
+        waiting.push("r{at}-: {name} 「1{unit.written}」 (with aki)")
+      }
+      :stuck(followed) => {
+        numbers = followed.map(given => given.number).sorted().map(number => "{number}").join(", ")
+        waiting.push("r{at}-: {name} 「1{measure.unit.written}」 (check answers {numbers})")
+      }
+    }
+
+    if said == @recipes[at].said { continue }
+    @recipes[at].revision += 1
+    @recipes[at].said = said
+    @expected.push("r{at}-{@recipes[at].revision} {said}")
+  }
+
+  expect outbox_notices().map(notice => summary(notice)) == @expected
+  expect run_command("site waiting").stdout.lines().map(line => copy line) == waiting
+  open = open_questions().map(question => question.1)
+  expect Set.of(open) == asked and open.size == asked.size
+}
+
+fn Site.live(edit self, event: Event) {
+  match event {
+    :answer(pick, reply) => {
+      open = open_questions()
+      if open.is_empty() { return }
+      (number, measure) = open[Int(pick) % open.size]
+      given = Given { number, measure, reply }
+      if @send("answer", given) { @answers.push(given) }
+    }
+    :correct(pick, reply) => if not @answers.is_empty() {
+      at = Int(pick) % @answers.size
+      given = Given { ..@answers[at], reply, version: @answers[at].version + 1 }
+      if @send("correct", given) and reply != @answers[at].reply { @answers[at] = given }
+    }
+    :publish(edition) => {
+      @live(:stop)
+      @edition = edition
+      write_file("site/dictionary.json", "\{\"ingredients\":[{edition.entries}]}")
+      @worker = start_command("site work --per-editor 99")
+    }
+    :stop => if @worker.take() is some(process) {
+      process.signal(:term)
+      expect process.wait_for_exit(5s) == 0
+    }
+  }
+}
+
+// There's a recipe for two of each unit of each food, and the questions start in that order.
+pub fn check_meanings(events: [Event]) {
+  var site = Site {}, batch = ""
+  for food in Food.all {
+    for unit in [Unit.bag, Unit.pack, Unit.box] {
+      batch.add(submission("r{site.recipes.size}-", food.written, "2{unit.written}"))
+      site.recipes.push(Sent { measure: Measure { food, unit } })
+    }
+  }
+
+  write_file("site/state/accepted/00000001.jsonl", batch)
+  expect run_command("site on aki").exit_code == 0
+  for event in [Event.publish(:apart)] + events + [Event.publish(:joined), Event.publish(:listed)] {
+    site.live(event)
+    site.check()
+  }
+
+  site.live(:stop)
+}
