@@ -13,6 +13,12 @@ pub data Amount { count: Count, measure: Text }
 
 // Returns `count` of this amount, or none if that comes to more than a million of its measure.
 pub fn Amount.times(self, count: Count) -> Amount? {
+  // The product is kept to the nearest millionth, with a half going up.
+  spec units = (@count.units * count.units + 500_000) / 1_000_000
+  claim (result is none) == (units > 1_000_000 * 1_000_000)
+  claim if result is some(total) { total.count.units == units and total.measure == @measure }
+  claim never panics
+
   each: Number = @count
   total = each.mul_div(count.units, 1_000_000, :half_up) else panic("both are at most a million")
   Amount { count: try Count.of(total), measure: @measure }

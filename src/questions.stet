@@ -13,6 +13,9 @@ pub data Meaning { written: Text, is_shared: Bool = false }
 
 pub fn Meaning.amount(self) -> amounts.Amount { amounts.parse(@written) }
 
+// Returns what `count` of the measure come to, or none if that's too many.
+pub fn Meaning.times(self, count: amounts.Count) -> amounts.Amount? { @amount().times(count) }
+
 // Two meanings are the same if they have one count and one measure, however they were typed, and
 // are shared alike.
 pub fn Ruling.is_same_as(self, other: Ruling) -> Bool {
@@ -77,6 +80,16 @@ pub fn in_force(given: Answers, dictionary: Dictionary) -> InForce {
 
 // This includes a meaning that has been replaced for its own ingredient.
 fn shared_meanings(given: Answers) -> Map<Text, Answer> {
+  claim every asked, answer in given {
+    if shared_measure(asked, answer.ruling) is some(key) { result.has(key) }
+  }
+
+  claim every key, found in result {
+    any asked, answer in given {
+      shared_measure(asked, answer.ruling) == key and answer == found
+    }
+  }
+
   var shared = Map<Text, Answer>()
   for asked, answer in given {
     if shared_measure(asked, answer.ruling) is some(key) { shared[key] = answer }
@@ -140,6 +153,20 @@ pub proof fn stay_in_step(earlier: Answers, later: Answers, dictionary: Dictiona
   }
 
   claim in_step(in_force(earlier, dictionary), in_force(later, dictionary))
+
+  if in_force(earlier, dictionary) returns before and in_force(later, dictionary) returns after {
+    prove follows(before.own, after.own)
+    prove every key, was in before.shared {
+      after.shared.get(key) == was
+        or any _, now in later { now.number == was.number and now.version != was.version }
+    }
+
+    prove every _, was in earlier {
+      if any _, now in later { now.number == was.number and now.version != was.version } {
+        after.lacks(was)
+      }
+    }
+  }
 }
 
 // No measure has two shared meanings, whatever its kana.

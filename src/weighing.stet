@@ -1,9 +1,11 @@
 // Turns one line of a recipe into a standard ingredient and a weight, or else into a question.
 // The dictionary is tried first, and the editors' answers only where it's silent.
+part ways
+
 import json { Json }
 import ./amounts { Amount, Count, Multiple, tablespoon, tablespoon_milliliters }
 import ./dictionary { Dictionary, Grams, Weight }
-import ./questions { InForce, Meaning, Question, same_except }
+import ./questions { InForce, Meaning, Question }
 import ./spelling
 
 // A line as the cook wrote it.
@@ -73,20 +75,34 @@ spec fn is_weight_of(
     and is_rounded(line.grams, amount.count, each.units, 1)
 }
 
+// What the cook's amount comes to by the meanings among these questions' answers, taken in order.
+spec fn meant(written: Amount, consulted: [Question], answers: InForce) -> Amount? {
+  question = consulted.last() else return written
+  amount = try meant(written, consulted[..consulted.size - 1], answers)
+  some(:means(meaning)) = answers.get(question)?.ruling else return amount
+  meaning.times(amount.count)
+}
+
+// A line waits only for a question that has no answer of its own, and gets past one only by a
+// shared meaning that resolves it.
+spec fn stops_rightly(reading: Reading, answers: InForce) -> Bool {
+  match reading.outcome {
+    :unknown(question) => reading.consulted.has(question) and not answers.own.has(question)
+    :resolved(_) => every question in reading.consulted { answers.get(question) is not none }
+    :stuck(_) => every question in reading.consulted { answers.own.has(question) }
+  }
+}
+
 pub fn read_line(line: Line, dictionary: Dictionary, answers: InForce) -> Reading {
   // No answer or correction can change a line that didn't consult it.
   claim reads_as(line, result, dictionary, answers)
 
-  // A line waits only for a question with no answer, and never gets past one.
-  claim match result.outcome {
-    :unknown(question) => result.consulted.has(question) and not answers.own.has(question)
-    :resolved(_) => every question in result.consulted { answers.get(question) is not none }
-    :stuck(_) => every question in result.consulted { answers.own.has(question) }
-  }
+  claim stops_rightly(result, answers)
 
   // A line is unmeasurable only if the dictionary or an editor says so.
   claim if result.outcome is :resolved(:unmeasurable(_)) {
-    dictionary.is_unmeasurable(amounts.parse(line.amount).measure)
+    (meant(amounts.parse(line.amount), result.consulted, answers) is some(amount)
+        and dictionary.is_unmeasurable(amount.measure))
       or any question in result.consulted { answers.get(question)?.ruling == :unmeasurable }
   }
 
@@ -94,12 +110,42 @@ pub fn read_line(line: Line, dictionary: Dictionary, answers: InForce) -> Readin
   claim match result.outcome {
     :resolved(:weighed(weighed)) => weighed.name == line.name
       and weighed.amount == line.amount
-      and is_weight_of(weighed, amounts.parse(line.amount), dictionary, answers)
+      and meant(amounts.parse(line.amount), result.consulted, answers) is some(amount)
+      and is_weight_of(weighed, amount, dictionary, answers)
     :resolved(:unmeasurable(marked)) => marked.name == line.name and marked.amount == line.amount
     :unknown(_) | :stuck(_) => true
   }
 
-  resolve(line, dictionary, answers)
+  prove every others: InForce {
+    if resolve(line, dictionary, answers) returns first
+        and agree_on(first.consulted, answers, others) {
+      if resolve(line, dictionary, others) returns fresh { first == fresh }
+    }
+  } by {
+    resolves_alike(line, dictionary, answers, others)
+  }
+
+  reading = resolve(line, dictionary, answers)
+  proof if reading.consulted.first() is some(name)
+      and answers.get(name)?.ruling is some(:ingredient(_))
+      and amounts.parse(line.amount) returns written {
+    skips_name(written, reading.consulted, answers)
+  }
+
+  reading
+}
+
+// The reading consulted this question, and the two agree on every other one that it did.
+spec fn differ_at(question: Question, reading: Reading, first: InForce, second: InForce) -> Bool {
+  reading.consulted.has(question)
+    and every other in reading.consulted { other == question or first.agrees_with(second, other) }
+}
+
+// The line waits for this question, or for one on the way that only a shared meaning got it past.
+spec fn Reading.waits_at(self, question: Question, answers: InForce) -> Bool {
+  @consulted.last() == question
+    and @outcome is :unknown(asked)
+    and (asked == question or not answers.own.has(asked))
 }
 
 // A line consults no answer idly: without that one answer, it would be waiting for it.
@@ -110,9 +156,21 @@ pub proof fn needs_what_it_consults(
   question: Question,
   fewer: InForce,
 ) {
-  require same_except(question, answers.own, fewer.own), fewer.get(question) is none
-  claim if resolve(line, dictionary, answers) returns reading and reading.consulted.has(question) {
-    if resolve(line, dictionary, fewer) returns without { without.outcome == :unknown(question) }
+  require fewer.get(question) is none
+  claim if resolve(line, dictionary, answers) returns reading
+      and differ_at(question, reading, answers, fewer) {
+    if resolve(line, dictionary, fewer) returns without { without.waits_at(question, answers) }
+  }
+
+  prove every ingredient: Text {
+    if weigh(line, ingredient, dictionary, answers) returns reading
+        and differ_at(question, reading, answers, fewer) {
+      if weigh(line, ingredient, dictionary, fewer) returns without {
+        without.waits_at(question, answers)
+      }
+    }
+  } by {
+    stops_short(line, ingredient, dictionary, answers, question, fewer)
   }
 }
 
@@ -137,8 +195,35 @@ fn resolve(line: Line, dictionary: Dictionary, answers: InForce) -> Reading {
 
 // Follows meanings from the cook's amount until it comes to one that's weighed or unmeasurable.
 fn weigh(line: Line, ingredient: Str, dictionary: Dictionary, answers: InForce) -> Reading {
+  spec walk = Walk { line, ingredient, written: amounts.parse(line.amount), dictionary, answers }
+  claim amounts.parse(line.amount) returns _
+
+  // It takes each step that it can and no other, and its outcome is decided by where it stops.
+  claim walk.passes(result.consulted)
+  claim walk.ends(result.consulted)
+  claim walk.gives(result.consulted, result.outcome)
+
+  claim stops_rightly(result, answers)
+
+  // A line is only resolved by coming to a weight or to unmeasurable, so never by a circle.
+  claim if result.outcome is :resolved(resolved) {
+    meant(walk.written, result.consulted, answers) is some(amount) and match resolved {
+      :weighed(weighed) => is_weight_of(weighed, amount, dictionary, answers)
+      :unmeasurable(_) => dictionary.is_unmeasurable(amount.measure)
+        or any question in result.consulted { answers.get(question)?.ruling == :unmeasurable }
+    }
+  }
+
+  // No circle of meanings keeps it going.
+  claim terminates
+
   var amount = amounts.parse(line.amount), consulted = List<Question>()
   loop {
+    invariant walk.passes(consulted)
+    invariant walk.arrives(consulted) == amount
+    invariant every question in consulted { answers.get(question) is not none }
+    decreases walk.unused(consulted)
+
     if known_weight(ingredient, amount, dictionary) is some(grams) {
       return Reading { outcome: line.weighed(ingredient, grams), consulted }
     }
@@ -150,9 +235,10 @@ fn weigh(line: Line, ingredient: Str, dictionary: Dictionary, answers: InForce) 
     question = Question.about(ingredient, amount.measure)
     if consulted.has(question) { break }
     answer = answers.get(question)
+    proof if answer is not none { uses_one_up(walk, consulted, question) }
     consulted.push(question)
     match (answer else break).ruling {
-      :means(meaning) => amount = meaning.amount().times(amount.count) else break
+      :means(meaning) => amount = meaning.times(amount.count) else break
       :grams(each) => {
         return Reading { outcome: line.weighed(ingredient, ruled_weight(amount, each)), consulted }
       }
@@ -239,7 +325,7 @@ pub fn Line.need(self, reading: Reading, answers: InForce) -> Need {
   for passed in reading.consulted {
     if passed == question { break }
     if answers.own[passed].ruling is :means(meaning) {
-      amount = meaning.amount().times(amount.count) else panic("the line got past this meaning")
+      amount = meaning.times(amount.count) else panic("the line got past this meaning")
     }
   }
 
