@@ -1048,10 +1048,12 @@ test "weights follow an ingredient from any dictionary to any other, and back" w
 }
 
 test "through drawn meanings and corrections, the notices and questions are the model's" (
+  opening: [(u8, meanings.Reply); 6],
   events: meanings.Events,
 ) with scenarios {
   set_time_limit(120s)
-  with_site(() => meanings.check_meanings(events))
+  answers = opening.map(((pick, reply)) => meanings.Event.answer(pick, reply))
+  with_site(() => meanings.check_meanings(answers + events))
 }
 
 test "an own answer that's given after a shared meaning comes first, and may close a circle"
