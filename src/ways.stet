@@ -75,10 +75,6 @@ proof fn same_start(walk: Walk, way: [Question], others: InForce, other: [Questi
   if steps > 0 {
     same_start(walk, way, others, other, steps - 1)
     prove walk.comes_to(way[..steps - 1], way[steps - 1])
-    prove walk.under(others).comes_to(way[..steps - 1], way[steps - 1])
-    prove steps <= other.size
-    prove walk.under(others).comes_to(other[..steps - 1], other[steps - 1])
-    prove walk.answers.get(way[steps - 1]) == others.get(way[steps - 1])
   }
 }
 
@@ -103,7 +99,6 @@ proof fn weighs_alike(
     same_start(walk, way, others, fresh.consulted, way.size)
     prove if fresh.consulted.size > way.size { walk.comes_to(way, fresh.consulted[way.size]) }
     prove fresh.consulted == way
-    prove every question in way { answers.own.has(question) == others.own.has(question) }
     prove dead_end(ingredient, way, answers) == dead_end(ingredient, way, others)
   }
 }
@@ -148,10 +143,7 @@ proof fn stops_short(
     walk = Walk { line, ingredient, written, dictionary, answers }
     (way, other) = (reading.consulted, without.consulted)
     same_start(walk, way, fewer, other, at)
-    prove walk.comes_to(way[..at], question)
     prove walk.under(fewer).comes_to(way[..at], question)
-    prove at < other.size
-    prove walk.under(fewer).comes_to(other[..at], other[at])
     prove other[at] == question
     prove if other.size > at + 1 { walk.under(fewer).comes_to(other[..at + 1], other[at + 1]) }
     prove other == way[..at] + [question]
