@@ -31,9 +31,20 @@ Each follows `ingredients FOLDER`. The editors' commands work even while the wor
 | `correct EDITOR NUMBER REPLY` | Changes an answer |
 | `answers`, `waiting` | Lists the answers, or the parked recipes |
 
-REPLY is `--is NAME` for a known ingredient, `--new NAME` for one that the dictionary lacks, `--grams GRAMS` for a measure, or `--unmeasurable`.
+REPLY is `--is NAME` for a known ingredient, `--new NAME` for one that the dictionary lacks, `--grams GRAMS` or `--means AMOUNT [--for-all]` for a measure, or `--unmeasurable`. A correction replaces the whole reply.
+
+A reply is about one of the measure, so a question ends with its example's count, as in `豚肉 200g前後 = 200 × 「1g前後」`.
 
 `answers` lists each answer as it was given. If several have come to cover one question, the lowest number counts, and the others' lines end with `(replaced by N)`.
+
+## Meanings
+`--means AMOUNT` says that one of the measure is that much of the ingredient: 「大1」 means 大さじ1, 「半分」 1/2個, 「1g前後」 1g and 「お好み量」 適量. The line is then read as if the cook had written that, so it follows any correction of the meant measure. If that measure is unknown, it's asked about next. A meaning is refused for a name or for 大さじ1, if its count is zero, or if it leads the measure back to itself.
+
+`--for-all` shares the meaning with every other ingredient, including later ones. A measure can have only one shared meaning. The dictionary comes first, then an ingredient's own answer, and then the shared meaning, which is used only where it leads to a weight or to unmeasurable. Elsewhere the ingredient's own question is asked.
+
+**A shared meaning can reach an ingredient that it's wrong for.** If 大1 means 大さじ1 for all, 玉ねぎ 大1 is still asked while onions have no spoon weight. Once they have one, those lines are released as a tablespoon of onion, and the question is taken back. Listing 大1 for 玉ねぎ in the dictionary prevents that.
+
+An ingredient's own answers can still form a circle, as when the dictionary joins two ingredients, or take a line's count above a million. That line stays parked and raises no question, and `waiting` names the answers to correct: `7: しめじ 「1袋」 (check answers 3, 5)`.
 
 ## The folder
 - **dictionary.json** is yours to supply, as in [demo/dictionary.json](demo/dictionary.json). Restart the worker after you change it. When you rename an ingredient, or add one that editors brought in, keep the earlier name among its `spellings`, and the editors' weights will follow it.
@@ -61,19 +72,20 @@ The option covers only the desk that the worker starts with. A lost answer or co
 ## What's proved
 **Questions and answers**
 - The desk never has one question open twice, or open after it's answered, and never uses a number twice. Reading an older desk keeps one of each question that has no answer, and every answer's number, version and ruling.
-- Only the editor who holds a question's number can answer or skip it. The desk accepts that editor's answer if it's of the right kind, and files it under that question alone.
-- Only a correction changes an answer. The desk accepts one that names an answer and is of the right kind. That answer then has the new ruling, in a new version if it differs, and no other changes. A refused answer, skip or correction changes nothing.
+- Only the editor who holds a question's number can answer or skip it. The desk accepts that editor's answer if it's of the right kind and isn't a measure's second shared meaning, and files it under that question alone.
+- Only a correction changes an answer. The desk accepts one that names an answer, on the same terms. That answer then has the new ruling, in a new version if it differs, and no other changes. A refused answer, skip or correction changes nothing.
+- No answer or correction gives a measure a second shared meaning. Each shared meaning is in force, even if its answer has been replaced for its own ingredient.
 - An editor can be asked a question exactly when they're on duty, haven't passed on it, and it's neither open nor answered.
 - Of the saved answers that cover one question, the one with the lowest number counts, and there always is one.
 - Taking questions back for time removes exactly the overdue ones, and the time that the desk gives for the next check is never after a deadline.
 
-These are about the desk in memory, where two questions are the same if they spell the ingredient alike and their measures have the same key. That the key ignores kana is only tested, and so is which question an answer covers after a rename. Keeping an ingredient to one spelling, matching editors' names, reading an editor's command line, saving the desk, the lock that makes commands take turns, and the worker's waking on time are only tested. A saved desk that has a question or a number twice is refused, which is checked each time it's read.
+These are about the desk in memory, where two questions are the same if they spell the ingredient alike and their measures have the same key. That the key ignores kana is only tested, and so is which question an answer covers after a rename. Telling whether two meanings differ, refusing one that's zero or leads back to itself, keeping an ingredient to one spelling, matching editors' names, reading an editor's command line, saving the desk, the lock that makes commands take turns, and the worker's waking on time are only tested. A saved desk that has a question or a number twice is refused, which is checked each time it's read.
 
 **Recipes and notices**
 - Every line of every recipe in the worker's memory agrees with the answers that it has read. A line is unmeasurable only if the dictionary or an editor said so.
 - A recipe's latest notice releases it exactly when all of its lines are weighed or unmeasurable. It then has every line as it now stands, and lists exactly the answers that they used, which are those that they couldn't be resolved without.
 - The questions that count as needed are exactly those that some recipe's line waits for, and dropping the others from the desk keeps every needed one open.
-- When the worker reads corrections, each released recipe that used a corrected answer gets one notice, and no other released recipe gets any. This holds for answers that the desk's own operations led to, so not if someone puts back an older desk.json, or a new answer replaces one with a higher number.
+- When the worker reads corrections, each released recipe that used a corrected answer gets one notice, whatever its ingredient. No other released recipe gets any, unless it used a shared meaning where its ingredient now has an answer of its own. This holds for answers that the desk's own operations led to, so not if someone puts back an older desk.json, or a new answer replaces one with a higher number.
 - Unless it's told to trust the desk at the start, the worker takes answers from a desk only after finding that no recipe's latest notice cites one that it lacks, or has in a lower version. That it then exits with 1 is only tested.
 - Each notice that's queued was true of its recipe at that moment, has the next revision, and differs from the one before. The outbox is handed just the queued notices, and all that are taken from the queue. It delivers a batch only after saving it.
 
@@ -81,8 +93,10 @@ Only tested are that the worker reads each change to the desk, that it drops unn
 
 **Weights**
 - A weight is the line's count times what its measure weighs by the dictionary or an editor, rounded once to 0.01 g, and working it out can't overflow. Dividing out a proper fraction of whole numbers gives the nearest millionth.
+- Where a line follows meanings, that count and measure are the meant ones. Each meaning multiplies the count to the nearest millionth, and is followed only where the dictionary is silent.
+- Following meanings always ends. A line is resolved only by coming to a weight or to unmeasurable, so never by a circle. It's parked with no question only if every answer on its way was its ingredient's own.
 
-Finding a line's ingredient, count and measure in what the cook wrote, the sizes of spoons and cups, and reading the dictionary are only tested.
+Finding a line's ingredient, count and measure in what the cook or an editor wrote, the sizes of spoons and cups, and reading the dictionary are only tested. So are that an ingredient's own answer comes before a shared meaning, and which question is asked when a shared meaning leads nowhere.
 
 ## What's only tested
 Besides the above:
@@ -90,6 +104,7 @@ Besides the above:
 - **Amounts and weights** are compared with exact arithmetic, for drawn numbers in each written form and unit, and drawn dictionaries. Every short run of digits and marks is tried, to see that no other form gets a value. Sizes, and notes that change a weight, are tested from a list.
 - **Kana** are switched at random in recipes, dictionaries and answers, and the width of editors' names in commands and saved desks. Neither may change the outcome.
 - **Renames** are compared with a model, as dictionaries rename, join and split ingredients between answers and corrections.
+- **Meanings** are compared with the same line written in the meant amount. The notices, questions, refusals and `waiting` are compared with a model, through drawn meanings, corrections and dictionaries. The built program also shares and corrects one meaning across 20,000 recipes.
 - **The inbox** is sent drawn sound, faulty, unreadable and hard-linked files, and has to keep each one.
 - **The whole program** is compared with a model of its notices, through drawn days of answers, late answers, corrections, kills and power cuts. Other days end with an earlier desk put back.
 - **Recovery** is simulated with kills, power cuts and disk failures partway through the work. The built program is also run on 20,000 recipes, with three editors at once and a kill.
