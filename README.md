@@ -79,11 +79,11 @@ The option covers only the desk that the worker starts with. A lost answer or co
 - Of the saved answers that cover one question, the one with the lowest number counts, and there always is one.
 - Taking questions back for time removes exactly the overdue ones, and the time that the desk gives for the next check is never after a deadline.
 
-These are about the desk in memory, where two questions are the same if they spell the ingredient alike and their measures have the same key. That the key ignores kana is only tested, and so is which question an answer covers after a rename. Telling whether two meanings differ, refusing one that's zero or leads back to itself, keeping an ingredient to one spelling, matching editors' names, reading an editor's command line, saving the desk, the lock that makes commands take turns, and the worker's waking on time are only tested. A saved desk that has a question or a number twice is refused, which is checked each time it's read.
+These are about the desk in memory, where two questions are the same if they spell the ingredient alike and their measures have the same key. That the key ignores kana is only tested, and so is which question an answer covers after a rename. Telling whether a meaning is shared or differs from another, refusing one that's zero or leads back to itself, keeping an ingredient to one spelling, matching editors' names, reading an editor's command line, saving the desk, the lock that makes commands take turns, and the worker's waking on time are only tested. A saved desk that has a question or a number twice is refused, which is checked each time it's read.
 
 **Recipes and notices**
 - Every line of every recipe in the worker's memory agrees with the answers that it has read. A line is unmeasurable only if the dictionary or an editor said so.
-- A recipe's latest notice releases it exactly when all of its lines are weighed or unmeasurable. It then has every line as it now stands, and lists exactly the answers that they used, which are those that they couldn't be resolved without.
+- A recipe's latest notice releases it exactly when all of its lines are weighed or unmeasurable. It then has every line as it now stands, and lists exactly the answers that they used, which are those that they couldn't be resolved without, unless a shared meaning stood in.
 - The questions that count as needed are exactly those that some recipe's line waits for, and dropping the others from the desk keeps every needed one open.
 - When the worker reads corrections, each released recipe that used a corrected answer gets one notice, whatever its ingredient. No other released recipe gets any, unless it used a shared meaning where its ingredient now has an answer of its own. This holds for answers that the desk's own operations led to, so not if someone puts back an older desk.json, or a new answer replaces one with a higher number.
 - Unless it's told to trust the desk at the start, the worker takes answers from a desk only after finding that no recipe's latest notice cites one that it lacks, or has in a lower version. That it then exits with 1 is only tested.
@@ -93,10 +93,10 @@ Only tested are that the worker reads each change to the desk, that it drops unn
 
 **Weights**
 - A weight is the line's count times what its measure weighs by the dictionary or an editor, rounded once to 0.01 g, and working it out can't overflow. Dividing out a proper fraction of whole numbers gives the nearest millionth.
-- Where a line follows meanings, that count and measure are the meant ones. Each meaning multiplies the count to the nearest millionth, and is followed only where the dictionary is silent.
+- Where a line follows meanings, that count and measure are the meant ones. A meaning is followed only where the dictionary is silent, and multiplying two counts gives the nearest millionth.
 - Following meanings always ends. A line is resolved only by coming to a weight or to unmeasurable, so never by a circle. It's parked with no question only if every answer on its way was its ingredient's own.
 
-Finding a line's ingredient, count and measure in what the cook or an editor wrote, the sizes of spoons and cups, and reading the dictionary are only tested. So are that an ingredient's own answer comes before a shared meaning, and which question is asked when a shared meaning leads nowhere.
+Finding a line's ingredient, count and measure in what the cook or an editor wrote, the sizes of spoons and cups, and reading the dictionary are only tested. So are that a meaning multiplies the right two counts, that an ingredient's own answer comes before a shared meaning, and which question is asked when a shared meaning leads nowhere.
 
 ## What's only tested
 Besides the above:

@@ -75,20 +75,15 @@ pub fn InForce.agrees_with(self, other: InForce, question: Question) -> Bool {
 
 // The desk keeps each answer as it was given. This files them as lines look them up now.
 pub fn in_force(given: Answers, dictionary: Dictionary) -> InForce {
+  claim are_in_force(result.own, given, dictionary)
+  claim are_shared(result.shared, given)
+
   InForce { own: own_answers(given, dictionary), shared: shared_meanings(given) }
 }
 
 // This includes a meaning that has been replaced for its own ingredient.
 fn shared_meanings(given: Answers) -> Map<Text, Answer> {
-  claim every asked, answer in given {
-    if shared_measure(asked, answer.ruling) is some(key) { result.has(key) }
-  }
-
-  claim every key, found in result {
-    any asked, answer in given {
-      shared_measure(asked, answer.ruling) == key and answer == found
-    }
-  }
+  claim are_shared(result, given)
 
   var shared = Map<Text, Answer>()
   for asked, answer in given {
@@ -96,6 +91,18 @@ fn shared_meanings(given: Answers) -> Map<Text, Answer> {
   }
 
   shared
+}
+
+// Every measure that an answer shares a meaning for has such an answer, and no other has any.
+spec fn are_shared(shared: Map<Text, Answer>, given: Answers) -> Bool {
+  (every asked, answer in given {
+    if shared_measure(asked, answer.ruling) is some(key) { shared.has(key) }
+  })
+    and every key, found in shared {
+      any asked, answer in given {
+        shared_measure(asked, answer.ruling) == key and answer == found
+      }
+    }
 }
 
 // Where several answers cover one question, the lowest number counts.
