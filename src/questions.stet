@@ -143,13 +143,7 @@ spec fn are_in_force(counted: Answers, given: Answers, dictionary: Dictionary) -
 // give it, unless a new answer replaces one with a higher number.
 pub proof fn stay_in_step(earlier: Answers, later: Answers, dictionary: Dictionary) {
   require follows(earlier, later), are_numbered_apart(later)
-  require every asked, added in later {
-    earlier.has(asked) or every other, was in earlier {
-      other.current(dictionary) != asked.current(dictionary) or was.number < added.number
-    }
-  }
-
-  require shares_once(later)
+  require replaces_none(earlier, later, dictionary), shares_once(later)
 
   // An answer that a line could use goes out of force exactly when it's corrected.
   claim every question: Question {
@@ -162,7 +156,7 @@ pub proof fn stay_in_step(earlier: Answers, later: Answers, dictionary: Dictiona
   claim in_step(in_force(earlier, dictionary), in_force(later, dictionary))
 
   if in_force(earlier, dictionary) returns before and in_force(later, dictionary) returns after {
-    prove follows(before.own, after.own)
+    own_answers_follow(earlier, later, dictionary, before.own, after.own)
     prove every key, was in before.shared {
       after.shared.get(key) == was
         or any _, now in later { now.number == was.number and now.version != was.version }
@@ -174,6 +168,29 @@ pub proof fn stay_in_step(earlier: Answers, later: Answers, dictionary: Dictiona
       }
     }
   }
+}
+
+// No new answer takes the place of one with a higher number.
+spec fn replaces_none(earlier: Answers, later: Answers, dictionary: Dictionary) -> Bool {
+  every asked, added in later {
+    earlier.has(asked) or every other, was in earlier {
+      other.current(dictionary) != asked.current(dictionary) or was.number < added.number
+    }
+  }
+}
+
+proof fn own_answers_follow(
+  earlier: Answers,
+  later: Answers,
+  dictionary: Dictionary,
+  before: Answers,
+  after: Answers,
+) {
+  require follows(earlier, later),
+    are_numbered_apart(later),
+    replaces_none(earlier, later, dictionary)
+  require are_in_force(before, earlier, dictionary), are_in_force(after, later, dictionary)
+  claim follows(before, after)
 }
 
 // No measure has two shared meanings, whatever its kana.
