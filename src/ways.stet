@@ -99,7 +99,6 @@ proof fn weighs_alike(
     same_start(walk, way, others, fresh.consulted, way.size)
     prove if fresh.consulted.size > way.size { walk.comes_to(way, fresh.consulted[way.size]) }
     prove fresh.consulted == way
-    prove dead_end(ingredient, way, answers) == dead_end(ingredient, way, others)
   }
 }
 
@@ -145,7 +144,6 @@ proof fn stops_short(
     same_start(walk, way, fewer, other, at)
     prove walk.under(fewer).comes_to(way[..at], question)
     prove other[at] == question
-    prove if other.size > at + 1 { walk.under(fewer).comes_to(other[..at + 1], other[at + 1]) }
     prove other == way[..at] + [question]
     prove without.outcome == dead_end(ingredient, other, fewer)
   }
