@@ -1,8 +1,7 @@
 # Notes
 
 ## Open questions
-- Is a reply refused as a circle if the way back passes a measure that the dictionary now lists? For now it's accepted, since the dictionary comes first and no line would go round.
-- Should a recipe with a stuck line still have its other lines asked about? For now it does, but it doesn't count among the recipes that those answers would release.
+None.
 
 ## Rules that always hold
 1. The same question is never open with two editors at once, whatever kana the cooks used.
@@ -14,6 +13,8 @@
 7. Unless told to trust it, the worker issues nothing from a desk that's behind its notices.
 8. A line that's read through meanings comes out as it would had the cook written the meant amount.
 9. No circle of meanings releases a recipe or stops the worker.
+10. After `teach`, lines come out as they would had the editor been asked and given that reply.
+11. Teaching reissues only the recipes with a line that comes to that measure of that ingredient.
 
 ## Other rules
 - Names match whatever their width, case, spaces, kana or group marks (★, 【A】). Any single letter in brackets before a name is a group mark, so (L)卵 weighs as 卵. Any other note in brackets makes another name, since dried and fresh don't weigh the same.
@@ -33,11 +34,14 @@
 - If several answers cover one question, the one with the lowest number counts, and recipes that used another are reissued with it. A replaced answer can be corrected, which reissues nothing. It counts again if the dictionary splits its ingredient off.
 - `--means AMOUNT` says that one of a measure is AMOUNT of that ingredient. AMOUNT is read like a cook's. At each meaning the two counts are multiplied and kept to six places, with a half going up, and the weight is rounded once, at the end. The notice keeps the cook's words, and cites every answer that was followed.
 - If the meant measure is unknown, the recipe waits for that question, which may be answered with a meaning too.
-- A meaning is refused for a name, for 大さじ1, if its count is zero, or if it leads its measure back to itself through the ingredient's own answers. That goes for a correction too, even one that repeats a meaning or is to a replaced answer.
-- A line is stuck if its ingredient's own answers lead it round a circle, or to a count above a million at any step. It stays parked and raises no question. `waiting` gives the cook's measure and the numbers of the meanings followed, lowest first.
+- A meaning is refused for a name, for 大さじ1, if its count is zero, or if it leads its measure back to itself through the ingredient's own answers. That goes for a correction too, even one that repeats a meaning or is to a replaced answer. It isn't a circle if the way back passes a measure that the dictionary now lists, since no line would go round.
+- A line is stuck if its ingredient's own answers lead it round a circle, or to a count above a million at any step. It stays parked and raises no question. `waiting` gives the cook's measure and the numbers of the meanings followed, lowest first. The recipe's other lines are still asked about, but it doesn't count among the recipes that those answers would release.
 - `--for-all` shares a meaning with every other ingredient, including later ones, even if the answer is replaced for its own. A measure has one shared meaning at most, whatever its kana, and a second is refused with the first one's number.
 - The dictionary comes first, then an ingredient's own answer, and then the shared meaning. An own answer that's given later reissues the recipes that used the shared meaning in its place.
 - A shared meaning is used only where it leads to a weight or to unmeasurable. Otherwise the line waits for the first measure on its way that its ingredient has no answer of its own for.
+- `teach` gives a known ingredient its own answer about a measure, under the number that the next question would have had. The measure is read like a cook's amount, and is listed in the editor's kana. The reply is refused where `answer` would refuse it.
+- `teach` refuses a count other than 1, a volume other than 大さじ1, a weight, and a measure that the dictionary weighs or calls unmeasurable for that ingredient. It also refuses one that has its own answer, in any kana or under an earlier name, and names the answer that counts. So the same `teach` is refused the second time.
+- If the taught question is open, even under the ingredient's earlier name, it's taken back at once, and a late answer to it is refused.
 - A question's example ends with the line's count of the asked measure, as in `= 200 × 「1g前後」`, unless that's 1 or the question is about 大さじ1. One that's already open keeps its wording.
 - Questions count together: two that hold up ten recipes go before one that holds up four. A question that holds up few recipes can wait for as long as better ones keep arriving.
 - Recipes that lack the same answers form a group, and the group with the most recipes for each answer is asked about first. Ties go to the group that needs fewer answers, then the commoner question, then the older. This is greedy, so it may miss the best set of questions, and it can't foresee a measure behind an unknown name.
@@ -46,7 +50,7 @@
 - A question goes to the least busy editor, and stays there even if a better one arrives. It's taken back at once if no recipe waits for it any more. It has a new number each time it's asked.
 - An editor who skipped a question or let it lapse doesn't get it again until everyone on duty has passed on it and another timeout has gone by. Going off duty frees questions at once.
 - Deadlines follow the system's date, and outlast a restart. An overdue question can be answered until the worker takes it back.
-- Any editor may correct an answer, on duty or not. Names are taken on trust, so the folder's permissions are the only access control.
+- Any editor may teach a measure or correct an answer, on duty or not. Names are taken on trust, so the folder's permissions are the only access control.
 - If a correction leaves a released recipe unresolved, a notice withdraws it. It's parked, and released again once it's resolved.
 - A correction replaces the whole reply, `--for-all` included. One that changes nothing reissues nothing, and that includes an AMOUNT with the same count and measure, shared as before, which stays listed as it was first typed. Any other reissues each released recipe that used the answer, even if its weights come out the same.
 - An ingredient that editors added keeps one spelling. A correction can change its width, case or kana only while no other answer or question names it.
