@@ -1,8 +1,9 @@
 // What the worker and the editors share: who is on duty, who has which question, and the answers.
 import json { Json }
+import ./dictionary { Dictionary }
 import ./questions {
-  Answer, Answers, Question, Ruling, are_numbered_apart, fits, follows, same_except, shared_measure,
-  shares_once,
+  Answer, Answers, Question, Ruling, are_numbered_apart, fits, follows, in_force, same_except,
+  shared_measure, shares_once,
 }
 import ./spelling { editor_key }
 
@@ -68,7 +69,7 @@ pub type Desk {
     every question, answer in old @answers { @answers.get(question) == answer }
   }
 
-  claim every method except [answer, correct] { identical(@answers, old @answers) }
+  claim every method except [answer, teach, correct] { identical(@answers, old @answers) }
 
   // The catalog relies on this to tell what has been corrected.
   claim every method { follows(old @answers, @answers) }
@@ -122,6 +123,14 @@ pub data AlreadyShared { number: Int }
 pub AlreadyShared is Shown {
   fn text(self) -> LogLine {
     "answer {@number} already gives that measure a meaning for all"
+  }
+}
+
+pub data AlreadyAnswered { number: Int }
+
+pub AlreadyAnswered is Shown {
+  fn text(self) -> LogLine {
+    "answer {@number} already covers that measure; to change it, use correct"
   }
 }
 
@@ -328,6 +337,31 @@ pub fn Desk.answer(edit self, editor: Str, number: Int, ruling: Ruling) {
   prove every one in @open { @open.count(other => other.question == one.question) == 1 }
   @answers[question] = answer
   _ = @passes.swap_remove(question.key())
+}
+
+// Answers a question without its being asked, under the number that the next one would have had.
+pub fn Desk.teach(
+  edit self,
+  editor: Str,
+  question: Question,
+  ruling: Ruling,
+  dictionary: Dictionary,
+) -> Answer {
+  taught = question.current(dictionary)
+  if in_force(@answers, dictionary).own.get(taught) is some(earlier) {
+    fail AlreadyAnswered { number: earlier.number }
+  }
+
+  if not fits(question, ruling) { fail Refusal.wrong_kind }
+  refuse_second_share(question, ruling, @answers)
+
+  // Left open under an earlier name, it could get an answer whose lower number would replace this.
+  @open.retain(assignment => assignment.question.current(dictionary) != taught)
+  @last_number += 1
+  answer = Answer { number: @last_number, version: 1, ruling, editor }
+  @answers[question] = answer
+  _ = @passes.swap_remove(question.key())
+  answer
 }
 
 pub fn Desk.correct(edit self, editor: Str, number: Int, ruling: Ruling) {

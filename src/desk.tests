@@ -1,3 +1,5 @@
+import ./samples { demo_dictionary, means_for_all }
+
 const kale = Question.name("けーる")
 const pack = Question.measure("しめじ", "1パック")
 
@@ -115,4 +117,59 @@ test "an editor who is asked a question again can't answer it by its earlier num
   expect desk.ask("aki", kale, "", at(10m)) and desk.ask("aki", pack, "", at(10m))
   expect desk.answer("aki", 1, :unmeasurable) fails :not_yours
   expect desk.open.map(assignment => assignment.number) == [2, 3]
+}
+
+test "a taught answer takes the next number, and leaves other questions open" {
+  var desk = busy_desk()
+  bag = Question.measure("しめじ", "1袋")
+  taught = desk.teach("cho", bag, :grams(170), demo_dictionary())
+  expect taught == Answer { number: 2, version: 1, ruling: :grams(170), editor: "cho" }
+  expect desk.answers[bag] == taught and not desk.ask("ben", bag, "", at(10m))
+  expect desk.ask("ben", kale, "", at(10m))
+  expect desk.open.map(assignment => assignment.number) == [1, 3]
+}
+
+test "teaching takes its question back, in any kana or under an earlier name" {
+  var desk = busy_desk()
+  expect desk.ask(
+    "ben",
+    :measure(each("しめじ", "ぶなしめじ"), each("1ビン", "1びん")),
+    "",
+    at(10m),
+  )
+  _ = desk.teach("cho", :measure("しめじ", "1ビン"), :grams(150), demo_dictionary())
+  expect desk.answer("ben", 2, :grams(90)) fails :not_yours
+  expect desk.open.map(assignment => assignment.number) == [1]
+}
+
+test "teaching leaves the desk as asking and answering would" {
+  var asked = busy_desk()
+  asked.skip("aki", 1, at(1m))
+  var taught = copy asked
+  ruling: Ruling = each(:grams(100), :unmeasurable, means_for_all("1/2袋"))
+  expect asked.ask("ben", pack, "", at(10m))
+  asked.answer("ben", 2, ruling)
+  _ = taught.teach("ben", pack, ruling, demo_dictionary())
+  expect taught == asked
+}
+
+test "teaching is refused if an answer covers the question, or the ruling doesn't suit it" {
+  var desk = busy_desk()
+  expect desk.ask("ben", :measure("ぶなしめじ", "1ビン"), "", at(10m))
+  desk.answer("ben", 2, means_for_all("50g"))
+  (before, dictionary) = (copy desk, demo_dictionary())
+  expect desk.teach(
+    "cho",
+    :measure("しめじ", "1びん"),
+    :grams(9),
+    dictionary,
+  ) fails AlreadyAnswered { number: 2 }
+  expect desk.teach(
+    "cho",
+    :measure("味噌", "1びん"),
+    means_for_all("9g"),
+    dictionary,
+  ) fails AlreadyShared { number: 2 }
+  expect desk.teach("cho", pack, :ingredient("卵"), dictionary) fails Refusal.wrong_kind
+  expect desk == before
 }
