@@ -3,14 +3,14 @@ import cli
 import error
 import printf
 import unicode
-import ./amounts
+import ./amounts { Amount, tablespoon }
 import ./desk { Desk }
 import ./desk_file
 import ./dictionary { Dictionary, Grams }
 import ./inbox
-import ./questions { Answers, InForce, Meaning, Question, Ruling, in_force }
+import ./questions { Answer, Answers, InForce, Meaning, Question, Ruling, in_force }
 import ./spelling
-import ./weighing { Reading, leads_back, read_line }
+import ./weighing { Reading, leads_back, needs_no_answer, read_line }
 import ./workspace { Workspace }
 
 pub type Name = Text where not unicode.trim(it).is_empty(), "can't be blank"
@@ -118,6 +118,38 @@ pub fn correct(workspace: Workspace, editor: Str, number: Int, reply: Reply) {
   })
 }
 
+pub fn teach(workspace: Workspace, editor: Str, name: Str, measure: Str, reply: Reply) {
+  dictionary = workspace.dictionary
+  var confirmation = ""
+  _ = desk_file.update(workspace, (edit desk) => {
+    ingredient = find_ingredient(name, dictionary, desk.answers)
+      else fail error.other("{name} isn't a known ingredient")
+    question = question_to_teach(ingredient, amounts.parse(measure), dictionary)
+    given = desk.teach(editor, question, reply.ruling(dictionary, desk), dictionary)
+    refuse_circle(desk.answers, given.number, dictionary)
+    confirmation = listing(question, given)
+  })
+
+  print(confirmation)
+}
+
+// Only a question that an editor could have been asked can be taught.
+fn question_to_teach(ingredient: Str, amount: Amount, dictionary: Dictionary) -> Question {
+  if needs_no_answer(ingredient, amount, dictionary) {
+    fail error.other("that measure needs no answer: it's a weight, or the dictionary covers it")
+  }
+
+  if amounts.scale(amount.measure) is :milliliters(_) and amount.measure != tablespoon {
+    fail error.other("teach 大さじ1, which covers every volume")
+  }
+
+  if amount.count != 1 {
+    fail error.other("a reply is about one of a measure, so give {amount.measure}")
+  }
+
+  :measure(ingredient, amount.measure)
+}
+
 // `given` already has the reply, under `number`. If this fails, the desk isn't saved.
 fn refuse_circle(given: Answers, number: Int, dictionary: Dictionary) {
   for asked, reply in given {
@@ -158,18 +190,21 @@ pub fn list_answers(workspace: Workspace) {
   answers = desk_file.load(workspace).answers
   counted = in_force(answers, workspace.dictionary).own
   for question, given in answers {
-    ruling = match given.ruling {
-      :ingredient(name) => name
-      :grams(grams) => "{grams.text().without_trailing_zeros()} g"
-      :means(meaning) => "「{meaning.written}」" + if meaning.is_shared { " for all" } else { "" }
-      :unmeasurable => "unmeasurable"
-    }
-
-    source = "({given.editor}, version {given.version})"
     winner = counted[question.current(workspace.dictionary)].number
     note = if winner == given.number { "" } else { " (replaced by {winner})" }
-    print("{given.number}. {subject(question)} = {ruling} {source}{note}")
+    print(listing(question, given) + note)
   }
+}
+
+fn listing(question: Question, given: Answer) -> Text {
+  ruling = match given.ruling {
+    :ingredient(name) => name
+    :grams(grams) => "{grams.text().without_trailing_zeros()} g"
+    :means(meaning) => "「{meaning.written}」" + if meaning.is_shared { " for all" } else { "" }
+    :unmeasurable => "unmeasurable"
+  }
+
+  "{given.number}. {subject(question)} = {ruling} ({given.editor}, version {given.version})"
 }
 
 pub fn list_waiting(workspace: Workspace) {

@@ -27,15 +27,16 @@ data Options {
 Options is cli.Cli { folder as "FOLDER", command as "COMMAND" }
 
 type Command =
-  | work(worker.Settings)                      // run the worker until it's stopped
-  | on(editor: Name)                           // go on duty
-  | off(editor: Name)                          // go off duty
-  | questions(editor: Name)                    // list your open questions
-  | answer(editor: Name, number: Int, Reply)   // answer one of them
-  | skip(editor: Name, number: Int)            // leave one for another editor
+  | work(worker.Settings)  // run the worker until it's stopped
+  | on(editor: Name)  // go on duty
+  | off(editor: Name)  // go off duty
+  | questions(editor: Name)  // list your open questions
+  | answer(editor: Name, number: Int, Reply)  // answer one of them
+  | skip(editor: Name, number: Int)  // leave one for another editor
   | correct(editor: Name, number: Int, Reply)  // change an earlier answer
-  | answers                                    // list the answers, with their numbers
-  | waiting                                    // list the parked recipes, and what they wait for
+  | teach(editor: Name, ingredient: Name, measure: Text, Reply)  // answer without being asked
+  | answers  // list the answers, with their numbers
+  | waiting  // list the parked recipes, and what they wait for
 
 fn work(workspace: Workspace, settings: worker.Settings) {
   _ = sockets.until_signal([:int, :term, :hup], 10s, () => {
@@ -61,5 +62,8 @@ fn run(options: Options) {
     :answers => editors.list_answers(workspace)
     :waiting => editors.list_waiting(workspace)
     :correct(editor, number, reply) => editors.correct(workspace, editor_key(editor), number, reply)
+    :teach(editor, ingredient, measure, reply) => {
+      editors.teach(workspace, editor_key(editor), ingredient, measure, reply)
+    }
   }
 }

@@ -270,15 +270,17 @@ pub fn leads_back(
   loop {
     question = Question.about(ingredient, amount.measure)
     if question == start { return true }
-    if known_weight(ingredient, amount, dictionary) is not none
-        or dictionary.is_unmeasurable(amount.measure)
-        or not passed.add(question) {
-      return false
-    }
+    if needs_no_answer(ingredient, amount, dictionary) or not passed.add(question) { return false }
 
     some(:means(next)) = answers.own.get(question)?.ruling else return false
     amount = next.amount()
   }
+}
+
+// The amount is a weight, or the dictionary weighs it or calls it unmeasurable.
+pub fn needs_no_answer(ingredient: Str, amount: Amount, dictionary: Dictionary) -> Bool {
+  known_weight(ingredient, amount, dictionary) is not none
+    or dictionary.is_unmeasurable(amount.measure)
 }
 
 // `each` is an editor's answer to the question about this amount's measure.
