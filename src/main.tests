@@ -940,6 +940,62 @@ test "what was asked or answered under an earlier name counts when a measure is 
   })
 }
 
+table Written | amount: Str {
+  blank       | ""
+  wide        | "大１"
+  spoon       | "大匙１杯"
+  jar         | "1ビン"
+  hedged      | "約1びんくらい"
+  bare        | "200"
+  half        | "半分"
+  size        | "5cm角"
+  marked      | "①袋"
+  dash        | "-"
+}
+
+table Said     | words: Str {
+  grams        | "--grams 12.5"
+  unmeasurable | "--unmeasurable"
+  weight       | "--means 30g"
+  unknown      | "--means 2箱"
+  circle       | "--means 2ビン"
+  shared       | "--means 1/2個 --for-all"
+}
+
+// Sets up a new site, where `give` returns the exit code of a reply about this amount of miso.
+// Returns all that editors and the outbox's reader then see.
+fn aftermath(amount: Str, give: fn() -> Int) -> List<Text> {
+  var seen = List<Text>()
+  with_site(() => {
+    write_accepted([("みそ", amount), ("卵", amount), ("みそ", "小さじ2")])
+    stop(start_worker())
+    exit_code = give()
+    stop(start_worker())
+    seen = ["{exit_code}", command("answers"), command("waiting"), json.encode(outbox_notices())]
+  })
+
+  seen
+}
+
+test "a taught measure, however it's written, comes out as if it had been asked about"
+    with scenarios {
+  set_time_limit(120s)
+  amount =
+    each("", "大１", "大匙１杯", "1ビン", "約1びんくらい", "200", "半分", "5cm角", "①袋", "-")
+  reply = each("--grams 12.5", "--unmeasurable", "--means 2ビン", "--means 1/2個 --for-all")
+  asked = aftermath(amount, () => {
+    _ = command("on aki")
+    stop(start_worker("--per-editor 1"))
+    expect command("questions aki").starts_with("1. How many grams is 味噌")
+    exit_code = run_command("site answer aki 1 {reply}").exit_code
+    _ = command("off aki")
+    exit_code
+  })
+
+  expect aftermath(amount, () => run_command("site teach aki みそ \"{amount}\" {reply}").exit_code)
+    == asked
+}
+
 test "a damaged record stops the worker, before it can reuse a number or a revision"
     with scenarios {
   with_site(() => {
@@ -1174,13 +1230,29 @@ test "weights follow an ingredient from any dictionary to any other, and back" w
   })
 }
 
-test "through drawn meanings and corrections, the notices and questions are the model's" (
+test "through drawn meanings, teaching and corrections, the notices and questions are the model's" (
   opening: [(u8, meanings.Reply); 6],
   events: meanings.Events,
 ) with scenarios {
   set_time_limit(120s)
   answers = opening.map(((pick, reply)) => meanings.Event.answer(pick, reply))
   with_site(() => meanings.check_meanings(answers + events))
+}
+
+test "a taught answer comes before a shared meaning, and follows its ingredient" with scenarios {
+  set_time_limit(120s)
+  reply: meanings.Reply = each(:grams(9), :means(:two, :box), :shares(:third, :gram))
+  with_site(() => meanings.check_meanings([
+    :teach(:miso, :bag, :shares(:thousand, :gram)),
+    :teach(:buna, :bag, reply),
+    :stop,
+    :teach(:shimeji, :pack, reply),
+    :teach(:shimeji, :box, :means(:two, :pack)),
+    :publish(:joined),
+    :teach(:buna, :box, :grams(4)),
+    :teach(:shimeji, :bag, :grams(4)),
+    :correct(1, :grams(19)),
+  ]))
 }
 
 test "an own answer that's given after a shared meaning comes first, and may close a circle"

@@ -1,5 +1,5 @@
-// Takes the whole program through drawn meanings, corrections and dictionaries. What it should say
-// is worked out afresh after each, from the rules in NOTES.md.
+// Takes the whole program through drawn meanings, teaching, corrections and dictionaries. What it
+// should say is worked out afresh after each, from the rules in NOTES.md.
 import server/scenarios { HostProcess, run_command, start_command, wait, write_file }
 import ./day { outbox_notices }
 import ./dictionary { Weight }
@@ -12,10 +12,10 @@ pub table Edition | entries: Str {
   listed          | `{"name":"しめじ","grams":{"1袋":500}},{"name":"ぶなしめじ"},{"name":"味噌"}`
 }
 
-table Food | written: Str {
-  shimeji  | "しめじ"
-  buna     | "ぶなしめじ"
-  miso     | "味噌"
+pub table Food | written: Str {
+  shimeji      | "しめじ"
+  buna         | "ぶなしめじ"
+  miso         | "味噌"
 }
 
 pub table Unit | written: Str {
@@ -35,7 +35,13 @@ pub type Reply = grams(u8) | unmeasurable | means(Factor, Unit) | shares(Factor,
 
 // A u8 picks one of the open questions, or one of the answers. While the worker is stopped, an
 // editor can answer a question that a shared meaning has settled.
-pub type Event = answer(u8, Reply) | correct(u8, Reply) | publish(Edition) | stop
+pub type Event =
+  | answer(u8, Reply)
+  | correct(u8, Reply)
+  | teach(Food, Unit, Reply)
+  | publish(Edition)
+  | stop
+
 pub type Events = List<Event> where it.size <= 14
 
 data Measure { food: Food, unit: Unit }
@@ -48,6 +54,7 @@ type Site {
   worker: HostProcess? = none,
   recipes: List<Sent> = [],
   answers: List<Given> = [],
+  last_number: Int = 0,
   expected: List<Text> = [],
 }
 
@@ -111,15 +118,41 @@ fn Site.leads_to(self, goal: Measure, reply: Reply, steps: Int) -> Bool {
   @own(next) is some(given) and @leads_to(goal, given.reply, steps - 1)
 }
 
-// Runs the command, and says whether it was accepted.
-fn Site.send(self, verb: Str, given: Given) -> Bool {
+fn Site.refuses_reply(self, given: Given) -> Bool {
   is_second = given.reply is :shares(_, _)
     and @shared(given.measure.unit) is some(first)
     and first.number != given.number
-  is_refused = is_second or @leads_to(@current(given.measure), given.reply, Unit.all.size)
+  is_second or @leads_to(@current(given.measure), given.reply, Unit.all.size)
+}
+
+// Runs the command, and says whether it was accepted.
+fn Site.send(self, verb: Str, given: Given) -> Bool {
+  is_refused = @refuses_reply(given)
   expect run_command("site {verb} aki {given.number} {given.reply.words()}").exit_code
     == if is_refused { 1 } else { 0 }
   not is_refused
+}
+
+fn Site.teach(edit self, typed: Measure, reply: Reply) {
+  measure = @current(typed)
+  given = Given { number: @last_number + 1, measure, reply }
+  unit = measure.unit.written
+  outcome = run_command("site teach ben {typed.food.written} 1{unit} {reply.words()}")
+  if @listed_grams(measure) is not none or @own(measure) is not none or @refuses_reply(given) {
+    expect outcome.exit_code == 1 and outcome.stdout == ""
+    if @listed_grams(measure) is none and @own(measure) is some(earlier) {
+      expect outcome.stderr.contains("answer {earlier.number} ")
+    }
+
+    return
+  }
+
+  expect outcome.exit_code == 0
+  expect outcome.stdout.starts_with("{given.number}. {measure.food.written} 「1{unit}」 = ")
+  expect run_command("site answers").stdout.ends_with(outcome.stdout)
+  expect open_questions().all(question => question.1 != measure)
+  @answers.push(given)
+  @last_number += 1
 }
 
 fn open_questions() -> List<(Int, Measure)> {
@@ -166,8 +199,9 @@ fn Site.check(edit self) {
 
   expect outbox_notices().map(notice => summary(notice)) == @expected
   expect run_command("site waiting").stdout.lines().map(line => copy line) == waiting
-  open = open_questions().map(question => question.1)
-  expect Set.of(open) == asked and open.size == asked.size
+  open = open_questions()
+  expect Set.of(open.map(question => question.1)) == asked and open.size == asked.size
+  for (number, _) in open { @last_number = max(@last_number, number) }
 }
 
 fn Site.live(edit self, event: Event) {
@@ -184,6 +218,7 @@ fn Site.live(edit self, event: Event) {
       given = Given { ..@answers[at], reply, version: @answers[at].version + 1 }
       if @send("correct", given) and reply != @answers[at].reply { @answers[at] = given }
     }
+    :teach(food, unit, reply) => @teach(Measure { food, unit }, reply)
     :publish(edition) => {
       @live(:stop)
       @edition = edition
