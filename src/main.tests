@@ -1134,6 +1134,30 @@ test "whatever fails, an answer is saved whole or not at all" with scenarios {
   })
 }
 
+const lesson = "site teach cho しめじ 1パック --means 1/2袋 --for-all"
+
+test "teaching takes turns with an answer to its question, and with other teaching" with scenarios {
+  with_site(() => {
+    stop(start_with_open_questions())
+    other = each(
+      "answer aki 1 --grams 100",
+      "teach ben シメジ 1ぱっく --grams 90",
+      "teach ben しめじ 1袋 --means 2パック",
+      "teach ben 味噌 1パック --means 500g --for-all",
+      "teach ben 豚肉 1枚 --grams 20",
+    )
+    check_concurrent(lesson, "site {other}", reads: listings)
+  })
+}
+
+test "whatever fails, what's taught is saved whole or not at all" with scenarios {
+  with_site(() => {
+    write_desk(open: [saved_question(1, "しめじ", "1パック", "aki")])
+    write_accepted([("しめじ", "1パック")])
+    check_all_or_nothing(lesson, reads: listings + ["site questions aki"])
+  })
+}
+
 test "an answer that races its deadline either counts or is refused" with scenarios {
   with_site(() => {
     process = start_with_open_questions()

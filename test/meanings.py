@@ -1,5 +1,6 @@
 #!/usr/bin/env python3
-"""Runs $PROGRAM on many recipes that one shared meaning releases, and corrects it.
+"""Runs $PROGRAM on many recipes that one shared meaning releases, corrects it, and teaches an
+exception to it.
 
 The optional argument is the number of recipes."""
 import glob
@@ -71,6 +72,11 @@ try:
     run("correct", "aki", "1", "--means", "小さじ1")
     expect_notices(even, 3, None)
     assert len(run("waiting").splitlines()) == len(even)
+
+    run("correct", "aki", "1", "--means", "大さじ1", "--for-all")
+    expect_notices(even, 4, 300)
+    run("teach", "ben", FOODS[9], "大1", "--grams", "220")
+    expect_notices([id for id in even if id % len(FOODS) <= 9], 5, 710)
 
     worker.terminate()
     assert worker.wait(30) == 0
