@@ -1,6 +1,8 @@
 // Every recipe, waiting or released, kept up to date with the editors' answers.
 import ./dictionary { Dictionary }
-import ./questions { Answers, InForce, Question, are_numbered_apart, in_step, is_newly_answered }
+import ./questions {
+  Answers, InForce, Question, are_numbered_apart, in_step, is_newly_answered, only_adds,
+}
 import ./recipes { Notice, Recipe, Release, describes }
 import ./weighing { Need, Reading, read_line, reads_as }
 
@@ -125,6 +127,18 @@ pub fn Catalog.learn(edit self, take answers: InForce) {
         } else {
           is_quiet(entry.recipe.id, old @history, @history)
             or gained_own_answer(entry, old @answers, @answers)
+        }
+      }
+    }
+  }
+
+  // Teaching reissues only the recipes with a line that comes to the question that was taught.
+  claim every taught: Question {
+    if only_adds(taught, old @answers, old answers) {
+      every entry in old @entries {
+        if (old @history).is_released(entry.recipe.id) {
+          is_quiet(entry.recipe.id, old @history, @history)
+            or any reading in entry.readings { reading.consulted.has(taught) }
         }
       }
     }

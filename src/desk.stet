@@ -2,8 +2,8 @@
 import json { Json }
 import ./dictionary { Dictionary }
 import ./questions {
-  Answer, Answers, Question, Ruling, are_numbered_apart, fits, follows, in_force, same_except,
-  shared_measure, shares_once,
+  Answer, Answers, Question, Ruling, are_numbered_apart, fits, follows, in_force, only_adds,
+  same_except, shared_measure, shares_once,
 }
 import ./spelling { editor_key }
 
@@ -347,6 +347,28 @@ pub fn Desk.teach(
   ruling: Ruling,
   dictionary: Dictionary,
 ) -> Answer {
+  spec key = question.current(dictionary)
+  spec before = in_force(old @answers, dictionary)
+
+  // It's accepted exactly when no answer covers the question, and the ruling suits it.
+  claim succeeds == (not before.own.has(key) and suits(question, ruling, old @answers))
+  claim if fails { identical(self, old self) }
+
+  // It's filed as a first answer is, under a new number, and closes just the questions it covers.
+  claim if succeeds {
+    result.number == old @last_number + 1
+      and (result.version, result.ruling, result.editor) == (1, ruling, editor)
+      and @answers.get(question) == result
+      and same_except(question, old @answers, @answers)
+      and @open == (old @open).filter(held => held.question.current(dictionary) != key)
+  }
+
+  // It counts, and puts no other answer out of force. The catalog's claim about teaching asks this.
+  claim if succeeds and shares_once(old @answers) {
+    in_force(@answers, dictionary).own.get(key) == result
+      and only_adds(key, before, in_force(@answers, dictionary))
+  }
+
   taught = question.current(dictionary)
   if in_force(@answers, dictionary).own.get(taught) is some(earlier) {
     fail AlreadyAnswered { number: earlier.number }
@@ -357,6 +379,7 @@ pub fn Desk.teach(
 
   // Left open under an earlier name, it could get an answer whose lower number would replace this.
   @open.retain(assignment => assignment.question.current(dictionary) != taught)
+  prove every one in @open { @open.count(other => other.question == one.question) == 1 }
   @last_number += 1
   answer = Answer { number: @last_number, version: 1, ruling, editor }
   @answers[question] = answer

@@ -215,6 +215,13 @@ pub spec fn is_newly_answered(question: Question, earlier: InForce, later: InFor
   not earlier.own.has(question) and later.own.has(question)
 }
 
+// This question has been given its own answer. All else is as it was, but for new shared meanings.
+pub spec fn only_adds(taught: Question, earlier: InForce, later: InForce) -> Bool {
+  is_newly_answered(taught, earlier, later)
+    and same_except(taught, earlier.own, later.own)
+    and every key, was in earlier.shared { later.shared.get(key) == was }
+}
+
 // What a line finds only changes by a correction, or by its ingredient's first answer of its own.
 pub spec fn in_step(earlier: InForce, later: InForce) -> Bool {
   every question: Question {
