@@ -29,6 +29,7 @@ Each follows `ingredients FOLDER`. The editors' commands work even while the wor
 | `questions EDITOR` | Lists that editor's open questions |
 | `answer EDITOR NUMBER REPLY`, `skip EDITOR NUMBER` | Answers one, or leaves it for someone else |
 | `correct EDITOR NUMBER REPLY` | Changes an answer |
+| `teach EDITOR INGREDIENT MEASURE REPLY` | Answers about a measure without being asked |
 | `answers`, `waiting` | Lists the answers, or the parked recipes |
 
 REPLY is `--is NAME` for a known ingredient, `--new NAME` for one that the dictionary lacks, `--grams GRAMS` or `--means AMOUNT [--for-all]` for a measure, or `--unmeasurable`. A correction replaces the whole reply.
@@ -42,9 +43,14 @@ A reply is about one of the measure, so a question ends with its example's count
 
 `--for-all` shares the meaning with every other ingredient, including later ones. A measure can have only one shared meaning. The dictionary comes first, then an ingredient's own answer, and then the shared meaning, which is used only where it leads to a weight or to unmeasurable. Elsewhere the ingredient's own question is asked.
 
-**A shared meaning can reach an ingredient that it's wrong for.** If 大1 means 大さじ1 for all, 玉ねぎ 大1 is still asked while onions have no spoon weight. Once they have one, those lines are released as a tablespoon of onion, and the question is taken back. Listing 大1 for 玉ねぎ in the dictionary prevents that.
+**A shared meaning can reach an ingredient that it's wrong for.** If 大1 means 大さじ1 for all, 玉ねぎ 大1 is still asked while onions have no spoon weight. Once they have one, those lines are released as a tablespoon of onion, and the question is taken back. To prevent that or put it right, give onions their own answer: `teach aki 玉ねぎ 大1 --grams 300`. Listing 大1 for 玉ねぎ in the dictionary works too.
 
 An ingredient's own answers can still form a circle, as when the dictionary joins two ingredients, or take a line's count above a million. That line stays parked and raises no question, and `waiting` names the answers to correct: `7: しめじ 「1袋」 (check answers 3, 5)`.
+
+## Teaching
+Any editor, on duty or not, can `teach` a measure of a known ingredient, whether or not a recipe has such a line. MEASURE is read like a cook's amount, and `""` stands for lines with no amount. The answer takes the next number, is printed as `answers` lists it, and is then like any other. If its question is open with someone, that's taken back.
+
+It's refused for a count other than 1, a volume other than 大さじ1, a weight, or a measure that the dictionary weighs or calls unmeasurable. If the ingredient already has its own answer, the refusal gives the number to `correct`.
 
 ## The folder
 - **dictionary.json** is yours to supply, as in [demo/dictionary.json](demo/dictionary.json). Restart the worker after you change it. When you rename an ingredient, or add one that editors brought in, keep the earlier name among its `spellings`, and the editors' weights will follow it.
@@ -74,18 +80,20 @@ The option covers only the desk that the worker starts with. A lost answer or co
 - The desk never has one question open twice, or open after it's answered, and never uses a number twice. Reading an older desk keeps one of each question that has no answer, and every answer's number, version and ruling.
 - Only the editor who holds a question's number can answer or skip it. The desk accepts that editor's answer if it's of the right kind and isn't a measure's second shared meaning, and files it under that question alone.
 - Only a correction changes an answer. The desk accepts one that names an answer, on the same terms. That answer then has the new ruling, in a new version if it differs, and no other changes. A refused answer, skip or correction changes nothing.
+- The desk accepts a taught answer exactly when its question has no answer in force of its own, and the reply is of the right kind and isn't a second shared meaning. It's filed in version 1 under the next number, closes just the open questions that it covers, and puts no other answer out of force. A refused one changes nothing.
 - No answer or correction gives a measure a second shared meaning. Each shared meaning is in force, even if its answer has been replaced for its own ingredient.
 - An editor can be asked a question exactly when they're on duty, haven't passed on it, and it's neither open nor answered.
 - Of the saved answers that cover one question, the one with the lowest number counts, and there always is one.
 - Taking questions back for time removes exactly the overdue ones, and the time that the desk gives for the next check is never after a deadline.
 
-These are about the desk in memory, where two questions are the same if they spell the ingredient alike and their measures have the same key. That the key ignores kana is only tested, and so is which question an answer covers after a rename. Telling whether a meaning is shared or differs from another, refusing one that's zero or leads back to itself, keeping an ingredient to one spelling, matching editors' names, reading an editor's command line, saving the desk, the lock that makes commands take turns, and the worker's waking on time are only tested. A saved desk that has a question or a number twice is refused, which is checked each time it's read.
+These are about the desk in memory, where two questions are the same if they spell the ingredient alike and their measures have the same key. That the key ignores kana is only tested, and so is which question an answer covers after a rename. Telling whether a meaning is shared or differs from another, refusing one that's zero or leads back to itself, finding the ingredient and measure that `teach` names and refusing those that nobody could be asked about, keeping an ingredient to one spelling, matching editors' names, reading an editor's command line, saving the desk, the lock that makes commands take turns, and the worker's waking on time are only tested. A saved desk that has a question or a number twice is refused, which is checked each time it's read.
 
 **Recipes and notices**
 - Every line of every recipe in the worker's memory agrees with the answers that it has read. A line is unmeasurable only if the dictionary or an editor said so.
 - A recipe's latest notice releases it exactly when all of its lines are weighed or unmeasurable. It then has every line as it now stands, and lists exactly the answers that they used, which are those that they couldn't be resolved without, unless a shared meaning stood in.
 - The questions that count as needed are exactly those that some recipe's line waits for, and dropping the others from the desk keeps every needed one open.
 - When the worker reads corrections, each released recipe that used a corrected answer gets one notice, whatever its ingredient. No other released recipe gets any, unless it used a shared meaning where its ingredient now has an answer of its own. This holds for answers that the desk's own operations led to, so not if someone puts back an older desk.json, or a new answer replaces one with a higher number.
+- When the worker reads one taught answer, no released recipe gets a notice unless it has a line that comes to that measure of that ingredient.
 - Unless it's told to trust the desk at the start, the worker takes answers from a desk only after finding that no recipe's latest notice cites one that it lacks, or has in a lower version. That it then exits with 1 is only tested.
 - Each notice that's queued was true of its recipe at that moment, has the next revision, and differs from the one before. The outbox is handed just the queued notices, and all that are taken from the queue. It delivers a batch only after saving it.
 
@@ -104,7 +112,8 @@ Besides the above:
 - **Amounts and weights** are compared with exact arithmetic, for drawn numbers in each written form and unit, and drawn dictionaries. Every short run of digits and marks is tried, to see that no other form gets a value. Sizes, and notes that change a weight, are tested from a list.
 - **Kana** are switched at random in recipes, dictionaries and answers, and the width of editors' names in commands and saved desks. Neither may change the outcome.
 - **Renames** are compared with a model, as dictionaries rename, join and split ingredients between answers and corrections.
-- **Meanings** are compared with the same line written in the meant amount. The notices, questions, refusals and `waiting` are compared with a model, through drawn meanings, corrections and dictionaries. The built program also shares and corrects one meaning across 20,000 recipes.
+- **Meanings** are compared with the same line written in the meant amount. The notices, questions, refusals and `waiting` are compared with a model, through drawn meanings, teaching, corrections and dictionaries. The built program also shares and corrects one meaning across 20,000 recipes, and teaches an exception to it.
+- **Teaching** is compared with being asked and giving the same reply, for a list of measures and replies. It's also run at the same time as other commands, and on a failing disk.
 - **The inbox** is sent drawn sound, faulty, unreadable and hard-linked files, and has to keep each one.
 - **The whole program** is compared with a model of its notices, through drawn days of answers, late answers, corrections, kills and power cuts. Other days end with an earlier desk put back.
 - **Recovery** is simulated with kills, power cuts and disk failures partway through the work. The built program is also run on 20,000 recipes, with three editors at once and a kill.
