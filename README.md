@@ -80,7 +80,7 @@ The option covers only the desk that the worker starts with. A lost answer or co
 - The desk never has one question open twice, or open after it's answered, and never uses a number twice. Reading an older desk keeps one of each question that has no answer, and every answer's number, version and ruling.
 - Only the editor who holds a question's number can answer or skip it. The desk accepts that editor's answer if it's of the right kind and isn't a measure's second shared meaning, and files it under that question alone.
 - Only a correction changes an answer. The desk accepts one that names an answer, on the same terms. That answer then has the new ruling, in a new version if it differs, and no other changes. A refused answer, skip or correction changes nothing.
-- The desk accepts a taught answer exactly when its question has no answer in force of its own, and the reply is of the right kind and isn't a second shared meaning. It's filed in version 1 under the next number, closes just the open questions that it covers, and puts no other answer out of force. A refused one changes nothing.
+- The desk accepts a taught answer exactly when the ingredient has no answer of its own for that measure, and the reply is of the right kind and isn't a second shared meaning. It's filed in version 1 under the next number, closes just the open questions that it covers, and puts no other answer out of force. A refused one changes nothing.
 - No answer or correction gives a measure a second shared meaning. Each shared meaning is in force, even if its answer has been replaced for its own ingredient.
 - An editor can be asked a question exactly when they're on duty, haven't passed on it, and it's neither open nor answered.
 - Of the saved answers that cover one question, the one with the lowest number counts, and there always is one.
@@ -93,7 +93,7 @@ These are about the desk in memory, where two questions are the same if they spe
 - A recipe's latest notice releases it exactly when all of its lines are weighed or unmeasurable. It then has every line as it now stands, and lists exactly the answers that they used, which are those that they couldn't be resolved without, unless a shared meaning stood in.
 - The questions that count as needed are exactly those that some recipe's line waits for, and dropping the others from the desk keeps every needed one open.
 - When the worker reads corrections, each released recipe that used a corrected answer gets one notice, whatever its ingredient. No other released recipe gets any, unless it used a shared meaning where its ingredient now has an answer of its own. This holds for answers that the desk's own operations led to, so not if someone puts back an older desk.json, or a new answer replaces one with a higher number.
-- When the worker reads one taught answer, no released recipe gets a notice unless it has a line that comes to that measure of that ingredient.
+- When the desk's only change is one taught answer, no released recipe gets a notice unless it has a line that comes to that measure of that ingredient.
 - Unless it's told to trust the desk at the start, the worker takes answers from a desk only after finding that no recipe's latest notice cites one that it lacks, or has in a lower version. That it then exits with 1 is only tested.
 - Each notice that's queued was true of its recipe at that moment, has the next revision, and differs from the one before. The outbox is handed just the queued notices, and all that are taken from the queue. It delivers a batch only after saving it.
 
