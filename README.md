@@ -77,34 +77,54 @@ The option covers only the desk that the worker starts with. A lost answer or co
 
 ## What's proved
 **Questions and answers**
-- The desk never has one question open twice, or open after it's answered, and never uses a number twice. Reading an older desk keeps one of each question that has no answer, and every answer's number, version and ruling.
-- Only the editor who holds a question's number can answer or skip it. The desk accepts that editor's answer if it's of the right kind and isn't a measure's second shared meaning, and files it under that question alone.
-- Only a correction changes an answer. The desk accepts one that names an answer, on the same terms. That answer then has the new ruling, in a new version if it differs, and no other changes. A refused answer, skip or correction changes nothing.
-- The desk accepts a taught answer exactly when the ingredient has no answer of its own for that measure, and the reply is of the right kind and isn't a second shared meaning. It's filed in version 1 under the next number, closes just the open questions that it covers, and puts no other answer out of force. A refused one changes nothing.
-- No answer or correction gives a measure a second shared meaning. Each shared meaning is in force, even if its answer has been replaced for its own ingredient.
-- An editor can be asked a question exactly when they're on duty, haven't passed on it, and it's neither open nor answered.
-- Of the saved answers that cover one question, the one with the lowest number counts, and there always is one.
-- Taking questions back for time removes exactly the overdue ones, and the time that the desk gives for the next check is never after a deadline.
 
-These are about the desk in memory, where two questions are the same if they spell the ingredient alike and their measures have the same key. That the key ignores kana is only tested, and so is which question an answer covers after a rename. Telling whether a meaning is shared or differs from another, refusing one that's zero or leads back to itself, finding the ingredient and measure that `teach` names and refusing those that nobody could be asked about, keeping an ingredient to one spelling, matching editors' names, reading an editor's command line, saving the desk, the lock that makes commands take turns, and the worker's waking on time are only tested. A saved desk that has a question or a number twice is refused, which is checked each time it's read.
+The desk is the record of who has which question, and of the answers. These rules are proved of it as it's held in memory.
+- No question is open twice, or open after it's answered, and no number is used twice.
+- Loading a desk that an earlier release saved keeps one of each unanswered question, and every answer's number, version and reply.
+- Only the editor who holds a question can answer or skip it. Their answer is filed under that question alone.
+- Only a correction changes an answer, and it has to give that answer's number. The answer then has the new reply, in a new version if it differs, and no other changes.
+- A measure can be taught only if the ingredient has no answer of its own for it. The answer is filed in version 1 under the next number, closes just the open questions that it covers, and displaces no other answer.
+- Beyond that, the desk refuses an answer, a correction or a taught answer only if it's of the wrong kind, such as grams for a name, or is a measure's second shared meaning. Whatever it refuses changes nothing.
+- A measure is never given a second shared meaning. A shared meaning applies even if its answer has been replaced for its own ingredient.
+- An editor can be asked a question exactly when they're on duty, aren't recorded as having passed on it, and it's neither open nor answered.
+- If several answers cover one question, the one with the lowest number counts.
+- Taking questions back for time removes exactly the overdue ones, and the next check is never set for after a deadline.
+
+These parts are only tested:
+- Telling when two things are the same: measures in different kana, an ingredient before and after a rename, two spellings of an ingredient that editors added, two editors' names, and two meanings.
+- Reading an editor's command, including the ingredient and measure that `teach` names, and whether a meaning is shared.
+- The other refusals: a meaning that's zero or leads back to itself, and teaching a measure that nobody could be asked about.
+- Recording that an editor skipped a question or let it lapse, and when they may get it again.
+- Saving the desk, making commands take turns, and the worker's waking on time.
+
+A saved desk that has a question or a number twice is refused, which is checked each time it's read.
 
 **Recipes and notices**
-- Every line of every recipe in the worker's memory agrees with the answers that it has read. A line is unmeasurable only if the dictionary or an editor said so.
-- A recipe's latest notice releases it exactly when all of its lines are weighed or unmeasurable. It then has every line as it now stands, and lists exactly the answers that they used, which are those that they couldn't be resolved without, unless a shared meaning stood in.
-- The questions that count as needed are exactly those that some recipe's line waits for, and dropping the others from the desk keeps every needed one open.
-- When the worker reads corrections, each released recipe that used a corrected answer gets one notice, whatever its ingredient. No other released recipe gets any, unless it used a shared meaning where its ingredient now has an answer of its own. This holds for answers that the desk's own operations led to, so not if someone puts back an older desk.json, or a new answer replaces one with a higher number.
-- When the desk's only change is one taught answer, no released recipe gets a notice unless it has a line that comes to that measure of that ingredient.
-- Unless it's told to trust the desk at the start, the worker takes answers from a desk only after finding that no recipe's latest notice cites one that it lacks, or has in a lower version. That it then exits with 1 is only tested.
-- Each notice that's queued was true of its recipe at that moment, has the next revision, and differs from the one before. The outbox is handed just the queued notices, and all that are taken from the queue. It delivers a batch only after saving it.
+- Every line of every recipe in the worker's memory agrees with the answers that the worker has read.
+- A recipe's latest notice releases it exactly when all of its lines are weighed or unmeasurable. It then has every line as it now stands, and lists exactly the answers that they used.
+- When the worker reads corrections, each released recipe that used a corrected answer gets one notice, whatever its ingredient. No other released recipe gets any, unless it used a shared meaning where its ingredient now has an answer of its own. This doesn't cover putting back an older desk.json, or a new answer that replaces one with a higher number.
+- When the only change is one taught answer, no released recipe gets a notice unless it has a line that comes to that measure of that ingredient.
+- Taking back unneeded questions keeps exactly those that some recipe's line waits for.
+- The worker takes no answers from [a desk that's behind](#if-the-desk-is-behind), unless it's told to trust it at the start.
+- Each notice was true of its recipe when it was made, has the next revision, and differs from the one before. The outbox is handed just those notices, and saves a batch before delivering it.
 
-Only tested are that the worker reads each change to the desk, that it drops unneeded questions in each round, that it writes the notices it's handed correctly as JSON, and that a restart rebuilds the same recipes and latest notices from state/, and so reissues nothing needlessly. The proofs about lines cover the runs in which reading a line doesn't panic.
+These parts are only tested:
+- That the worker reads each change to the desk, takes back unneeded questions each time, and exits with 1 at a desk that's behind.
+- Writing the notices as JSON.
+- That a restart rebuilds the same recipes and latest notices from state/, and so reissues nothing needlessly and carries on from the right revision. This relies on state/ being whole and up to date.
 
 **Weights**
-- A weight is the line's count times what its measure weighs by the dictionary or an editor, rounded once to 0.01 g, and working it out can't overflow. Dividing out a proper fraction of whole numbers gives the nearest millionth.
-- Where a line follows meanings, that count and measure are the meant ones. A meaning is followed only where the dictionary is silent, and multiplying two counts gives the nearest millionth.
-- Following meanings always ends. A line is resolved only by coming to a weight or to unmeasurable, so never by a circle. It's parked with no question only if every answer on its way was its ingredient's own.
+- A weight is the line's count times what its measure weighs by the dictionary or an editor, rounded once to 0.01 g, and working it out can't overflow.
+- A line is unmeasurable only if the dictionary or an editor said so of its measure or its name.
+- Where a line follows meanings, its count and measure are the meant ones. A meaning is followed only where the dictionary is silent.
+- Dividing out a fraction such as 1/3, or multiplying two counts, gives the nearest millionth.
+- Following meanings always ends, and a circle never resolves a line. A line is parked with no question only if every answer on its way was its ingredient's own.
 
-Finding a line's ingredient, count and measure in what the cook or an editor wrote, the sizes of spoons and cups, and reading the dictionary are only tested. So are that a meaning multiplies the right two counts, that an ingredient's own answer comes before a shared meaning, and which question is asked when a shared meaning leads nowhere.
+These parts are only tested:
+- Finding the ingredient, count and measure in what a cook or an editor wrote, and reading the dictionary. **The rules above start from that reading, so a misread line can still be released with a wrong weight, or as unmeasurable.**
+- The sizes of spoons and cups, and that a meaning multiplies the right two counts.
+- That an ingredient's own answer comes before a shared meaning, and which question is asked when a shared meaning leads nowhere.
+- That reading a line never stops the worker with a panic.
 
 ## What's only tested
 Besides the above:
