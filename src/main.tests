@@ -996,6 +996,36 @@ test "a taught measure, however it's written, comes out as if it had been asked 
     == asked
 }
 
+test "a shortened range waits for an editor, who can teach it" with scenarios {
+  with_site(() => {
+    write_accepted([
+      ("豚肉", "2〜300g"),
+      ("豚肉", "1枚(2〜300g)"),
+      ("砂糖", "4〜50g"),
+      ("みりん", "3～400cc"),
+      ("砂糖", "3分の1〜2カップ"),
+      ("豚肉", "200〜300g"),
+      ("砂糖", "10〜100g"),
+      ("砂糖", "0〜10g"),
+      ("卵", "2分の1〜1個"),
+      ("豚肉", "12-130g"),
+    ])
+    expect command("waiting").lines() == [
+      "1: 豚肉 「2~300g」",
+      "2: 豚肉 「1枚(2~300g)」",
+      "3: 砂糖 「4~50g」",
+      "4: みりん 「3~400cc」",
+      "5: 砂糖 「3分の1~2カップ」",
+      "10: 豚肉 「12-130g」",
+    ]
+    expect command("teach aki 豚肉 2〜300g --means 200〜300g")
+      == "1. 豚肉 「2~300g」 = 「200〜300g」 (aki, version 1)\n"
+    _ = command("teach aki 豚肉 1枚(2〜300g) --means 2〜300g")
+    stop(start_worker())
+    expect delivered() == ["11 250", "21 250", "61 250", "71 55", "81 5", "91 37.5"]
+  })
+}
+
 test "a damaged record stops the worker, before it can reuse a number or a revision"
     with scenarios {
   with_site(() => {
