@@ -230,7 +230,7 @@ test "a number keeps its value, however it's written and whatever its unit" (
   )
 }
 
-test "a rising range counts as its middle, and any other is left for an editor" (
+test "a rising range counts as its middle unless it looks shortened, and no other does" (
   low: Numeral,
   dash: Dash,
   high: Numeral,
@@ -239,9 +239,43 @@ test "a rising range counts as its middle, and any other is left for an editor" 
 ) {
   (from, to) = (low.millionths(), high.millionths())
   middle = (from + to + 1) / 2
-  is_plain = from < to and to <= max_millionths
+  looks_shortened = (from >= 1_000_000 and to > 10 * from)
+    or (low is :spoken(_) and to > 1_000_000 and to % 1_000_000 == 0)
+  is_plain = from < to and to <= max_millionths and not looks_shortened
   written = "{low.written()}{dash.mark}{high.written()}"
   check_units(written, if is_plain { middle } else { none }, manner, is_wide)
+}
+
+fn is_left_whole(written: Str) -> Bool {
+  parse(written) == Amount { count: 1, measure: tidy(written) }
+}
+
+// This starts from the range that the cook meant, and leaves out what its two ends share.
+test "a range whose ends share their zeros or their denominator is never given a value" (
+  low: Digit,
+  rise: Digit,
+  dash: Dash,
+  manner: Manner,
+  is_wide: Bool,
+) {
+  ends = "{low}{dash.mark}{low + rise}"
+  for range in ["{ends}0", "{ends}00", "{ends},000", "1{ends}00", "{low + rise + 1}分の{ends}"] {
+    check_units(range, none, manner, is_wide)
+    for pattern in ["1枚(#g)", "大(#g)", "#g(1枚)", "#枚(200g)", "200g(1袋に#枚)"] {
+      expect is_left_whole(pattern.replace("#", range))
+    }
+  }
+}
+
+test "a range is only taken for shortened above ten times, or from 分の to a whole number above 1" {
+  expect reading("10〜100g") == "55 x 1g"
+  expect reading("0〜10g") == "5 x 1g"
+  expect reading("0.9〜10g") == "5.45 x 1g"
+  expect reading("2分の1〜1個") == "0.75 x 1個"
+  expect reading("2分の1〜1.5個") == "1 x 1個"
+  expect reading("1/2〜2個") == "1.25 x 1個"
+  expect reading(each("2〜3枚(200g)", "1,001〜2,000粒(200g)", "0.1〜20枚(200g)")) == "200 x 1g"
+  expect is_left_whole(each("10〜101g", "1〜10.1g", "2分の1〜2個", "三分の一〜二カップ"))
 }
 
 test "a weight in brackets is read in place of the count outside them" (
