@@ -21,7 +21,8 @@ None.
 - Measures match whatever their kana, in recipes, the dictionary and answers, and so do the words for sizes, "each" and "about". A question is asked in the kana of the first line that waits for it, or of the meaning that led that line there. If a saved desk has it open twice, only the lower number stays.
 - The と and の inside a number, as in 1と1/2, count only in hiragana. So 2トレー is two trays, while 2とれー is asked about as a whole phrase.
 - A dictionary may list two spellings of an ingredient's measure with the same weight, and is refused if the weights differ.
-- A range counts as its middle, and a weight in brackets, as in 2パック(400g), is the whole line's. If there's a second bracket, or the note multiplies the weight, adds to it or says "each", as in 100g(×2) or 2枚各(100g), an editor is asked.
+- A range counts as its middle, unless it looks shortened, as 2〜300g and 3分の1〜2カップ do. That's when its lower end is at least 1 and its upper end is more than ten times that, or it runs from a 分の fraction to a whole number above 1. The amount is then asked about as a whole phrase, on whichever side of a bracket the range is.
+- A weight in brackets, as in 2パック(400g), is the whole line's. If there's a second bracket, or the note multiplies the weight, adds to it or says "each", as in 100g(×2) or 2枚各(100g), an editor is asked.
 - An amount that isn't plainly one number and a unit is asked about as a whole phrase. So are a bare number and a count above a million. 大1 isn't taken for 大さじ1 until an editor says so.
 - A number in an unusual form is asked about as a whole phrase too: 1.1/2, 0,500, 半 after anything but a whole number, and any amount with a mark such as ① or ³.
 - So is a number that gives a size and not a count, as in 5cm角, 直径18cm, 6枚切り or 4号缶. A plain length, such as 10cm, is a count. Apart from the listed sizes, any word beside a number is a unit.

@@ -106,9 +106,9 @@ fn noted_weight(text: Str) -> Amount? {
   if inside.contains(")") { return none }
   for (piece, note) in [(outside, inside), (inside, outside)] {
     amount = parse_plain(piece)
-    if scale(amount.measure) is :grams(_) and not changes_total(spelling.hiragana(note)) {
-      return amount
-    }
+    if scale(amount.measure) is not :grams(_) { continue }
+    if has_shortened_range(note) { return whole_phrase(text) }
+    if not changes_total(spelling.hiragana(note)) { return amount }
   }
 
   none
@@ -149,10 +149,17 @@ fn tidy(written: Str) -> Text {
 }
 
 fn parse_plain(text: Str) -> Amount {
+  (phrase, folded) = bare_phrase(text)
+  parse_counted(phrase, folded) else Amount { count: 1, measure: phrase }
+}
+
+fn whole_phrase(text: Str) -> Amount { Amount { count: 1, measure: bare_phrase(text).0 } }
+
+// Returns the text without its words for "about", and then in hiragana from the same place on.
+fn bare_phrase(text: Str) -> (Str, Text) {
   written = text.trim_prefix("約")
   folded = spelling.hiragana(written)
-  phrase = written.first_bytes(without_hedges(folded).size)
-  parse_counted(phrase, folded) else Amount { count: 1, measure: phrase }
+  (written.first_bytes(without_hedges(folded).size), folded)
 }
 
 // `folded` has the phrase in hiragana, with each character at the same offset.
@@ -160,7 +167,8 @@ fn parse_counted(phrase: Str, folded: Str) -> Amount? {
   var scanner = scan.new(phrase)
   before = scanner.eat_chars_while(c => not is_numeral(c))
   start = scanner.offset()
-  var count = try read_range(edit scanner)
+  :value(value) = try read_range(edit scanner) else return none
+  var count = value
   number = scanner.text_since(start)
   after = scanner.eat_chars_while(c => not is_numeral(c))
   if is_whole_number(number) and scanner.eat("半") { count += 0.5 }
@@ -193,12 +201,33 @@ fn is_size(before: Str, after: Str) -> Bool {
 
 fn is_numeral(c: Char) -> Bool { "0123456789.一二三四五六七八九十百千半".chars.has(c) }
 
+// Cooks leave out what a range's ends share: "2~300" is 200 to 300, and "3分の1~2" is 1/3 to 2/3.
+type Figure = value(Number) | shortened_range
+
 // A range counts as its middle.
-fn read_range(edit scanner: Scanner) -> Number? {
-  low = try read_fraction(edit scanner)
-  if not scanner.eat("~") and not scanner.eat("-") { return low }
-  high = try read_fraction(edit scanner)
-  if low < high { (low + high).div(2, :half_up) } else { none }
+fn read_range(edit scanner: Scanner) -> Figure? {
+  start = scanner.offset()
+  low: Number = try read_fraction(edit scanner)
+  if not scanner.eat("~") and not scanner.eat("-") { return :value(low) }
+  has_denominator_first = scanner.text_since(start).contains("分の")
+  high: Number = try read_fraction(edit scanner)
+  if low >= 1 and high > low * 10 { return :shortened_range }
+  if has_denominator_first and high > 1 and high.round(0, :half_up) == high {
+    return :shortened_range
+  }
+
+  if low < high { :value((low + high).div(2, :half_up)) } else { none }
+}
+
+fn has_shortened_range(note: Str) -> Bool {
+  var scanner = scan.new(note)
+  while not scanner.is_at_end() {
+    _ = scanner.eat_chars_while(c => not is_numeral(c))
+    if read_range(edit scanner) is some(:shortened_range) { return true }
+    _ = scanner.eat_chars_while(is_numeral)
+  }
+
+  false
 }
 
 // Only whole numbers make up a fraction, since "1.1/2" is how some cooks write 1と1/2.
