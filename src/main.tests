@@ -66,6 +66,14 @@ fn write_accepted(lines: [(Str, Str)]) {
   write_file("site/state/accepted/00000001.jsonl", batch)
 }
 
+// This is about recipe 1, and cites answer 1 if it's given a `version` of that.
+fn saved_notice(revision: Int, name: Str, amount: Str, grams: Int, version: Int? = none) -> Text {
+  cited = version.map(number => "\{\"question\":1,\"version\":{number}}") else ""
+  "\{\"id\":\"1\",\"revision\":{revision},\"recipe\":\{\"title\":\"\",\"ingredients\":["
+    + "\{\"status\":\"weighed\",\"name\":\"{name}\",\"amount\":\"{amount}\","
+    + "\"ingredient\":\"{name}\",\"grams\":{grams}.00}],\"answers\":[{cited}]}}\n"
+}
+
 // Returns each notice in the outbox as its id and revision, and the weight of its first line.
 fn delivered() -> List<Text> {
   outbox_notices().map(notice => {
@@ -1023,6 +1031,51 @@ test "a shortened range waits for an editor, who can teach it" with scenarios {
     _ = command("teach aki 豚肉 1枚(2〜300g) --means 2〜300g")
     stop(start_worker())
     expect delivered() == ["11 250", "21 250", "61 250", "71 55", "81 5", "91 37.5"]
+  })
+}
+
+test "a weight with an extra waits for an editor, who can teach it" with scenarios {
+  with_site(() => {
+    write_accepted([
+      ("豚肉", "200g+飾り用(20g)"),
+      ("砂糖", "大さじ2＋仕上げ用（5g）"),
+      ("豚肉", "200g(飾り用に+20g)"),
+      ("豚肉", "200g、飾り用(20g)"),
+      ("豚肉", "200gと飾り用(20g)"),
+      ("豚肉", "200g(100g×2)"),
+      ("砂糖", "大さじ1+1/2(14g)"),
+      ("豚肉", "2パック(400g)"),
+      ("豚肉", "200g(バラ、ロース)"),
+      ("砂糖", "大さじ2、仕上げ用(5g)"),
+    ])
+    expect command("waiting").lines() == [
+      "1: 豚肉 「200g+飾り用(20g)」",
+      "2: 砂糖 「大さじ2+仕上げ用(5g)」",
+      "3: 豚肉 「200g(飾り用に+20g)」",
+      "4: 豚肉 「200g、飾り用(20g)」",
+      "5: 豚肉 「200gと飾り用(20g)」",
+      "10: 砂糖 「大さじ2、仕上げ用(5g)」",
+    ]
+    expect command("teach aki 豚肉 200g+飾り用(20g) --grams 220")
+      == "1. 豚肉 「200g+飾り用(20g)」 = 220 g (aki, version 1)\n"
+    _ = command("teach aki 豚肉 200g、飾り用(20g) --means 200g+飾り用(20g)")
+    stop(start_worker())
+    expect delivered() == ["11 220", "41 220", "61 200", "71 14", "81 400", "91 200"]
+  })
+}
+
+test "a shortened range or a sum that an earlier release weighed is withdrawn at the next start"
+    with scenarios {
+  with_site(() => {
+    (amount, grams) = each(("2~300g", 151), ("200g+飾り用(20g)", 20))
+    write_accepted([("豚肉", amount)])
+    for folder in ["state/issued", "outbox"] {
+      write_file("site/{folder}/00000001.jsonl", saved_notice(1, "豚肉", amount, grams))
+    }
+
+    stop(start_worker())
+    expect delivered() == ["11 {grams}", "12 withdrawn"]
+    expect command("waiting") == "1: 豚肉 「{amount}」\n"
   })
 }
 
