@@ -47,6 +47,7 @@ test "a word that changes the size makes another measure" {
 test "a size or a note in words that aren't listed is read like any other, as README.md warns" {
   expect reading("18cm型") == "18 x 1cm型"
   expect reading("100g(2倍)") == "100 x 1g"
+  expect reading("200g(飾り用20g)") == "200 x 1g"
 }
 
 test "anything doubtful stays whole, for an editor to weigh" {
@@ -304,6 +305,51 @@ test "a line that has several parts is never weighed as one of them" (
     expect reading(one) == "{first} x 1g"
     for other in with_note(second, note) { expect not is_weighed("{one}{link}{other}") }
   }
+}
+
+test "a weight with an extra is left whole, whatever its unit and whatever joins them" (
+  numeral: Numeral,
+  extra: Integer,
+  manner: Manner,
+  is_wide: Bool,
+) {
+  for unit in ["g", "G", "kg", "㎏", "グラム", "ぐらむ", "キロ", "ｷﾛｸﾞﾗﾑ"] {
+    for link in ["+飾り用", "、飾り用", "と飾り用", "に加えて", " 飾り用", "×2", ""] {
+      phrase = "{numeral.written()}{unit}{manner.suffix}{link}({extra}g)"
+      written = "{manner.prefix}{phrase}"
+      expect parse(if is_wide { widened(written) } else { written })
+        == Amount { count: 1, measure: tidy(phrase) }
+    }
+  }
+}
+
+// With only one number, such a line could pass for a count of "少々+飾り用(1g)".
+test "a weight that's added to any other amount is left whole" (grams: Integer) {
+  for other in ["大さじ2", "大さじ1+1/2", "2枚", "20g", "少々", "α"] {
+    for written in [
+      "{other}+飾り用({grams}g)",
+      "{other}、飾り用({grams}g)",
+      "{other}､飾り用（{grams}ｇ）",
+      "飾り用 ＋ {other}({grams}g)",
+      "{other}+({grams}g)",
+      "{grams}g(飾り用に+{other})",
+      "{grams}g(+{other})",
+    ] {
+      expect is_left_whole(written)
+    }
+  }
+}
+
+test "a + inside a number, or a 、 or a weight inside the note, leaves a weight as it is" {
+  written = each(
+    "大さじ1+1/2(200g)",
+    "大さじ１＋½(200g)",
+    "200g(1+1/2カップ)",
+    "200g(バラ、ロース)",
+    "200g(100g×2)",
+    "bigサイズ1枚(200g)",
+  )
+  expect reading(written) == "200 x 1g"
 }
 
 test "a weight that's multiplied, added to or given for each piece is left for an editor" (
