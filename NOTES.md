@@ -15,6 +15,7 @@ None.
 9. No circle of meanings releases a recipe or stops the worker.
 10. After `teach`, lines come out as they would had the editor been asked and given that reply.
 11. Teaching reissues only the recipes with a line that comes to that measure of that ingredient.
+12. No shortened range or sum, as given below, is weighed without an editor's answer or a dictionary entry.
 
 ## Other rules
 - Names match whatever their width, case, spaces, kana or group marks (★, 【A】). Any single letter in brackets before a name is a group mark, so (L)卵 weighs as 卵. Any other note in brackets makes another name, since dried and fresh don't weigh the same.
@@ -23,6 +24,7 @@ None.
 - A dictionary may list two spellings of an ingredient's measure with the same weight, and is refused if the weights differ.
 - A range counts as its middle, unless it looks shortened, as 2〜300g and 3分の1〜2カップ do. That's when its lower end is at least 1 and its upper end is more than ten times that, or it runs from a 分の fraction to a whole number above 1. The amount is then asked about as a whole phrase, on whichever side of a bracket the range is.
 - A weight in brackets, as in 2パック(400g), is the whole line's. If there's a second bracket, or the note multiplies the weight, adds to it or says "each", as in 100g(×2) or 2枚各(100g), an editor is asked.
+- A weight with a note is asked about as a whole phrase if the amount has a + that isn't between two of the digits 0 to 9. So is a weight in brackets that comes after a 、 or another weight, even in 100g×2(200g).
 - An amount that isn't plainly one number and a unit is asked about as a whole phrase. So are a bare number and a count above a million. 大1 isn't taken for 大さじ1 until an editor says so.
 - A number in an unusual form is asked about as a whole phrase too: 1.1/2, 0,500, 半 after anything but a whole number, and any amount with a mark such as ① or ³.
 - So is a number that gives a size and not a count, as in 5cm角, 直径18cm, 6枚切り or 4号缶. A plain length, such as 10cm, is a count. Apart from the listed sizes, any word beside a number is a unit.

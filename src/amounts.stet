@@ -104,20 +104,46 @@ pub fn parse(written: Str) -> Amount {
 fn noted_weight(text: Str) -> Amount? {
   (outside, some(inside)) = (try text.strip_suffix(")")).cut('(') else return none
   if inside.contains(")") { return none }
-  for (piece, note) in [(outside, inside), (inside, outside)] {
+  for (piece, note, is_in_brackets) in [(inside, outside, true), (outside, inside, false)] {
     amount = parse_plain(piece)
     if scale(amount.measure) is not :grams(_) { continue }
-    if has_shortened_range(note) { return whole_phrase(text) }
-    if not changes_total(spelling.hiragana(note)) { return amount }
+    folded = spelling.hiragana(note)
+    may_be_extra = is_in_brackets and (note.contains("、") or has_weight(folded))
+    if may_be_extra or has_sum(text) or has_shortened_range(note) { return whole_phrase(text) }
+    if not changes_total(folded) { return amount }
   }
 
   none
 }
 
+// A + between two digits is part of a number, as in "1+1/2".
+fn has_sum(text: Str) -> Bool {
+  for at, byte in text.bytes {
+    if byte == '+' and not (is_digit_at(text, at - 1) and is_digit_at(text, at + 1)) { return true }
+  }
+
+  false
+}
+
+fn is_digit_at(text: Str, at: Int) -> Bool { text.get(at) is some(byte) and byte.is_digit() }
+
+const weight_units = ["g", "kg", "ぐらむ", "きろ"]
+
+fn has_weight(in_hiragana: Str) -> Bool {
+  var scanner = scan.new(in_hiragana)
+  while not scanner.is_at_end() {
+    _ = scanner.eat_chars_while(c => not is_numeral(c))
+    _ = scanner.eat_chars_while(is_numeral)
+    if weight_units.any(unit => scanner.eat(unit)) { return true }
+  }
+
+  false
+}
+
 const operators = ["×", "✕", "✖", "x", "*", "+", "~"]
 const words_for_each = ["各", "ずつ", "づつ", "あたり", "当たり", "当り", "につき"]
 
-// An operator inside a note, as in "200g(100g×2)", only says how the total is made up.
+// A × inside a note, as in "200g(100g×2)", only says how the total is made up.
 fn changes_total(note: Str) -> Bool {
   operators.any(operator => note.starts_with(operator) or note.ends_with(operator))
     or words_for_each.any(word => note.contains(word))
