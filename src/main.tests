@@ -1100,6 +1100,35 @@ test "a damaged record stops the worker, before it can reuse a number or a revis
   })
 }
 
+// Runs a worker that has to refuse to start, and issue nothing. Returns its message.
+fn refusal_to_start() -> Text {
+  before = delivered()
+  process = start_command("site work {each("", "--trust-desk")}")
+  expect process.wait_for_exit(5s) == 1 and delivered() == before
+  process.stderr()
+}
+
+test "a file that's cut short stops the worker until it's put back" with scenarios {
+  with_site(() => {
+    process = start_worker()
+    submit(submission("a", "卵", "1個"))
+    submit(
+      submission("b", "謎", "1個") + submission("c", "卵", "1個") + submission("a", "卵", "2個")
+    )
+    stop(process)
+
+    name = "state/{each("accepted", "issued")}/00000002.jsonl"
+    whole = read_file("site/{name}") else panic("the worker has saved it")
+    write_file("site/{name}", whole.first_bytes(each(20, whole.lines()[0].size + 1, 0)))
+    expect refusal_to_start().contains(name)
+    if name.contains("accepted") { expect refusal("waiting").contains(name) }
+
+    write_file("site/{name}", whole)
+    stop(start_worker())
+    expect delivered() == ["a1 50", "c1 50", "a2 100"] and command("waiting") == "b: 「謎」\n"
+  })
+}
+
 // Recipe a goes out at 2,000 g and is corrected to 200 g. Returns the desk from between the two.
 fn correct_a_slip() -> Text {
   submit(submission("a", "しめじ", "2パック"))
