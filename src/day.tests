@@ -1,7 +1,8 @@
 // Takes the whole program through a drawn day at work, and compares it with the model.
 import json
 import server/scenarios {
-  HostProcess, power_loss, read_file, remove_file, run_command, start_command, wait, write_file,
+  HostProcess, power_loss, read_file, read_file_bytes, remove_file, run_command, start_command,
+  wait, write_file,
 }
 import ./model { Choice, Decision, Dish, Item, Model, summary }
 import ./recipes { Notice }
@@ -238,5 +239,55 @@ pub fn check_restore(events: [Event], pick: u8) {
     day.live(:restart(:signal))
   }
 
+  day.stop(:signal)
+}
+
+// Returns the batches in state/, by their paths below the site.
+pub fn filed_batches() -> List<Text> {
+  var paths = List<Text>()
+  for folder in ["state/accepted", "state/issued"] {
+    var number = 1
+    while read_file_bytes("site/{folder}/{batch_name(number)}") is not none {
+      paths.push("{folder}/{batch_name(number)}")
+      number += 1
+    }
+  }
+
+  paths
+}
+
+// Cuts a batch to fewer bytes, or removes it if `kept` is none. That has to be refused, and then
+// the batch is put back.
+pub fn check_loss_is_noticed(path: Str, kept: u16?) {
+  notices = outbox_notices()
+  whole = read_file_bytes("site/{path}") else panic("the batch is there")
+  if kept is some(size) {
+    write_file("site/{path}", whole[..Int(size) % whole.size])
+  } else {
+    remove_file("site/{path}")
+  }
+
+  for options in ["", "--trust-desk"] {
+    worker = start_command("site work {options}")
+    expect worker.wait_for_exit(5s) == 1 and worker.stderr().contains(path)
+  }
+
+  if path.contains("accepted") {
+    listing = run_command("site waiting")
+    expect listing.exit_code == 1 and listing.stdout == "" and listing.stderr.contains(path)
+  }
+
+  expect outbox_notices() == notices
+  write_file("site/{path}", whole)
+}
+
+// Ends the day with part of any one batch lost.
+pub fn check_cut(events: [Event], outage: Outage, pick: u8, kept: u16?) {
+  var day = Day.begin()
+  for event in events { day.live(event) }
+  day.stop(outage)
+  paths = filed_batches()
+  check_loss_is_noticed(paths[Int(pick) % paths.size], kept)
+  day.live(:restart(:signal))
   day.stop(:signal)
 }

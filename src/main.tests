@@ -1328,6 +1328,25 @@ test "whatever befalls the worker, each notice is delivered and none ever change
   })
 }
 
+test "whatever befalls the worker, whole batches aren't refused and cut ones are" with scenarios {
+  set_time_limit(120s)
+  with_site(() => {
+    expect command("waiting") == ""
+    write_file("site/inbox/new", submission("a", "卵", "1個") + submission("b", "謎", "1個"))
+    simulate(() => {
+      process = start_command("site work")
+      wait(2s)
+      process.signal(:term)
+      _ = process.wait_for_exit(1m)
+    })
+
+    _ = command("waiting")
+    for path in day.filed_batches() { day.check_loss_is_noticed(path, 0) }
+    stop(start_worker())
+    expect delivered() == ["a1 50"] and command("waiting") == "b: 「謎」\n"
+  })
+}
+
 test "through a day of answers, corrections and outages, the outbox has just what it should" (
   events: day.Events,
 ) with scenarios {
@@ -1341,6 +1360,16 @@ test "the worker stops for exactly the desks that are behind its notices" (
 ) with scenarios {
   set_time_limit(120s)
   with_site(() => day.check_restore(events, pick))
+}
+
+test "whatever is lost from any batch, nothing is issued until it's back" (
+  events: day.Events,
+  outage: day.Outage,
+  pick: u8,
+  kept: u16?,
+) with scenarios {
+  set_time_limit(120s)
+  with_site(() => day.check_cut(events, outage, pick, kept))
 }
 
 test "a day of many lapses" with scenarios {
