@@ -16,6 +16,7 @@ None.
 10. After `teach`, lines come out as they would had the editor been asked and given that reply.
 11. Teaching reissues only the recipes with a line that comes to that measure of that ingredient.
 12. No shortened range or sum, as given below, is weighed without an editor's answer or a dictionary entry.
+13. The worker issues nothing if it starts on a batch that has been cut short since this release first saw it, even with `--trust-desk`.
 
 ## Other rules
 - Names match whatever their width, case, spaces, kana or group marks (★, 【A】). Any single letter in brackets before a name is a group mark, so (L)卵 weighs as 卵. Any other note in brackets makes another name, since dried and fresh don't weigh the same.
@@ -62,4 +63,5 @@ None.
 - The inbox ignores folders, symbolic links, and names that begin with a dot or end in ~. Its files are taken oldest first. A hard link is copied, so its sender may rewrite the original once the file is logged as accepted.
 - A file that the worker may not read is moved to rejected/, with .1, .2 and so on after its name.
 - The worker exits with 1 if the disk fails, and its next run carries on from there. It also exits with 1 if it finds the desk or an issued notice damaged.
+- A batch in state/accepted/ or state/issued/ is cut short if it has fewer bytes than it once had. One that's missing is refused in the same way, even if it's the last.
 - The desk is behind if any recipe's latest notice cites an answer that it lacks, or has only in a lower version. A missing desk.json has no answers. The editors' commands don't check this.

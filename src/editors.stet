@@ -9,6 +9,7 @@ import ./desk_file
 import ./dictionary { Dictionary, Grams }
 import ./inbox
 import ./questions { Answer, Answers, InForce, Meaning, Question, Ruling, in_force }
+import ./sizes
 import ./spelling
 import ./weighing { Reading, leads_back, needs_no_answer, read_line }
 import ./workspace { Workspace }
@@ -208,6 +209,7 @@ fn listing(question: Question, given: Answer) -> Text {
 }
 
 pub fn list_waiting(workspace: Workspace) {
+  sizes.refuse_if_cut(workspace, :accepted)
   desk = desk_file.load(workspace)
   answers = in_force(desk.answers, workspace.dictionary)
   holders = Map.of(desk.open, held => (held.question.current(workspace.dictionary), held.editor))

@@ -6,6 +6,7 @@ import json
 import printf
 import tasks
 import ./recipes { Recipe }
+import ./sizes
 import ./workspace { Workspace, batch_name }
 
 pub unique type Inbox { last_batch: Int, last_seen: Map<Text, io.Stat> = Map() }
@@ -77,6 +78,7 @@ fn Inbox.accept(edit self, workspace: Workspace, name: Str) -> List<Recipe> {
     io.save(workspace.file(:rejected, "{number.zero_pad(8)}.txt"), report.join(""))
   }
 
+  sizes.note(workspace, :accepted, number, contents.size)
   io.rename(file, workspace.file(:accepted, batch_name(number)))
   @last_batch = number
   Log.line("{name}: {batch.recipes.size} accepted, {batch.problems.size} rejected")

@@ -1129,6 +1129,38 @@ test "a file that's cut short stops the worker until it's put back" with scenari
   })
 }
 
+test "an earlier release's batches are covered from the first start, and again once they're mended"
+    with scenarios {
+  with_site(() => {
+    path = "state/accepted/00000001.jsonl"
+    whole = submission("1", "卵", "1個") + "not a recipe\n" + submission("2", "卵", "2個")
+    write_file("site/{path}", whole.first_bytes(whole.size - 3))
+    for folder in ["state/issued", "outbox"] {
+      write_file("site/{folder}/00000001.jsonl", saved_notice(1, "卵", "1個", 50))
+    }
+
+    stop(start_worker())
+    for filed in day.filed_batches() { day.check_loss_is_noticed(filed, 0) }
+    write_file("site/{path}", whole)
+    stop(start_worker())
+    expect delivered() == ["11 50", "21 100"]
+    day.check_loss_is_noticed(path, u16(whole.size - 1))
+  })
+}
+
+test "a list of sizes that's torn or removed is made again from the batches" with scenarios {
+  with_site(() => {
+    write_accepted([("卵", "1個")])
+    stop(start_worker())
+    for list in ["site/state/accepted.sizes", "site/state/issued.sizes"] {
+      if each(false, true) { remove_file(list) } else { write_file(list, `{"batch":1,"bytes":1`) }
+    }
+
+    stop(start_worker())
+    for path in day.filed_batches() { day.check_loss_is_noticed(path, 20) }
+  })
+}
+
 // Recipe a goes out at 2,000 g and is corrected to 200 g. Returns the desk from between the two.
 fn correct_a_slip() -> Text {
   submit(submission("a", "しめじ", "2パック"))
@@ -1184,7 +1216,8 @@ test "a notice counts against the desk even if it's half delivered, or its recip
 
     write_file("site/state/desk.json", earlier)
     if each(false, true) {
-      remove_file("site/state/accepted/00000001.jsonl")
+      // This is a loss from before the sizes were kept. A later one is refused in its own right.
+      for name in ["accepted/00000001.jsonl", "accepted.sizes"] { remove_file("site/state/{name}") }
     } else {
       batch = read_file("site/state/issued/00000002.jsonl") else panic("recipe a was reissued")
       remove_file("site/state/issued/00000002.jsonl")

@@ -5,13 +5,14 @@ import io
 import json
 import ./questions
 import ./recipes { Notice }
+import ./sizes
 import ./workspace { Workspace, batch_name }
 
 pub unique type Outbox { last_batch: Int }
 
 // Delivers any batch that an earlier run was partway through.
 pub fn recover(workspace: Workspace) {
-  for file in workspace.files(:sending) { deliver(workspace, file.name) }
+  for number in workspace.batches(:sending) { deliver(workspace, number) }
 }
 
 pub fn Outbox.open(workspace: Workspace) -> Outbox {
@@ -29,15 +30,17 @@ pub fn Outbox.send(edit self, workspace: Workspace, notices: [Notice]) {
     for notice in notices { add("{json.encode(notice)}\n") }
   })
 
-  deliver(workspace, name)
+  deliver(workspace, @last_batch)
 
   withdrawn = notices.count(notice => notice.recipe is none)
   Log.line("outbox/{name}: {notices.size - withdrawn} released, {withdrawn} withdrawn")
 }
 
-fn deliver(workspace: Workspace, name: Str) {
-  claim before io.rename(_, _, _) { io.copy_file returned _ }
+fn deliver(workspace: Workspace, number: Int) {
+  claim before io.rename(_, _, _) { io.copy_file returned _ and sizes.note returned _ }
 
+  name = batch_name(number)
+  sizes.note(workspace, :issued, number, io.open(workspace.file(:sending, name)).size())
   io.copy_file(workspace.file(:sending, name), workspace.file(:outbox, name))
   io.rename(workspace.file(:sending, name), workspace.file(:issued, name))
 }

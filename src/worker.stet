@@ -13,6 +13,7 @@ import ./outbox { Outbox }
 import ./planner
 import ./questions { in_force }
 import ./recipes
+import ./sizes { Archive }
 import ./workspace { Place, Workspace }
 
 const poll_interval = 250ms
@@ -47,10 +48,18 @@ pub fn run(workspace: Workspace, settings: Settings) {
       and outbox.recover returned _
   }
 
+  // Not even a batch that was half delivered goes out until the record has been found whole.
+  claim before outbox.recover(_) {
+    sizes.refuse_if_cut(archive: Archive.accepted) returned _
+      and sizes.refuse_if_cut(archive: Archive.issued) returned _
+  }
+
   _lock = workspace.lock_for_worker()
 
   // A run that was killed may have left moves that a power failure could still undo.
   io.sync_all(Place.all.map(place => workspace.folder(place)))
+  sizes.refuse_if_cut(workspace, :accepted)
+  sizes.refuse_if_cut(workspace, :issued)
   inbox.recover(workspace)
   outbox.recover(workspace)
   with Recipes = restore(workspace, settings) {
@@ -82,6 +91,9 @@ fn restore(workspace: Workspace, settings: Settings) -> Catalog {
 
   given = desk_file.load(workspace).answers
   issued = outbox.issued_notices(workspace)
+
+  // This waits until the notices have been read, so that a damaged batch's size isn't kept.
+  for archive in Archive.all { sizes.catch_up(workspace, archive) }
   if not settings.trust_desk { refuse_if_behind(recipes.ahead_of(issued, given)) }
 
   var catalog = Catalog(workspace.dictionary, in_force(given, workspace.dictionary), issued)

@@ -33,10 +33,12 @@ pub fn Workspace.files(self, place: Place) -> List<io.Entry> {
 // What comes in and what goes out are both kept as batches, which are numbered from 1.
 pub fn batch_name(number: Int) -> Text { "{number.zero_pad(8)}.jsonl" }
 
-pub fn Workspace.last_batch(self, place: Place) -> Int {
-  names = io.list_names(@folder(place))
-  names.filter_map(name => (try name.strip_suffix(".jsonl")).to_int()).max() else 0
+// Returns the numbers of the batches in a place.
+pub fn Workspace.batches(self, place: Place) -> List<Int> {
+  io.list_names(@folder(place)).filter_map(name => (try name.strip_suffix(".jsonl")).to_int())
 }
+
+pub fn Workspace.last_batch(self, place: Place) -> Int { @batches(place).max() else 0 }
 
 pub fn Workspace.lock_for_worker(self) -> io.Lock {
   io.lock("{@top}/", 0s) catch io.Error { reason: :busy, .. } {
