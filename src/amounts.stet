@@ -130,11 +130,9 @@ fn is_digit_at(text: Str, at: Int) -> Bool { text.get(at) is some(byte) and byte
 const weight_units = ["g", "kg", "ぐらむ", "きろ"]
 
 fn has_weight(in_hiragana: Str) -> Bool {
-  var scanner = scan.new(in_hiragana)
-  while not scanner.is_at_end() {
-    _ = scanner.eat_chars_while(c => not is_numeral(c))
-    _ = scanner.eat_chars_while(is_numeral)
-    if weight_units.any(unit => scanner.eat(unit)) { return true }
+  for (at, c) in unicode.char_indices(in_hiragana) {
+    rest = in_hiragana[at + c.utf8_size()..]
+    if is_numeral(c) and weight_units.any(unit => rest.starts_with(unit)) { return true }
   }
 
   false
@@ -232,6 +230,8 @@ type Figure = value(Number) | shortened_range
 
 // A range counts as its middle.
 fn read_range(edit scanner: Scanner) -> Figure? {
+  claim scanner.remaining() <= (old scanner).remaining()
+
   start = scanner.offset()
   low: Number = try read_fraction(edit scanner)
   if not scanner.eat("~") and not scanner.eat("-") { return :value(low) }
@@ -248,9 +248,10 @@ fn read_range(edit scanner: Scanner) -> Figure? {
 fn has_shortened_range(note: Str) -> Bool {
   var scanner = scan.new(note)
   while not scanner.is_at_end() {
-    _ = scanner.eat_chars_while(c => not is_numeral(c))
+    decreases scanner.remaining()
+
     if read_range(edit scanner) is some(:shortened_range) { return true }
-    _ = scanner.eat_chars_while(is_numeral)
+    _ = scanner.next() else break
   }
 
   false
