@@ -1,8 +1,8 @@
 // Takes the whole program through a drawn day at work, and compares it with the model.
 import json
 import server/scenarios {
-  HostProcess, power_loss, read_file, read_file_bytes, remove_file, run_command, start_command,
-  wait, write_file,
+  HostProcess, main_host, power_loss, read_file, read_file_bytes, remove_file, run_command,
+  start_command, wait, write_file,
 }
 import ./model { Choice, Decision, Dish, Item, Model, summary }
 import ./recipes { Notice }
@@ -290,4 +290,14 @@ pub fn check_cut(events: [Event], outage: Outage, pick: u8, kept: u16?) {
   check_loss_is_noticed(paths[Int(pick) % paths.size], kept)
   day.live(:restart(:signal))
   day.stop(:signal)
+}
+
+// Returns the contents of each file below one of the site's folders, by its path.
+pub fn files_in(folder: Str) -> Map<Text, List<u8>> {
+  main_host().edit_disk(disk => disk.files.filter((path, _) => path.starts_with("site/{folder}/")))
+}
+
+pub fn replace_state(backup: Map<Text, List<u8>>) {
+  for path, _ in files_in("state") { remove_file(path) }
+  for path, contents in backup { write_file(path, contents) }
 }

@@ -1161,6 +1161,26 @@ test "a list of sizes that's torn or removed is made again from the batches" wit
   })
 }
 
+test "an older state/ doesn't overwrite a batch that's still in the outbox" with scenarios {
+  with_site(() => {
+    write_accepted([("卵", "1個")])
+    stop(start_worker())
+    backup = day.files_in("state")
+    process = start_worker()
+    submit(submission("1", "卵", "2個") + submission("2", "卵", "1個"))
+    stop(process)
+
+    day.replace_state(backup)
+    submit(submission("1", "卵", "3個"))
+    expect refusal_to_start().contains("outbox/00000002.jsonl")
+
+    // This is the limit that README.md gives.
+    remove_file("site/outbox/00000002.jsonl")
+    stop(start_worker())
+    expect delivered() == ["11 50", "12 150"]
+  })
+}
+
 // Recipe a goes out at 2,000 g and is corrected to 200 g. Returns the desk from between the two.
 fn correct_a_slip() -> Text {
   submit(submission("a", "しめじ", "2パック"))
