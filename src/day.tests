@@ -292,12 +292,46 @@ pub fn check_cut(events: [Event], outage: Outage, pick: u8, kept: u16?) {
   day.stop(:signal)
 }
 
-// Returns the contents of each file below one of the site's folders, by its path.
-pub fn files_in(folder: Str) -> Map<Text, List<u8>> {
+// The contents of each file below one of the site's folders, by its path.
+pub type Files = Map<Text, List<u8>>
+
+pub fn files_in(folder: Str) -> Files {
   main_host().edit_disk(disk => disk.files.filter((path, _) => path.starts_with("site/{folder}/")))
 }
 
-pub fn replace_state(backup: Map<Text, List<u8>>) {
+pub fn replace_state(backup: Files) {
   for path, _ in files_in("state") { remove_file(path) }
   for path, contents in backup { write_file(path, contents) }
+}
+
+// Puts back all of state/ from some point in the day, once the reader has removed a few batches.
+pub fn check_rollback(events: [Event], pick: u8, removed: u8) {
+  var day = Day.begin()
+  var backups: List<(Files, Files)> = [(Map(), Map()), (files_in("state"), files_in("outbox"))]
+  for event in [Event.send(:a, :egg, none)] + events {
+    day.live(event)
+    backups.push((files_in("state"), files_in("outbox")))
+  }
+
+  day.stop(:signal)
+  for number in 1..=Int(removed) % 4 { remove_file("site/outbox/{batch_name(number)}") }
+  (latest, unread) = (files_in("state"), files_in("outbox"))
+  (state, sent_by_then) = backups[Int(pick) % backups.size]
+  replace_state(state)
+  worker = start_command("site work {each("", "--trust-desk")}")
+  exit_code = worker.wait_for_exit(5s)
+  for path, contents in unread { expect read_file_bytes(path) == contents }
+
+  first_unknown = unread.keys().filter(path => not sent_by_then.has(path)).min() else {
+    worker.signal(:term)
+    expect exit_code is none and worker.wait_for_exit(5s) == 0
+    return
+  }
+
+  expect exit_code == 1 and worker.stderr().contains(first_unknown.trim_prefix("site/"))
+  expect files_in("outbox") == unread
+  replace_state(latest)
+  day.start()
+  expect day.worker?.wait_for_exit(5s) is none
+  day.stop(:signal)
 }

@@ -1425,6 +1425,15 @@ test "whatever is lost from any batch, nothing is issued until it's back" (
   with_site(() => day.check_cut(events, outage, pick, kept))
 }
 
+test "the worker stops for exactly the backups of state/ that are behind the outbox" (
+  events: day.Events,
+  pick: u8,
+  removed: u8,
+) with scenarios {
+  set_time_limit(120s)
+  with_site(() => day.check_rollback(events, pick, removed))
+}
+
 test "a day of many lapses" with scenarios {
   lapses = List.filled(7, day.Event.lapse)
   with_site(() => day.check_day(lapses + [day.Event.send(:a, :shimeji, none)] + lapses[..4]))
