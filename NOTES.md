@@ -17,6 +17,7 @@ None.
 11. Teaching reissues only the recipes with a line that comes to that measure of that ingredient.
 12. No shortened range or sum, as given below, is weighed without an editor's answer or a dictionary entry.
 13. The worker issues nothing if it starts on a batch that has been cut short since this release first saw it, even with `--trust-desk`.
+14. The worker doesn't start, or touch outbox/, while that has a batch numbered above all those in state/sending/ and state/issued/.
 
 ## Other rules
 - Names match whatever their width, case, spaces, kana or group marks (★, 【A】). Any single letter in brackets before a name is a group mark, so (L)卵 weighs as 卵. Any other note in brackets makes another name, since dried and fresh don't weigh the same.

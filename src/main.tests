@@ -1181,6 +1181,20 @@ test "an older state/ doesn't overwrite a batch that's still in the outbox" with
   })
 }
 
+test "a backup's half-delivered batch waits too, and the reader's own files aren't batches"
+    with scenarios {
+  with_site(() => {
+    write_accepted([("卵", "1個")])
+    write_file("site/state/sending/00000001.jsonl", saved_notice(1, "卵", "1個", 50))
+    later: List<Text> = ["site/outbox/00000002.jsonl", "site/outbox/00000003.jsonl"]
+    for path in later + ["site/outbox/9.jsonl"] { write_file(path, "") }
+    expect refusal_to_start().contains("outbox/00000002.jsonl to 00000003.jsonl;")
+    for path in later { remove_file(path) }
+    stop(start_worker())
+    expect delivered() == ["11 50"]
+  })
+}
+
 // Recipe a goes out at 2,000 g and is corrected to 200 g. Returns the desk from between the two.
 fn correct_a_slip() -> Text {
   submit(submission("a", "しめじ", "2パック"))

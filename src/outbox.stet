@@ -3,12 +3,30 @@
 import error
 import io
 import json
+import system
 import ./questions
 import ./recipes { Notice }
 import ./sizes
 import ./workspace { Workspace, batch_name }
 
 pub unique type Outbox { last_batch: Int }
+
+// This looks in the order that a batch moves, so it doesn't miss one while the worker runs.
+fn last_on_record(workspace: Workspace) -> Int {
+  sending = workspace.last_batch(:sending)
+  max(sending, workspace.last_batch(:issued))
+}
+
+// A batch is on record before it's delivered, so one that isn't shows that state/ is an older copy.
+pub fn refuse_if_ahead(workspace: Workspace) {
+  recorded = last_on_record(workspace)
+  ahead = workspace.batches(:outbox).filter(number => number > recorded)
+  (some(first), some(last)) = (ahead.min(), ahead.max()) else return
+  names = batch_name(first) + if last > first { " to {batch_name(last)}" } else { "" }
+  fail error.other(
+    "state/ is older than outbox/{system.unquoted_line(names)}; restore a newer one, or see README.md"
+  )
+}
 
 // Delivers any batch that an earlier run was partway through.
 pub fn recover(workspace: Workspace) {

@@ -50,7 +50,8 @@ pub fn run(workspace: Workspace, settings: Settings) {
 
   // Not even a batch that was half delivered goes out until the record has been found whole.
   claim before outbox.recover(_) {
-    sizes.refuse_if_cut(archive: Archive.accepted) returned _
+    outbox.refuse_if_ahead returned _
+      and sizes.refuse_if_cut(archive: Archive.accepted) returned _
       and sizes.refuse_if_cut(archive: Archive.issued) returned _
   }
 
@@ -60,6 +61,7 @@ pub fn run(workspace: Workspace, settings: Settings) {
   io.sync_all(Place.all.map(place => workspace.folder(place)))
   sizes.refuse_if_cut(workspace, :accepted)
   sizes.refuse_if_cut(workspace, :issued)
+  outbox.refuse_if_ahead(workspace)
   inbox.recover(workspace)
   outbox.recover(workspace)
   with Recipes = restore(workspace, settings) {

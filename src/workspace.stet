@@ -35,7 +35,10 @@ pub fn batch_name(number: Int) -> Text { "{number.zero_pad(8)}.jsonl" }
 
 // Returns the numbers of the batches in a place.
 pub fn Workspace.batches(self, place: Place) -> List<Int> {
-  io.list_names(@folder(place)).filter_map(name => (try name.strip_suffix(".jsonl")).to_int())
+  io.list_names(@folder(place)).filter_map(name => {
+    number = try (try name.strip_suffix(".jsonl")).to_int()
+    if name == batch_name(number) { number } else { none }
+  })
 }
 
 pub fn Workspace.last_batch(self, place: Place) -> Int { @batches(place).max() else 0 }
