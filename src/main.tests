@@ -1224,6 +1224,32 @@ test "an older desk, or none, stops the worker before it can undo a correction" 
   })
 }
 
+test "an editor can't take a number or a version that a lost desk had used" with scenarios {
+  with_site(() => {
+    write_accepted([("しめじ", "1袋")])
+    write_file(
+      "site/state/issued/00000001.jsonl",
+      saved_notice(1, "しめじ", "1袋", 100, version: 1),
+    )
+    expect refusal("teach ben 味噌 大さじ1 --grams 18").contains("desk.json")
+
+    write_desk(open: [saved_question(2, "味噌", "1袋", "aki")], answers: [
+      saved_weight(1, "しめじ", "1袋", 100),
+    ])
+    write_file(
+      "site/state/{each("issued", "sending")}/00000002.jsonl",
+      saved_notice(2, "しめじ", "1袋", 90, version: 2),
+    )
+    for words in ["correct aki 1", "answer aki 2"] {
+      expect refusal("{words} --grams 6").contains("desk.json")
+    }
+
+    expect command("answers") == "1. しめじ 「1袋」 = 100 g (aki, version 1)\n"
+    stop(start_worker("--trust-desk"))
+    _ = command("correct aki 1 --grams 6")
+  })
+}
+
 test "--trust-desk accepts the desk that the worker starts with, and no older one" with scenarios {
   with_site(() => {
     var process = start_worker()
