@@ -214,6 +214,29 @@ fn Backup.is_behind_outbox(self) -> Bool {
   })
 }
 
+// Each of these is refused anyway, so the message shows whether the desk was found to be behind.
+const doomed = ["answer aki 999", "correct aki 999", "teach aki 卵 1個"]
+
+fn check_editors(backup: Backup, is_behind: Bool) {
+  for words in doomed {
+    expect run_command("site {words} --grams 7").stderr.contains("desk.json") == is_behind
+  }
+
+  if not is_behind { return }
+  var commands: List<Text> = ["teach aki 卵 1箱"]
+  for number, _ in backup.versions { commands.push("correct aki {number}") }
+  for editor in Editor.all {
+    for asked in open_with(editor) { commands.push("answer {editor.name} {asked.number}") }
+  }
+
+  for words in commands {
+    outcome = run_command("site {words} --unmeasurable")
+    expect outcome.exit_code == 1 and outcome.stderr.contains("desk.json")
+  }
+
+  expect read_file("site/state/desk.json") == backup.contents
+}
+
 // Puts back the desk from some point in the day, whether or not the worker is running by then.
 pub fn check_restore(events: [Event], pick: u8) {
   var day = Day.begin()
@@ -227,11 +250,13 @@ pub fn check_restore(events: [Event], pick: u8) {
   backup = backups[Int(pick) % backups.size]
   is_behind = backup.is_behind_outbox()
   backup.put_back()
+  check_editors(backup, is_behind)
   if day.worker is none { day.start() }
   worker = day.worker else panic("it was just started")
   expect worker.wait_for_exit(5s) == if is_behind { 1 } else { none }
   if is_behind {
     expect worker.stderr().contains("desk.json")
+    check_editors(backup, is_behind)
     expect outbox_notices().map(notice => summary(notice)) == day.expected
 
     // With the right desk back, the day goes on as if nothing had happened.

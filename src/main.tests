@@ -1250,6 +1250,50 @@ test "an editor can't take a number or a version that a lost desk had used" with
   })
 }
 
+test "however soon after a correction the desk loses it, no version gets two meanings"
+    with scenarios {
+  set_time_limit(120s)
+  with_site(() => {
+    process = start_worker()
+    submit(submission("a", "しめじ", "1袋"))
+    _ = command("teach aki しめじ 1袋 --grams 100")
+    earlier = read_file("site/state/desk.json") else panic("the answer is saved")
+
+    // A slow disk leaves time between the worker's reading a correction and saving its notices.
+    scenarios.set_disk_fault(:slow(20ms))
+    expect run_command("site correct aki 1 --grams 90").exit_code == 0
+    wait(Duration.from_ms(25 * each(0..30)))
+    write_file("site/state/desk.json", earlier)
+    is_refused = run_command("site correct aki 1 --grams 6").stderr.contains("desk.json")
+    wait(5s)
+    expect delivered() == ["a1 100", if is_refused { "a2 90" } else { "a2 6" }]
+    process.signal(:term)
+    expect process.wait_for_exit(5s) == if is_refused { 1 } else { 0 }
+  })
+}
+
+test "whatever befalls --trust-desk, editors can carry on exactly once its notices are on record"
+    with scenarios {
+  set_time_limit(120s)
+  with_site(() => {
+    first = start_worker()
+    earlier = correct_a_slip()
+    stop(first)
+    write_file("site/state/desk.json", earlier)
+    simulate(() => {
+      process = start_command("site work --trust-desk")
+      wait(2s)
+      process.signal(:term)
+      _ = process.wait_for_exit(1m)
+    })
+
+    exit_code = run_command("site correct aki 1 --grams 6").exit_code
+    power_loss()
+    is_on_record = day.files_in("state").any((path, _) => path.ends_with("/00000003.jsonl"))
+    expect exit_code == if is_on_record { 0 } else { 1 }
+  })
+}
+
 test "--trust-desk accepts the desk that the worker starts with, and no older one" with scenarios {
   with_site(() => {
     var process = start_worker()
@@ -1411,6 +1455,7 @@ test "whatever befalls the worker, each notice is delivered and none ever change
     })
 
     seen = delivered()
+    _ = command("teach aki 味噌 1袋 --grams 500")
     stop(start_worker())
     power_loss()
     stop(start_worker())
