@@ -18,6 +18,8 @@ None.
 12. No shortened range or sum, as given below, is weighed without an editor's answer or a dictionary entry.
 13. The worker issues nothing if it starts on a batch that has been cut short since this release first saw it, even with `--trust-desk`.
 14. The worker doesn't start, or touch outbox/, while that has a batch numbered above all those in state/sending/ and state/issued/.
+15. No editor's command makes a desk that's behind pass for a current one.
+16. A crash or a power cut alone never causes a refusal under rules 7 and 13 to 15.
 
 ## Other rules
 - Names match whatever their width, case, spaces, kana or group marks (★, 【A】). Any single letter in brackets before a name is a group mark, so (L)卵 weighs as 卵. Any other note in brackets makes another name, since dried and fresh don't weigh the same.
@@ -65,4 +67,6 @@ None.
 - A file that the worker may not read is moved to rejected/, with .1, .2 and so on after its name.
 - The worker exits with 1 if the disk fails, and its next run carries on from there. It also exits with 1 if it finds the desk or an issued notice damaged.
 - A batch in state/accepted/ or state/issued/ is cut short if it has fewer bytes than it once had. One that's missing is refused in the same way, even if it's the last.
-- The desk is behind if any recipe's latest notice cites an answer that it lacks, or has only in a lower version. A missing desk.json has no answers. The editors' commands don't check this.
+- The desk is behind if any recipe's latest notice cites an answer that it lacks, or has only in a lower version. A missing desk.json has no answers. `answer`, `correct` and `teach` are then refused, and the editors' other commands aren't.
+- For those three commands, every answer counts as cited from when the worker reads a change to the answers until it has saved the notices for it. If it's stopped in between, that lasts until its next start.
+- `--trust-desk` can't reissue a notice whose recipe was lost from state/accepted/. The editors may carry on all the same, but the worker needs the option for as long as that notice is ahead of the desk.

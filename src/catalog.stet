@@ -3,7 +3,7 @@ import ./dictionary { Dictionary }
 import ./questions {
   Answers, InForce, Question, are_numbered_apart, in_step, is_newly_answered, only_adds,
 }
-import ./recipes { Notice, Recipe, Release, describes }
+import ./recipes { Citation, Notice, Recipe, Release, describes }
 import ./weighing { Need, Reading, read_line, reads_as }
 
 data Entry { recipe: Recipe, readings: List<Reading> }
@@ -279,6 +279,9 @@ pub fn Catalog.ahead_of(self, given: Answers) -> List<Text> {
 
   recipes.ahead_of(@history.latest, given).filter(id => @positions.has(id))
 }
+
+// Returns what the latest notices cite, whether they're sent or queued.
+pub fn Catalog.citations(self) -> Set<Citation> { recipes.cited_by(@history.latest) }
 
 // A recipe that has a stuck line won't be released by answers to its questions.
 pub data Waiting { id: Text, questions: List<Question>, is_stuck: Bool = false }

@@ -3,8 +3,10 @@ import cli
 import io
 import sockets
 import ./catalog
+import ./desk { Desk }
 import ./editors { Name, Reply }
 import ./outbox
+import ./recipes
 import ./spelling { editor_key }
 import ./worker
 import ./workspace { Workspace }
@@ -16,7 +18,20 @@ claim never uses outbox.deliver except [outbox.Outbox.send, outbox.recover]
 
 // Answers only reach the catalog where their desk is checked against the notices.
 claim never uses catalog.Catalog.new except [worker.restore]
-claim never uses catalog.Catalog.learn except [worker.hold_round]
+claim never uses catalog.Catalog.learn except [worker.learn]
+
+// Only these change a desk's answers, and only once it's been found to back all that's cited.
+claim before Desk.answer(changed) { is_checked(changed) }
+claim before Desk.correct(changed) { is_checked(changed) }
+claim before Desk.teach(changed) { is_checked(changed) }
+
+spec fn is_checked(changed: Desk) -> Bool {
+  last recipes.unbacked(cited, given) returned lacking
+    and lacking.is_empty()
+    and identical(given, changed.answers)
+    and last outbox.citations returned found
+    and identical(found, cited)
+}
 
 // Weighs the ingredients of arriving recipes, and asks editors about those that it doesn't know.
 data Options {

@@ -1294,6 +1294,39 @@ test "whatever befalls --trust-desk, editors can carry on exactly once its notic
   })
 }
 
+test "without a current summary of what's cited, the editors' commands read the notices"
+    with scenarios {
+  with_site(() => {
+    process = start_worker()
+    outdated = read_file("site/state/cited.json") else panic("the worker has saved it")
+    earlier = correct_a_slip()
+    stop(process)
+    left: Text? = each(none, "", outdated)
+    match left {
+      some(contents) => write_file("site/state/cited.json", contents)
+      none => remove_file("site/state/cited.json")
+    }
+
+    _ = command("correct aki 1 --grams 90")
+    write_file("site/state/desk.json", earlier)
+    expect refusal("correct aki 1 --grams 6").contains("desk.json")
+    write_file("site/state/issued/00000002.jsonl", "")
+    expect refusal("correct aki 1 --grams 6").contains("issued/00000002.jsonl")
+  })
+}
+
+test "a lost answer that no latest notice cites doesn't stop the editors" with scenarios {
+  with_site(() => {
+    process = start_worker()
+    _ = correct_a_slip()
+    submit(submission("a", "しめじ", "70g"))
+    _ = command("teach aki 味噌 1袋 --grams 500")
+    stop(process)
+    remove_file("site/state/desk.json")
+    expect command("teach aki 味噌 1袋 --grams 400").starts_with("1. ")
+  })
+}
+
 test "--trust-desk accepts the desk that the worker starts with, and no older one" with scenarios {
   with_site(() => {
     var process = start_worker()
@@ -1330,7 +1363,9 @@ test "a notice counts against the desk even if it's half delivered, or its recip
 
     outcome = run_command("site work")
     expect outcome.exit_code == 1 and outcome.stdout == "" and outcome.stderr.contains("desk.json")
+    expect refusal("correct aki 1 --grams 6").contains("desk.json")
     stop(start_worker("--trust-desk"))
+    _ = command("correct aki 1 --grams 6")
   })
 }
 

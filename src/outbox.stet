@@ -4,12 +4,13 @@ import error
 import io
 import json
 import system
-import ./questions
-import ./recipes { Notice }
+import ./cited_file
+import ./questions { Answers }
+import ./recipes { Citation, Notice }
 import ./sizes
 import ./workspace { Workspace, batch_name }
 
-pub unique type Outbox { last_batch: Int }
+pub unique type Outbox { last_batch: Int, cited: Set<Citation> }
 
 // This looks in the order that a batch moves, so it doesn't miss one while the worker runs.
 fn last_on_record(workspace: Workspace) -> Int {
@@ -34,14 +35,28 @@ pub fn recover(workspace: Workspace) {
 }
 
 pub fn Outbox.open(workspace: Workspace) -> Outbox {
-  Outbox { last_batch: workspace.last_batch(:issued) }
+  Outbox { last_batch: workspace.last_batch(:issued), cited: citations(workspace) }
 }
 
-pub fn Outbox.send(edit self, workspace: Workspace, notices: [Notice]) {
+// Counts these answers as cited until their notices are ready. Otherwise an older desk could be put
+// back meanwhile, and an editor could reuse a version that's about to go out.
+pub fn Outbox.reserve(edit self, workspace: Workspace, given: Answers) {
+  versions = given.map((_, answer) => Citation { question: answer.number, version: answer.version })
+  @set_cited(workspace, @cited.union(Set.of(versions)))
+}
+
+pub fn Outbox.set_cited(edit self, workspace: Workspace, cited: Set<Citation>) {
+  if cited != @cited { cited_file.save(workspace, @last_batch, cited) }
+  @cited = cited
+}
+
+// `cited` is what all the latest notices cite, once these are among them.
+pub fn Outbox.send(edit self, workspace: Workspace, notices: [Notice], cited: Set<Citation>) {
   // Nothing is delivered before it's on record, or a crash could give a revision two meanings.
   claim before deliver(_, _) { io.save_with returned _ }
   claim if succeeds { deliver returned _ }
 
+  cited_file.save(workspace, @last_batch, replace(edit @cited, cited), upcoming: cited)
   @last_batch += 1
   name = batch_name(@last_batch)
   io.save_with(workspace.file(:sending, name), add => {
@@ -63,12 +78,12 @@ fn deliver(workspace: Workspace, number: Int) {
   io.rename(workspace.file(:sending, name), workspace.file(:issued, name))
 }
 
-// Returns the latest notice that was delivered for each recipe.
+// Returns the latest notice on record for each recipe.
 pub fn issued_notices(workspace: Workspace) -> Map<Text, Notice> {
   var latest = Map<Text, Notice>()
-  for number in 1..=workspace.last_batch(:issued) {
+  for number in 1..=last_on_record(workspace) {
     name = batch_name(number)
-    io.reader(workspace.file(:issued, name)).each_line(line => {
+    open_batch(workspace, name).each_line(line => {
       notice = json.decode_saved<Notice>(line) catch e {
         fail error.other("state/issued/{name} is damaged: {e}")
       }
@@ -82,4 +97,21 @@ pub fn issued_notices(workspace: Workspace) -> Map<Text, Notice> {
   }
 
   latest
+}
+
+fn open_batch(workspace: Workspace, name: Str) -> io.Reader {
+  io.reader(workspace.file(:sending, name)) catch io.Error { reason: :missing, .. } {
+    io.reader(workspace.file(:issued, name))
+  }
+}
+
+// Returns what the latest notices cite, and what those that the worker is preparing may.
+pub fn citations(workspace: Workspace) -> Set<Citation> {
+  last = last_on_record(workspace)
+
+  // Nobody should act on a batch that a power failure could undo.
+  io.sync(workspace.folder(:sending))
+  if cited_file.load(workspace, last) is some(cited) { return cited }
+  sizes.refuse_if_cut(workspace, :issued)
+  recipes.cited_by(issued_notices(workspace))
 }

@@ -5,14 +5,15 @@ import error
 import io
 import tasks
 import ./catalog { Catalog }
+import ./cited_file
 import ./desk { Desk }
 import ./desk_file
 import ./dictionary { Dictionary }
 import ./inbox { Inbox }
 import ./outbox { Outbox }
 import ./planner
-import ./questions { in_force }
-import ./recipes
+import ./questions { Answers, in_force }
+import ./recipes { Citation }
 import ./sizes { Archive }
 import ./workspace { Place, Workspace }
 
@@ -31,6 +32,7 @@ shared port Recipes = Catalog {
   submit,
   submission_count,
   ahead_of,
+  citations,
   learn,
   needed_answers,
   waiting,
@@ -66,11 +68,7 @@ pub fn run(workspace: Workspace, settings: Settings) {
   outbox.recover(workspace)
   with Recipes = restore(workspace, settings) {
     Log.line("ready")
-    _ = tasks.all(
-      () => take_in(workspace),
-      () => run_desk(workspace, settings),
-      () => send_out(workspace),
-    )
+    _ = tasks.all(() => take_in(workspace), () => run_desk(workspace, settings))
   }
 }
 
@@ -96,6 +94,7 @@ fn restore(workspace: Workspace, settings: Settings) -> Catalog {
 
   // This waits until the notices have been read, so that a damaged batch's size isn't kept.
   for archive in Archive.all { sizes.catch_up(workspace, archive) }
+  cited_file.save(workspace, workspace.last_batch(:issued), recipes.cited_by(issued))
   if not settings.trust_desk { refuse_if_behind(recipes.ahead_of(issued, given)) }
 
   var catalog = Catalog(workspace.dictionary, in_force(given, workspace.dictionary), issued)
@@ -125,26 +124,40 @@ fn take_in(workspace: Workspace) {
   }
 }
 
-// Holds a round whenever an editor has acted, a recipe has arrived or a question's time is up.
+// Holds a round whenever an editor has acted, a recipe has arrived or a question's time is up, and
+// then sends the notices that have been queued.
 fn run_desk(workspace: Workspace, settings: Settings) {
-  var seen: List<u8>? = none, submissions = 0, timer: Moment? = none
+  var outgoing = Outbox.open(workspace), given: Answers = Map()
+  var seen: List<u8>? = none, submissions: Int? = none, timer: Moment? = none
   while tasks.sleep(poll_interval) is :woke {
     is_due = timer is some(time) and time <= Clock.now()
     if is_due
         or Recipes.submission_count() != submissions
         or desk_file.contents(workspace) != seen {
       seen = desk_file.update(workspace, (edit desk) => {
+        if desk.answers != given { outgoing.reserve(workspace, desk.answers) }
+        given = desk.answers
+      })
+
+      // This can take seconds, so the editors aren't kept waiting for it.
+      learn(given, workspace.dictionary)
+
+      var has_new_answers = false
+      after_round = desk_file.update(workspace, (edit desk) => {
         now = Clock.now()
-        hold_round(edit desk, workspace.dictionary, settings, now)
+        hold_round(edit desk, settings, now)
         submissions = Recipes.submission_count()
         timer = desk.next_timer(now, settings.timeout)
+        has_new_answers = desk.answers != given
       })
+
+      if not has_new_answers { seen = after_round }
+      send_out(workspace, edit outgoing, binding_citations(given, settings))
     }
   }
 }
 
-// Nothing here waits, so no other task changes the catalog meanwhile.
-fn hold_round(edit desk: Desk, dictionary: Dictionary, settings: Settings, now: Moment) {
+fn learn(given: Answers, dictionary: Dictionary) {
   // The catalog only learns from a desk that it has just found none of its notices ahead of.
   claim before Recipes.learn(answers) {
     last Recipes.ahead_of(checked) returned ahead
@@ -154,8 +167,12 @@ fn hold_round(edit desk: Desk, dictionary: Dictionary, settings: Settings, now: 
       and identical(counted, answers)
   }
 
-  refuse_if_behind(Recipes.ahead_of(desk.answers))
-  Recipes.learn(in_force(desk.answers, dictionary))
+  refuse_if_behind(Recipes.ahead_of(given))
+  Recipes.learn(in_force(given, dictionary))
+}
+
+// Nothing here waits, so no other task changes the catalog meanwhile.
+fn hold_round(edit desk: Desk, settings: Settings, now: Moment) {
   desk.drop_unneeded(Recipes.needed_answers())
   desk.take_back(now)
   desk.forget_passes(now, settings.timeout)
@@ -171,7 +188,15 @@ fn hold_round(edit desk: Desk, dictionary: Dictionary, settings: Settings, now: 
   )
 }
 
-fn send_out(workspace: Workspace) {
+// An old notice whose recipe isn't on record can't be brought into line with a trusted desk, and
+// mustn't shut the editors out for good.
+fn binding_citations(given: Answers, settings: Settings) -> Set<Citation> {
+  cited = Recipes.citations()
+  if settings.trust_desk { cited.difference(recipes.unbacked(cited, given)) } else { cited }
+}
+
+// There mustn't be a wait between finding `cited` and this call, or it could miss a notice.
+fn send_out(workspace: Workspace, edit outgoing: Outbox, cited: Set<Citation>) {
   // What's sent is what the catalog has just handed over, and nothing that it hands over is
   // dropped.
   claim before Outbox.send(_, _, notices) {
@@ -184,9 +209,10 @@ fn send_out(workspace: Workspace) {
 
   claim if succeeds { Outbox.send never failed }
 
-  var outgoing = Outbox.open(workspace)
-  while tasks.sleep(poll_interval) is :woke {
-    notices = Recipes.take_notices()
-    if not notices.is_empty() { outgoing.send(workspace, notices) }
+  notices = Recipes.take_notices()
+  if notices.is_empty() {
+    outgoing.set_cited(workspace, cited)
+  } else {
+    outgoing.send(workspace, notices, cited)
   }
 }
