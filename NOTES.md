@@ -1,7 +1,7 @@
 # Notes
 
 ## Open questions
-None.
+- Should a plain weight count if a shortened range or a second plain weight is beside it, as in 2〜30枚(200g) or 1kg(1000g)? For now an editor is asked.
 
 ## Rules that always hold
 1. The same question is never open with two editors at once, whatever kana the cooks used.

@@ -56,7 +56,7 @@ It's refused for a count other than 1, a volume other than 大さじ1, a weight,
 - **dictionary.json** is yours to supply, as in [demo/dictionary.json](demo/dictionary.json). Restart the worker after you change it. When you rename an ingredient, or add one that editors brought in, keep the earlier name among its `spellings`, and the editors' weights will follow it.
 - **inbox/** takes UTF-8 files with a recipe on each line, as in [demo/recipes.jsonl](demo/recipes.jsonl). It's safest to write one under a name that begins with a dot, and then rename it. A sender that runs as another user or on another machine has to, since the worker may not see that its file is still open. Lines that can't be read are reported in **rejected/**.
 - **outbox/** gets numbered `.jsonl` files of notices. Read them in order, and remove them if you like. After a crash the last may come again, unchanged.
-- **state/** is the program's own record. Back it up, and don't edit it.
+- **state/** is the program's own record. Back all of it up while the worker is stopped, and don't edit it.
 
 A notice replaces the lower revisions of its recipe, and `"recipe":null` withdraws them. `answers` lists those that it relied on.
 
@@ -66,14 +66,30 @@ A notice replaces the lower revisions of its recipe, and `"recipe":null` withdra
 
 Any word beside a number is taken for a unit, apart from a list of sizes such as 5cm角 and 6枚切り. So a size or a note in other words can get a wrong weight: 18cm型 counts as eighteen of 1cm型, and 100g(2倍) weighs 100 g.
 
+A range that looks shortened, such as 2〜300g, and a weight with an extra, such as 200g+飾り用(20g), are asked about as whole phrases, and can be taught. [NOTES.md](NOTES.md) has the exact rules. Recipes that an earlier release weighed from such lines are withdrawn and parked at the next start. **An extra in other words is missed:** 200g(飾り用20g) weighs 200 g.
+
 The worker keeps every recipe in memory, and rereads state/ when it starts. 200,000 recipes of about ten lines take 750 MB, and 3 seconds to start.
 
+## If a file in state/ is cut short
+The size of each file in state/accepted/ and state/issued/ is kept in state/accepted.sizes and state/issued.sizes. If a file is shorter than that, or missing, `work` names it and exits with 1 at the start, even with `--trust-desk`. `waiting` does the same for an accepted file. Put the whole file back to carry on.
+
+**A cut that was made before this release's worker first ran may go unnoticed.** So may one whose line in the list of sizes is lost too, since the worker then takes the file as it finds it.
+
+## If state/ is older than the outbox
+After a backup of state/ is put back, outbox/ may have batches that are numbered above all that it records. `work` then names them and exits with 1 at the start, even with `--trust-desk`, and leaves outbox/ untouched. Do one of these:
+- Put back a newer state/.
+- If there's none, let the reader take those batches, and remove them from outbox/. Start the worker, and send the recipes and give the answers that came after the backup again.
+
+**Once those batches are removed, even by the reader in the usual way, the restore goes unnoticed and revisions may repeat** with other contents. So may the numbers of batches and questions. After a restore, have the reader take each new notice whatever its revision.
+
 ## If the desk is behind
-state/desk.json holds the editors' answers. If it's lost, or an older one is put back, a recipe's latest notice may cite an answer or a correction that it lacks. Then `work` exits with 1 and issues nothing from it, whether it's starting or already running. Have the editors stop too, since their new answers and corrections could hide the gap. Then do one of these:
+state/desk.json holds the editors' answers. If it's lost, or an older one is put back, a recipe's latest notice may cite an answer or a correction that it lacks. Then `work` exits with 1 and issues nothing from it, whether it's starting or already running. `answer`, `correct` and `teach` exit with 1 and change nothing, whether or not the worker has noticed. Do one of these, and they all work again:
 - Put back a newer desk.json, and start the worker as usual.
 - If there's none, start it once with `work --trust-desk`. Recipes are reissued or withdrawn to match that desk, and lost answers are asked for again. Lost corrections have to be made again, and the notices in state/issued/ show what they were. **Question numbers and versions may then be used again,** so one that a new notice cites may not mean what it did in an earlier one. Revisions still only go up.
 
-The option covers only the desk that the worker starts with. A lost answer or correction that no latest notice cites goes unnoticed.
+The option covers only the desk that the worker starts with. A lost answer or correction that no latest notice cites goes unnoticed. So may one that's lost and given again just as its first notice is being made, by a worker that's starting or for a recipe that has just arrived.
+
+The editors' commands go by state/cited.json, the worker's summary of its notices, and take under 0.2 seconds with 200,000 recipes. Until the worker has written it, they read all the notices.
 
 ## What's proved
 **Questions and answers**
@@ -106,10 +122,13 @@ A saved desk that has a question or a number twice is refused, which is checked 
 - When the only change is one taught answer, no released recipe gets a notice unless it has a line that comes to that measure of that ingredient.
 - Taking back unneeded questions keeps exactly those that some recipe's line waits for.
 - The worker takes no answers from [a desk that's behind](#if-the-desk-is-behind), unless it's told to trust it at the start.
+- No answer is given, corrected or taught unless the desk has each answer that was found to be cited, in that version or a later one.
 - Each notice was true of its recipe when it was made, has the next revision, and differs from the one before. The outbox is handed just those notices, and saves a batch before delivering it.
 
 These parts are only tested:
 - That the worker reads each change to the desk, takes back unneeded questions each time, and exits with 1 at a desk that's behind.
+- Finding what's cited for an editor's command, and keeping the summary of it up to date.
+- Noticing a file that's cut short, or an outbox that's ahead of state/.
 - Writing the notices as JSON.
 - That a restart rebuilds the same recipes and latest notices from state/, and so reissues nothing needlessly and carries on from the right revision. This relies on state/ being whole and up to date.
 
@@ -129,11 +148,11 @@ These parts are only tested:
 ## What's only tested
 Besides the above:
 - **The choice of questions** is compared with a plain model of the greedy rule, for recipes that lack up to four answers and editors who answer, skip, come and go. Where groups share no question, it's also compared with every other choice.
-- **Amounts and weights** are compared with exact arithmetic, for drawn numbers in each written form and unit, and drawn dictionaries. Every short run of digits and marks is tried, to see that no other form gets a value. Sizes, and notes that change a weight, are tested from a list.
+- **Amounts and weights** are compared with exact arithmetic, for drawn numbers in each written form and unit, and drawn dictionaries. Every short run of digits and marks is tried, to see that no other form gets a value. Shortened ranges and weights with an extra are drawn too. Sizes, and other notes that change a weight, are tested from a list.
 - **Kana** are switched at random in recipes, dictionaries and answers, and the width of editors' names in commands and saved desks. Neither may change the outcome.
 - **Renames** are compared with a model, as dictionaries rename, join and split ingredients between answers and corrections.
 - **Meanings** are compared with the same line written in the meant amount. The notices, questions, refusals and `waiting` are compared with a model, through drawn meanings, teaching, corrections and dictionaries. The built program also shares and corrects one meaning across 20,000 recipes, and teaches an exception to it.
 - **Teaching** is compared with being asked and giving the same reply, for a list of measures and replies. It's also run at the same time as other commands, and on a failing disk.
 - **The inbox** is sent drawn sound, faulty, unreadable and hard-linked files, and has to keep each one.
-- **The whole program** is compared with a model of its notices, through drawn days of answers, late answers, corrections, kills and power cuts. Other days end with an earlier desk put back.
+- **The whole program** is compared with a model of its notices, through drawn days of answers, late answers, corrections, kills and power cuts. Other days end with a batch cut short, or with an earlier desk or all of an earlier state/ put back.
 - **Recovery** is simulated with kills, power cuts and disk failures partway through the work. The built program is also run on 20,000 recipes, with three editors at once and a kill.
