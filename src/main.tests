@@ -53,6 +53,22 @@ fn saved_weight(
     + "\{\"number\":{number},\"version\":1,\"ruling\":\{\"grams\":{grams}},\"editor\":\"{editor}\"}]"
 }
 
+fn saved_meaning(
+  number: Int,
+  ingredient: Str,
+  measure: Str,
+  written: Str,
+  is_shared: Bool = false,
+) -> Text {
+  "[\{\"measure\":[\"{ingredient}\",\"{measure}\"]},\{\"number\":{number},\"version\":1,\"ruling\":"
+    + "\{\"means\":\{\"written\":\"{written}\",\"is_shared\":{is_shared}}},\"editor\":\"aki\"}]"
+}
+
+fn saved_name_question(number: Int, name: Str) -> Text {
+  "\{\"number\":{number},\"question\":\{\"name\":\"{name}\"},"
+    + "\"wording\":\"?\",\"editor\":\"aki\",\"due\":\"2020-01-01T00:00:00Z\"}"
+}
+
 // This question has been overdue for years.
 fn saved_question(number: Int, ingredient: Str, measure: Str, editor: Str) -> Text {
   "\{\"number\":{number},\"question\":\{\"measure\":[\"{ingredient}\",\"{measure}\"]},"
@@ -1076,6 +1092,65 @@ test "a shortened range or a sum that an earlier release weighed is withdrawn at
     stop(start_worker())
     expect delivered() == ["11 {grams}", "12 withdrawn"]
     expect command("waiting") == "1: 豚肉 「{amount}」\n"
+  })
+}
+
+test "a weight with a doubtful note is asked about whole, and one for each piece by its unit"
+    with scenarios {
+  with_site(() => {
+    amounts = [
+      "1kg(1000g)", "2〜30枚(200g)", "100g(×2)", "200g(+α)", "200g(各)", "①100g", "5cm角",
+      "200g(飾り用20g)", "2〜3枚(200g)",
+    ]
+    write_accepted(amounts.map(amount => ("豚肉", amount)))
+    expect command("waiting").lines() == [
+      "1: 豚肉 「1kg(1000g)」",
+      "2: 豚肉 「2~30枚(200g)」",
+      "3: 豚肉 「100g(×2)」",
+      "4: 豚肉 「200g(+α)」",
+      "5: 豚肉 「1g(各)」",
+      "6: 豚肉 「①100g」",
+      "7: 豚肉 「5cm角」",
+    ]
+  })
+}
+
+test "overdue questions can be answered and skipped beside a circle of meanings" with scenarios {
+  with_site(() => {
+    write_desk(
+      ["aki", "ben"],
+      open: [
+        saved_name_question(3, "けーる"),
+        saved_name_question(4, "竹串"),
+        saved_question(5, "豚肉", "1枚", "ben"),
+      ],
+      answers: [
+        saved_meaning(1, "ぶなしめじ", "1パック", "1/2袋"),
+        saved_meaning(2, "しめじ", "1袋", "2パック"),
+      ],
+    )
+    write_accepted([("ケール", "2枚"), ("竹串", "4本"), ("豚肉", "3枚"), ("しめじ", "3袋")])
+    expect refusal("answer aki 3 --is ケール").contains("--new")
+    for words in ["answer aki 3 --new ケール", "answer aki 4 --unmeasurable", "skip ben 5"] {
+      expect command(words) == ""
+    }
+
+    expect command("waiting").lines()
+      == ["1: ケール 「1枚」", "3: 豚肉 「1枚」", "4: しめじ 「1袋」 (check answers 1, 2)"]
+    expect command("answers").lines() == [
+      "1. ぶなしめじ 「1パック」 = 「1/2袋」 (aki, version 1)",
+      "2. しめじ 「1袋」 = 「2パック」 (aki, version 1)",
+      "3. 「けーる」 = ケール (aki, version 1)",
+      "4. 「竹串」 = unmeasurable (aki, version 1)",
+    ]
+  })
+}
+
+test "waiting refuses an accepted file that's smaller than its noted size" with scenarios {
+  with_site(() => {
+    write_accepted([("卵", "1個")])
+    write_file("site/state/accepted.sizes", `{"batch":1,"bytes":150}` + "\n")
+    expect refusal("waiting").contains("00000001.jsonl")
   })
 }
 
