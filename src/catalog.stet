@@ -5,6 +5,7 @@ import ./questions {
 }
 import ./recipes { Citation, Notice, Recipe, Release, describes }
 import ./weighing { Need, Reading, read_line, reads_as }
+import ./backing
 
 data Entry { recipe: Recipe, readings: List<Reading> }
 
@@ -265,23 +266,23 @@ pub fn Catalog.take_notices(edit self) -> List<Notice> {
   replace(edit @history.outgoing, [])
 }
 
-// Returns the recipes whose latest notice, sent or queued, is ahead of a desk's answers. An old
+// Returns the recipes whose latest notice, sent or queued, a desk's answers don't back. An old
 // notice whose recipe isn't on record is left out, since trusting a desk can't reissue it.
-pub fn Catalog.ahead_of(self, given: Answers) -> List<Text> {
+pub fn Catalog.unbacked_recipes(self, given: Answers) -> List<Text> {
   claim if are_numbered_apart(given) {
     every id: Text {
       result.has(id)
         == (@positions.has(id)
           and @history.latest.get(id) is some(notice)
-          and notice.is_ahead_of(given))
+          and backing.is_behind(given, notice))
     }
   }
 
-  recipes.ahead_of(@history.latest, given).filter(id => @positions.has(id))
+  backing.unbacked_recipes(@history.latest, given).filter(id => @positions.has(id))
 }
 
 // Returns what the latest notices cite, whether they're sent or queued.
-pub fn Catalog.citations(self) -> Set<Citation> { recipes.cited_by(@history.latest) }
+pub fn Catalog.citations(self) -> Set<Citation> { backing.cited_by(@history.latest) }
 
 // A recipe that has a stuck line won't be released by answers to its questions.
 pub data Waiting { id: Text, questions: List<Question>, is_stuck: Bool = false }

@@ -15,6 +15,7 @@ import ./sizes
 import ./spelling
 import ./weighing { Reading, leads_back, needs_no_answer, read_line }
 import ./workspace { Workspace }
+import ./backing
 
 pub type Name = Text where not unicode.trim(it).is_empty(), "can't be blank"
 
@@ -107,17 +108,9 @@ pub fn sign_off(workspace: Workspace, editor: Str) {
   _ = desk_file.update(workspace, (edit desk) => desk.sign_off(editor))
 }
 
-// A desk that's behind would give out numbers and versions that notices already cite.
-fn refuse_if_behind(workspace: Workspace, desk: Desk) {
-  if recipes.unbacked(outbox.citations(workspace), desk.answers).is_empty() { return }
-  fail error.other(
-    "state/desk.json is older than the notices; restore a newer one, or run work --trust-desk"
-  )
-}
-
 pub fn answer(workspace: Workspace, editor: Str, number: Int, reply: Reply) {
   _ = desk_file.update(workspace, (edit desk) => {
-    refuse_if_behind(workspace, desk)
+    backing.stop_editor_if_behind(workspace, desk.answers)
     desk.answer(editor, number, reply.ruling(workspace.dictionary, desk))
     refuse_circle(desk.answers, number, workspace.dictionary)
   })
@@ -125,7 +118,7 @@ pub fn answer(workspace: Workspace, editor: Str, number: Int, reply: Reply) {
 
 pub fn correct(workspace: Workspace, editor: Str, number: Int, reply: Reply) {
   _ = desk_file.update(workspace, (edit desk) => {
-    refuse_if_behind(workspace, desk)
+    backing.stop_editor_if_behind(workspace, desk.answers)
     desk.correct(editor, number, reply.correction(workspace.dictionary, desk, number))
     refuse_circle(desk.answers, number, workspace.dictionary)
   })
@@ -135,7 +128,7 @@ pub fn teach(workspace: Workspace, editor: Str, name: Str, measure: Str, reply: 
   dictionary = workspace.dictionary
   var confirmation = ""
   _ = desk_file.update(workspace, (edit desk) => {
-    refuse_if_behind(workspace, desk)
+    backing.stop_editor_if_behind(workspace, desk.answers)
     ingredient = find_ingredient(name, dictionary, desk.answers)
       else fail error.other("{name} isn't a known ingredient")
     question = question_to_teach(ingredient, amounts.parse(measure), dictionary)

@@ -10,6 +10,7 @@ import ./recipes
 import ./spelling { editor_key }
 import ./worker
 import ./workspace { Workspace }
+import ./backing
 
 // Notices only go from the catalog to the outbox, by one task.
 claim never uses outbox.Outbox.send except [worker.send_out]
@@ -26,7 +27,7 @@ claim before Desk.correct(changed) { is_checked(changed) }
 claim before Desk.teach(changed) { is_checked(changed) }
 
 spec fn is_checked(changed: Desk) -> Bool {
-  last recipes.unbacked(cited, given) returned lacking
+  last backing.unbacked(cited, given) returned lacking
     and lacking.is_empty()
     and identical(given, changed.answers)
     and last outbox.citations returned found

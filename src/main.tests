@@ -1620,7 +1620,7 @@ test "whatever is lost from any batch, nothing is issued until it's back" (
   with_site(() => day.check_cut(events, outage, pick, kept))
 }
 
-test "the worker stops for exactly the backups of state/ that are behind the outbox" (
+test "the worker stops for exactly the backups of state/ that are older than the outbox" (
   events: day.Events,
   pick: u8,
   removed: u8,

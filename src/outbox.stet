@@ -4,7 +4,7 @@ import error
 import io
 import json
 import system
-import ./cited_file
+import ./backing
 import ./questions { Answers }
 import ./recipes { Citation, Notice }
 import ./sizes
@@ -19,10 +19,10 @@ fn last_on_record(workspace: Workspace) -> Int {
 }
 
 // A batch is on record before it's delivered, so one that isn't shows that state/ is an older copy.
-pub fn refuse_if_ahead(workspace: Workspace) {
+pub fn refuse_if_unrecorded(workspace: Workspace) {
   recorded = last_on_record(workspace)
-  ahead = workspace.batches(:outbox).filter(number => number > recorded)
-  (some(first), some(last)) = (ahead.min(), ahead.max()) else return
+  unrecorded = workspace.batches(:outbox).filter(number => number > recorded)
+  (some(first), some(last)) = (unrecorded.min(), unrecorded.max()) else return
   names = batch_name(first) + if last > first { " to {batch_name(last)}" } else { "" }
   fail error.other(
     "state/ is older than outbox/{system.unquoted_line(names)}; restore a newer one, or see README.md"
@@ -46,7 +46,7 @@ pub fn Outbox.reserve(edit self, workspace: Workspace, given: Answers) {
 }
 
 pub fn Outbox.set_cited(edit self, workspace: Workspace, cited: Set<Citation>) {
-  if cited != @cited { cited_file.save(workspace, @last_batch, cited) }
+  if cited != @cited { backing.save(workspace, @last_batch, cited) }
   @cited = cited
 }
 
@@ -56,7 +56,7 @@ pub fn Outbox.send(edit self, workspace: Workspace, notices: [Notice], cited: Se
   claim before deliver(_, _) { io.save_with returned _ }
   claim if succeeds { deliver returned _ }
 
-  cited_file.save(workspace, @last_batch, replace(edit @cited, cited), upcoming: cited)
+  backing.save(workspace, @last_batch, replace(edit @cited, cited), upcoming: cited)
   @last_batch += 1
   name = batch_name(@last_batch)
   io.save_with(workspace.file(:sending, name), add => {
@@ -111,7 +111,7 @@ pub fn citations(workspace: Workspace) -> Set<Citation> {
 
   // Nobody should act on a batch that a power failure could undo.
   io.sync(workspace.folder(:sending))
-  if cited_file.load(workspace, last) is some(cited) { return cited }
+  if backing.load(workspace, last) is some(cited) { return cited }
   sizes.refuse_if_cut(workspace, :issued)
-  recipes.cited_by(issued_notices(workspace))
+  backing.cited_by(issued_notices(workspace))
 }

@@ -20,75 +20,6 @@ pub spec fn Citation.is_of(self, answer: Answer) -> Bool {
   @question == answer.number and @version == answer.version
 }
 
-// The notice cites an answer that `given` lacks, or has only in a lower version.
-pub spec fn Notice.is_ahead_of(self, given: Answers) -> Bool {
-  @recipe is some(released) and any citation in released.answers {
-    every _, answer in given {
-      answer.number != citation.question or answer.version < citation.version
-    }
-  }
-}
-
-// Returns the ids of the recipes whose notices show that a desk is out of date. `given` is all of
-// its answers, since a notice may cite one that has been replaced.
-pub fn ahead_of(latest: Map<Text, Notice>, given: Answers) -> List<Text> {
-  claim if are_numbered_apart(given) {
-    every id: Text {
-      result.has(id) == (latest.get(id) is some(notice) and notice.is_ahead_of(given))
-    }
-  }
-
-  versions = Map.of(given.values(), answer => (answer.number, answer.version))
-  var ids = List<Text>()
-  for id, notice in latest {
-    released = notice.recipe else continue
-    if not released.answers.all(citation => citation.is_backed(versions)) { ids.push(id) }
-  }
-
-  ids
-}
-
-pub fn cited_by(latest: Map<Text, Notice>) -> Set<Citation> {
-  claim every citation: Citation {
-    result.has(citation) == any _, notice in latest {
-      notice.recipe is some(released) and released.answers.has(citation)
-    }
-  }
-
-  var cited = Set<Citation>()
-  for _, notice in latest {
-    if notice.recipe is some(released) { cited.extend(released.answers) }
-  }
-
-  cited
-}
-
-// Returns the citations of answers that `given` lacks, or has only in a lower version.
-pub fn unbacked(cited: Set<Citation>, given: Answers) -> Set<Citation> {
-  claim if are_numbered_apart(given) {
-    every citation: Citation {
-      result.has(citation)
-        == (cited.has(citation) and every _, answer in given {
-          answer.number != citation.question or answer.version < citation.version
-        })
-    }
-  }
-
-  versions = Map.of(given.values(), answer => (answer.number, answer.version))
-  cited.filter(citation => not citation.is_backed(versions))
-}
-
-fn Citation.is_backed(self, versions: Map<Int, Int>) -> Bool {
-  versions.get(@question) is some(version) and version >= @version
-}
-
-// The editors' commands go by the citations alone, and find just the same desks to be behind.
-pub proof fn citations_suffice(latest: Map<Text, Notice>, given: Answers) {
-  require are_numbered_apart(given)
-  claim unbacked(cited_by(latest), given).is_empty()
-    == every _, notice in latest { not notice.is_ahead_of(given) }
-}
-
 // The citations are those of the answers that the lines consulted, all of them and no others.
 pub spec fn cites_exactly(cited: [Citation], readings: [Reading], answers: InForce) -> Bool {
   (every reading in readings { cites_all(cited, reading.consulted, answers) })

@@ -1,11 +1,10 @@
 // The worker. Its tasks run side by side and share only the catalog, which is rebuilt from the
 // workspace at each start. If one task fails, they all stop.
 import cli
-import error
 import io
 import tasks
 import ./catalog { Catalog }
-import ./cited_file
+import ./backing
 import ./desk { Desk }
 import ./desk_file
 import ./dictionary { Dictionary }
@@ -31,7 +30,7 @@ pub type Timeout = Duration where 1s <= it <= 8760h, "must be from a second to a
 shared port Recipes = Catalog {
   submit,
   submission_count,
-  ahead_of,
+  unbacked_recipes,
   citations,
   learn,
   needed_answers,
@@ -52,7 +51,7 @@ pub fn run(workspace: Workspace, settings: Settings) {
 
   // Not even a batch that was half delivered goes out until the record has been found whole.
   claim before outbox.recover(_) {
-    outbox.refuse_if_ahead returned _
+    outbox.refuse_if_unrecorded returned _
       and sizes.refuse_if_cut(archive: Archive.accepted) returned _
       and sizes.refuse_if_cut(archive: Archive.issued) returned _
   }
@@ -63,7 +62,7 @@ pub fn run(workspace: Workspace, settings: Settings) {
   io.sync_all(Place.all.map(place => workspace.folder(place)))
   sizes.refuse_if_cut(workspace, :accepted)
   sizes.refuse_if_cut(workspace, :issued)
-  outbox.refuse_if_ahead(workspace)
+  outbox.refuse_if_unrecorded(workspace)
   inbox.recover(workspace)
   outbox.recover(workspace)
   with Recipes = restore(workspace, settings) {
@@ -75,11 +74,11 @@ pub fn run(workspace: Workspace, settings: Settings) {
 // Whatever now differs from its last notice is queued, which catches up on any work that was cut
 // short, and on changes to the dictionary.
 fn restore(workspace: Workspace, settings: Settings) -> Catalog {
-  // Unless it's trusted, the desk is only used once no issued notice has been found ahead of it.
+  // Unless it's trusted, the desk is only used once it's been found to back every issued notice.
   claim before in_force(used, _) {
     settings.trust_desk
-      or (last recipes.ahead_of(notices, checked) returned ahead
-        and ahead.is_empty()
+      or (last backing.unbacked_recipes(notices, checked) returned unbacked
+        and unbacked.is_empty()
         and identical(checked, used)
         and last outbox.issued_notices returned latest
         and identical(latest, notices))
@@ -94,20 +93,14 @@ fn restore(workspace: Workspace, settings: Settings) -> Catalog {
 
   // This waits until the notices have been read, so that a damaged batch's size isn't kept.
   for archive in Archive.all { sizes.catch_up(workspace, archive) }
-  cited_file.save(workspace, workspace.last_batch(:issued), recipes.cited_by(issued))
-  if not settings.trust_desk { refuse_if_behind(recipes.ahead_of(issued, given)) }
+  backing.save(workspace, workspace.last_batch(:issued), backing.cited_by(issued))
+  if not settings.trust_desk {
+    backing.stop_worker_if_behind(backing.unbacked_recipes(issued, given))
+  }
 
   var catalog = Catalog(workspace.dictionary, in_force(given, workspace.dictionary), issued)
   for recipe in take inbox.accepted_recipes(workspace) { catalog.submit(recipe) }
   catalog
-}
-
-// `ahead` has the recipes whose latest notices are ahead of the desk.
-fn refuse_if_behind(ahead: [Text]) {
-  id = ahead.first() else return
-  fail error.other(
-    "state/desk.json is older than recipe {id}'s notice; restore a newer one, or use --trust-desk"
-  )
 }
 
 fn take_in(workspace: Workspace) {
@@ -158,16 +151,16 @@ fn run_desk(workspace: Workspace, settings: Settings) {
 }
 
 fn learn(given: Answers, dictionary: Dictionary) {
-  // The catalog only learns from a desk that it has just found none of its notices ahead of.
+  // The catalog only learns from a desk that has just been found to back all of its notices.
   claim before Recipes.learn(answers) {
-    last Recipes.ahead_of(checked) returned ahead
-      and ahead.is_empty()
+    last Recipes.unbacked_recipes(checked) returned unbacked
+      and unbacked.is_empty()
       and last in_force(used, _) returned counted
       and identical(used, checked)
       and identical(counted, answers)
   }
 
-  refuse_if_behind(Recipes.ahead_of(given))
+  backing.stop_worker_if_behind(Recipes.unbacked_recipes(given))
   Recipes.learn(in_force(given, dictionary))
 }
 
@@ -192,7 +185,7 @@ fn hold_round(edit desk: Desk, settings: Settings, now: Moment) {
 // mustn't shut the editors out for good.
 fn binding_citations(given: Answers, settings: Settings) -> Set<Citation> {
   cited = Recipes.citations()
-  if settings.trust_desk { cited.difference(recipes.unbacked(cited, given)) } else { cited }
+  if settings.trust_desk { cited.difference(backing.unbacked(cited, given)) } else { cited }
 }
 
 // There mustn't be a wait between finding `cited` and this call, or it could miss a notice.
