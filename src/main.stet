@@ -30,7 +30,7 @@ spec fn is_checked(changed: Desk) -> Bool {
   last backing.unbacked(cited, given) returned lacking
     and lacking.is_empty()
     and identical(given, changed.answers)
-    and last outbox.citations returned found
+    and last backing.saved_citations returned found
     and identical(found, cited)
 }
 

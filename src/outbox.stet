@@ -4,16 +4,15 @@ import error
 import io
 import json
 import system
-import ./backing
-import ./questions { Answers }
-import ./recipes { Citation, Notice }
+import ./questions
+import ./recipes { Notice }
 import ./sizes
 import ./workspace { Workspace, batch_name }
 
-pub unique type Outbox { last_batch: Int, cited: Set<Citation> }
+pub unique type Outbox { pub readonly last_batch: Int }
 
 // This looks in the order that a batch moves, so it doesn't miss one while the worker runs.
-fn last_on_record(workspace: Workspace) -> Int {
+pub fn last_on_record(workspace: Workspace) -> Int {
   sending = workspace.last_batch(:sending)
   max(sending, workspace.last_batch(:issued))
 }
@@ -35,28 +34,14 @@ pub fn recover(workspace: Workspace) {
 }
 
 pub fn Outbox.open(workspace: Workspace) -> Outbox {
-  Outbox { last_batch: workspace.last_batch(:issued), cited: citations(workspace) }
+  Outbox { last_batch: workspace.last_batch(:issued) }
 }
 
-// Counts these answers as cited until their notices are ready. Otherwise an older desk could be put
-// back meanwhile, and an editor could reuse a version that's about to go out.
-pub fn Outbox.reserve(edit self, workspace: Workspace, given: Answers) {
-  versions = given.map((_, answer) => Citation { question: answer.number, version: answer.version })
-  @set_cited(workspace, @cited.union(Set.of(versions)))
-}
-
-pub fn Outbox.set_cited(edit self, workspace: Workspace, cited: Set<Citation>) {
-  if cited != @cited { backing.save(workspace, @last_batch, cited) }
-  @cited = cited
-}
-
-// `cited` is what all the latest notices cite, once these are among them.
-pub fn Outbox.send(edit self, workspace: Workspace, notices: [Notice], cited: Set<Citation>) {
+pub fn Outbox.send(edit self, workspace: Workspace, notices: [Notice]) {
   // Nothing is delivered before it's on record, or a crash could give a revision two meanings.
   claim before deliver(_, _) { io.save_with returned _ }
   claim if succeeds { deliver returned _ }
 
-  backing.save(workspace, @last_batch, replace(edit @cited, cited), upcoming: cited)
   @last_batch += 1
   name = batch_name(@last_batch)
   io.save_with(workspace.file(:sending, name), add => {
@@ -103,15 +88,4 @@ fn open_batch(workspace: Workspace, name: Str) -> io.Reader {
   io.reader(workspace.file(:sending, name)) catch io.Error { reason: :missing, .. } {
     io.reader(workspace.file(:issued, name))
   }
-}
-
-// Returns what the latest notices cite, and what those that the worker is preparing may.
-pub fn citations(workspace: Workspace) -> Set<Citation> {
-  last = last_on_record(workspace)
-
-  // Nobody should act on a batch that a power failure could undo.
-  io.sync(workspace.folder(:sending))
-  if backing.load(workspace, last) is some(cited) { return cited }
-  sizes.refuse_if_cut(workspace, :issued)
-  backing.cited_by(issued_notices(workspace))
 }

@@ -8,7 +8,7 @@ test "a delivery that failed is made at the next start, and its reader may remov
   first = Notice { id: "a", revision: 2, recipe: none }
   var outbox = Outbox.open(workspace)
   io.remove("site/outbox")
-  expect outbox.send(workspace, [first], Set()) fails io.Error { reason: :missing, .. }
+  expect outbox.send(workspace, [first]) fails io.Error { reason: :missing, .. }
 
   recover(demo_workspace())
   outbox = Outbox.open(workspace)
@@ -17,7 +17,7 @@ test "a delivery that failed is made at the next start, and its reader may remov
   io.remove("site/outbox/00000001.jsonl")
 
   second = Notice { ..first, id: "b" }
-  outbox.send(workspace, [second], Set())
+  outbox.send(workspace, [second])
   expect io.list_names("site/outbox") == ["00000002.jsonl"]
   expect issued_notices(workspace).values() == [first, second]
 }
@@ -28,7 +28,7 @@ test "a batch for all of 200,000 recipes is delivered whole" {
   workspace = demo_workspace()
   notices = List.filled_by(200_000, id => Notice { id: "{id}", revision: 2, recipe: none })
   var outbox = Outbox.open(workspace)
-  outbox.send(workspace, notices, Set())
+  outbox.send(workspace, notices)
   expect io.read_text("site/outbox/00000001.jsonl").lines().size == notices.size
   expect issued_notices(workspace).values() == notices
 }

@@ -93,7 +93,7 @@ fn restore(workspace: Workspace, settings: Settings) -> Catalog {
 
   // This waits until the notices have been read, so that a damaged batch's size isn't kept.
   for archive in Archive.all { sizes.catch_up(workspace, archive) }
-  backing.save(workspace, workspace.last_batch(:issued), backing.cited_by(issued))
+  backing.save_summary(workspace, issued)
   if not settings.trust_desk {
     backing.stop_worker_if_behind(backing.unbacked_recipes(issued, given))
   }
@@ -120,7 +120,9 @@ fn take_in(workspace: Workspace) {
 // Holds a round whenever an editor has acted, a recipe has arrived or a question's time is up, and
 // then sends the notices that have been queued.
 fn run_desk(workspace: Workspace, settings: Settings) {
-  var outgoing = Outbox.open(workspace), given: Answers = Map()
+  var outgoing = Outbox.open(workspace)
+  var keeper = backing.Keeper.open(workspace, settings.trust_desk)
+  var given: Answers = Map()
   var seen: List<u8>? = none, submissions: Int? = none, timer: Moment? = none
   while tasks.sleep(poll_interval) is :woke {
     is_due = timer is some(time) and time <= Clock.now()
@@ -128,7 +130,7 @@ fn run_desk(workspace: Workspace, settings: Settings) {
         or Recipes.submission_count() != submissions
         or desk_file.contents(workspace) != seen {
       seen = desk_file.update(workspace, (edit desk) => {
-        if desk.answers != given { outgoing.reserve(workspace, desk.answers) }
+        keeper.reserve(workspace, outgoing.last_batch, desk.answers)
         given = desk.answers
       })
 
@@ -145,7 +147,7 @@ fn run_desk(workspace: Workspace, settings: Settings) {
       })
 
       if not has_new_answers { seen = after_round }
-      send_out(workspace, edit outgoing, binding_citations(given, settings))
+      send_out(workspace, edit outgoing, edit keeper)
     }
   }
 }
@@ -181,31 +183,31 @@ fn hold_round(edit desk: Desk, settings: Settings, now: Moment) {
   )
 }
 
-// An old notice whose recipe isn't on record can't be brought into line with a trusted desk, and
-// mustn't shut the editors out for good.
-fn binding_citations(given: Answers, settings: Settings) -> Set<Citation> {
-  cited = Recipes.citations()
-  if settings.trust_desk { cited.difference(backing.unbacked(cited, given)) } else { cited }
-}
-
-// There mustn't be a wait between finding `cited` and this call, or it could miss a notice.
-fn send_out(workspace: Workspace, edit outgoing: Outbox, cited: Set<Citation>) {
-  // What's sent is what the catalog has just handed over, and nothing that it hands over is
-  // dropped.
+fn send_out(workspace: Workspace, edit outgoing: Outbox, edit keeper: backing.Keeper) {
+  // What's sent is what the catalog has just handed over. Nothing that it hands over is dropped,
+  // unless the summary can't be saved, which stops the worker.
   claim before Outbox.send(_, _, notices) {
     last Recipes.take_notices returned taken and taken == notices
   }
 
   claim after Recipes.take_notices returned taken {
-    taken.is_empty() or Outbox.send(notices: taken) called
+    taken.is_empty() or Outbox.send(notices: taken) called or backing.Keeper.prepare failed _
   }
 
-  claim if succeeds { Outbox.send never failed }
+  claim if succeeds {
+    Outbox.send never failed and backing.Keeper.prepare never failed
+  }
 
+  // No batch is saved before the summary has what it cites.
+  claim before Outbox.send(_, _, _) { backing.Keeper.prepare returned _ }
+
+  // There mustn't be a wait between these two, or the citations could miss a notice.
+  cited = Recipes.citations()
   notices = Recipes.take_notices()
   if notices.is_empty() {
-    outgoing.set_cited(workspace, cited)
+    keeper.settle(workspace, outgoing.last_batch, cited)
   } else {
-    outgoing.send(workspace, notices, cited)
+    keeper.prepare(workspace, outgoing.last_batch, cited)
+    outgoing.send(workspace, notices)
   }
 }
