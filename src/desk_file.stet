@@ -33,16 +33,19 @@ fn decode(workspace: Workspace, found: List<u8>?) -> Desk {
   Desk.from_saved(loaded)
 }
 
-// Returns the contents of the desk that the change left. They aren't read again, or a file that was
+// `contents` are those of the desk that the change left. They aren't read again, or a file that was
 // put back meanwhile, without the lock, would pass for one that the caller has seen.
-pub fn update<E>(workspace: Workspace, change: fn(edit Desk) fails E) -> List<u8>? {
+pub data Updated<T> { value: T, contents: List<u8>? }
+
+// Returns what `change` returned, once the desk is saved.
+pub fn update<T, E>(workspace: Workspace, change: fn(edit Desk) -> T fails E) -> Updated<T> {
   _lock = io.lock(workspace.folder(:state))
   found = contents(workspace)
   before = decode(workspace, found)
   var after = copy before
-  change(edit after)
-  if after == before { return found }
+  value = change(edit after)
+  if after == before { return Updated { value, contents: found } }
   saved = json.encode(after).into_bytes()
   io.save(path(workspace), saved)
-  saved
+  Updated { value, contents: saved }
 }

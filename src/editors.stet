@@ -126,18 +126,17 @@ pub fn correct(workspace: Workspace, editor: Str, number: Int, reply: Reply) {
 
 pub fn teach(workspace: Workspace, editor: Str, name: Str, measure: Str, reply: Reply) {
   dictionary = workspace.dictionary
-  var confirmation = ""
-  _ = desk_file.update(workspace, (edit desk) => {
+  taught = desk_file.update(workspace, (edit desk) => {
     backing.stop_editor_if_behind(workspace, desk.answers)
     ingredient = find_ingredient(name, dictionary, desk.answers)
       else fail error.other("{name} isn't a known ingredient")
     question = question_to_teach(ingredient, amounts.parse(measure), dictionary)
     given = desk.teach(editor, question, reply.ruling(dictionary, desk), dictionary)
     refuse_circle(desk.answers, given.number, dictionary)
-    confirmation = listing(question, given)
+    listing(question, given)
   })
 
-  print(confirmation)
+  print(taught.value)
 }
 
 // Only a question that an editor could have been asked can be taught.

@@ -31,12 +31,9 @@ fn new_reply(typed: Typed) -> Reply {
 
 // Returns the question's number, unless it's open or answered already.
 fn ask(workspace: Workspace, question: Question) -> Int? {
-  var number: Int? = none
-  _ = desk_file.update(workspace, (edit desk) => {
-    if desk.ask("aki", question, "", Moment.epoch()) { number = desk.open.last()?.number }
-  })
-
-  number
+  desk_file.update(workspace, (edit desk) => {
+    if desk.ask("aki", question, "", Moment.epoch()) { desk.open.last()?.number } else { none }
+  }).value
 }
 
 // Lists each ingredient that the desk names, with the number of the question or answer that does.

@@ -18,7 +18,7 @@ claim never uses catalog.Catalog.take_notices except [worker.send_out]
 claim never uses outbox.deliver except [outbox.Outbox.send, outbox.recover]
 
 // Answers only reach the catalog where their desk is checked against the notices.
-claim never uses catalog.Catalog.new except [worker.restore]
+claim never uses catalog.Catalog.new except [worker.start_up]
 claim never uses catalog.Catalog.learn except [worker.learn]
 
 // Only these change a desk's answers, and only once it's been found to back all that's cited.

@@ -3,16 +3,16 @@
 import cli
 import io
 import tasks
+import ./backing { Keeper }
 import ./catalog { Catalog }
-import ./backing
 import ./desk { Desk }
-import ./desk_file
+import ./desk_file { Updated }
 import ./dictionary { Dictionary }
 import ./inbox { Inbox }
 import ./outbox { Outbox }
 import ./planner
 import ./questions { Answers, in_force }
-import ./recipes { Citation }
+import ./recipes { Notice }
 import ./sizes { Archive }
 import ./workspace { Place, Workspace }
 
@@ -42,7 +42,7 @@ shared port Recipes = Catalog {
 // Runs until it's canceled.
 pub fn run(workspace: Workspace, settings: Settings) {
   // The catalog is only rebuilt once what an earlier run left half done is finished and durable.
-  claim before restore(_, _) {
+  claim before start_up(_, _) {
     Workspace.lock_for_worker returned _
       and io.sync_all returned _
       and inbox.recover returned _
@@ -65,15 +65,14 @@ pub fn run(workspace: Workspace, settings: Settings) {
   outbox.refuse_if_unrecorded(workspace)
   inbox.recover(workspace)
   outbox.recover(workspace)
-  with Recipes = restore(workspace, settings) {
+  with Recipes = start_up(workspace, settings) {
     Log.line("ready")
-    _ = tasks.all(() => take_in(workspace), () => run_desk(workspace, settings))
+    _ = tasks.all(() => take_in(workspace), () => hold_rounds(workspace, settings))
   }
 }
 
-// Whatever now differs from its last notice is queued, which catches up on any work that was cut
-// short, and on changes to the dictionary.
-fn restore(workspace: Workspace, settings: Settings) -> Catalog {
+// Reads the record in state/, brings its sizes and its summary up to date, and builds the catalog.
+fn start_up(workspace: Workspace, settings: Settings) -> Catalog {
   // Unless it's trusted, the desk is only used once it's been found to back every issued notice.
   claim before in_force(used, _) {
     settings.trust_desk
@@ -93,11 +92,23 @@ fn restore(workspace: Workspace, settings: Settings) -> Catalog {
 
   // This waits until the notices have been read, so that a damaged batch's size isn't kept.
   for archive in Archive.all { sizes.catch_up(workspace, archive) }
+
+  // The editors' commands need this even if the worker stops at the next line.
   backing.save_summary(workspace, issued)
   if not settings.trust_desk {
     backing.stop_worker_if_behind(backing.unbacked_recipes(issued, given))
   }
 
+  rebuild_catalog(workspace, given, issued)
+}
+
+// Whatever now differs from its last notice is queued, which catches up on any work that was cut
+// short, and on changes to the dictionary.
+fn rebuild_catalog(
+  workspace: Workspace,
+  given: Answers,
+  take issued: Map<Text, Notice>,
+) -> Catalog {
   var catalog = Catalog(workspace.dictionary, in_force(given, workspace.dictionary), issued)
   for recipe in take inbox.accepted_recipes(workspace) { catalog.submit(recipe) }
   catalog
@@ -117,39 +128,39 @@ fn take_in(workspace: Workspace) {
   }
 }
 
-// Holds a round whenever an editor has acted, a recipe has arrived or a question's time is up, and
-// then sends the notices that have been queued.
-fn run_desk(workspace: Workspace, settings: Settings) {
-  var outgoing = Outbox.open(workspace)
-  var keeper = backing.Keeper.open(workspace, settings.trust_desk)
-  var given: Answers = Map()
-  var seen: List<u8>? = none, submissions: Int? = none, timer: Moment? = none
+// What a round has dealt with. The next one is due as soon as any of this is out of date.
+data Seen { desk: List<u8>?, submissions: Int, timer: Moment? }
+
+// Says whether a question's time is up, a recipe has arrived or an editor has acted.
+fn Seen.is_outdated(self, workspace: Workspace) -> Bool {
+  (@timer is some(time) and time <= Clock.now())
+    or Recipes.submission_count() != @submissions
+    or desk_file.contents(workspace) != @desk
+}
+
+// A round applies the editors' answers, takes back and hands out questions, and sends the notices
+// that have been queued.
+fn hold_rounds(workspace: Workspace, settings: Settings) {
+  var outgoing = Outbox.open(workspace), keeper = Keeper.open(workspace, settings.trust_desk)
+  var last_round: Seen? = none
   while tasks.sleep(poll_interval) is :woke {
-    is_due = timer is some(time) and time <= Clock.now()
-    if is_due
-        or Recipes.submission_count() != submissions
-        or desk_file.contents(workspace) != seen {
-      seen = desk_file.update(workspace, (edit desk) => {
-        keeper.reserve(workspace, outgoing.last_batch, desk.answers)
-        given = desk.answers
-      })
+    if last_round is some(seen) and not seen.is_outdated(workspace) { continue }
 
-      // This can take seconds, so the editors aren't kept waiting for it.
-      learn(given, workspace.dictionary)
+    answers = read_answers(workspace, edit keeper, outgoing.last_batch)
 
-      var has_new_answers = false
-      after_round = desk_file.update(workspace, (edit desk) => {
-        now = Clock.now()
-        hold_round(edit desk, settings, now)
-        submissions = Recipes.submission_count()
-        timer = desk.next_timer(now, settings.timeout)
-        has_new_answers = desk.answers != given
-      })
-
-      if not has_new_answers { seen = after_round }
-      send_out(workspace, edit outgoing, edit keeper)
-    }
+    // This can take seconds, so it's done without the desk's lock.
+    learn(answers.value, workspace.dictionary)
+    last_round = update_questions(workspace, settings, answers)
+    send_out(workspace, edit outgoing, edit keeper)
   }
+}
+
+// The answers are reserved under the desk's lock, so no editor's command comes in between.
+fn read_answers(workspace: Workspace, edit keeper: Keeper, last_batch: Int) -> Updated<Answers> {
+  desk_file.update(workspace, (edit desk) => {
+    keeper.reserve(workspace, last_batch, desk.answers)
+    copy desk.answers
+  })
 }
 
 fn learn(given: Answers, dictionary: Dictionary) {
@@ -166,8 +177,30 @@ fn learn(given: Answers, dictionary: Dictionary) {
   Recipes.learn(in_force(given, dictionary))
 }
 
+// `learned` has the answers that this round began with, and the desk's contents at that time.
+fn update_questions(workspace: Workspace, settings: Settings, learned: Updated<Answers>) -> Seen {
+  updated = desk_file.update(workspace, (edit desk) => {
+    now = Clock.now()
+    assign_questions(edit desk, settings, now)
+    (
+      desk.answers != learned.value,
+      Recipes.submission_count(),
+      desk.next_timer(now, settings.timeout),
+    )
+  })
+
+  // An editor may have answered while the catalog was learning. If the desk counted as seen with
+  // that answer on it, nothing would wake the worker to apply it.
+  (has_new_answers, submissions, timer) = updated.value
+  Seen {
+    desk: if has_new_answers { learned.contents } else { updated.contents },
+    submissions,
+    timer,
+  }
+}
+
 // Nothing here waits, so no other task changes the catalog meanwhile.
-fn hold_round(edit desk: Desk, settings: Settings, now: Moment) {
+fn assign_questions(edit desk: Desk, settings: Settings, now: Moment) {
   desk.drop_unneeded(Recipes.needed_answers())
   desk.take_back(now)
   desk.forget_passes(now, settings.timeout)
@@ -183,7 +216,7 @@ fn hold_round(edit desk: Desk, settings: Settings, now: Moment) {
   )
 }
 
-fn send_out(workspace: Workspace, edit outgoing: Outbox, edit keeper: backing.Keeper) {
+fn send_out(workspace: Workspace, edit outgoing: Outbox, edit keeper: Keeper) {
   // What's sent is what the catalog has just handed over. Nothing that it hands over is dropped,
   // unless the summary can't be saved, which stops the worker.
   claim before Outbox.send(_, _, notices) {
@@ -191,15 +224,13 @@ fn send_out(workspace: Workspace, edit outgoing: Outbox, edit keeper: backing.Ke
   }
 
   claim after Recipes.take_notices returned taken {
-    taken.is_empty() or Outbox.send(notices: taken) called or backing.Keeper.prepare failed _
+    taken.is_empty() or Outbox.send(notices: taken) called or Keeper.prepare failed _
   }
 
-  claim if succeeds {
-    Outbox.send never failed and backing.Keeper.prepare never failed
-  }
+  claim if succeeds { Outbox.send never failed and Keeper.prepare never failed }
 
   // No batch is saved before the summary has what it cites.
-  claim before Outbox.send(_, _, _) { backing.Keeper.prepare returned _ }
+  claim before Outbox.send(_, _, _) { Keeper.prepare returned _ }
 
   // There mustn't be a wait between these two, or the citations could miss a notice.
   cited = Recipes.citations()
