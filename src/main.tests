@@ -5,33 +5,16 @@ import tasks
 import unicode
 import server/scenarios {
   CommandResult, HostProcess, check_all_or_nothing, check_concurrent, power_loss, read_file,
-  remove_file, run_command, start_command, wait, write_file,
+  remove_file, run_command, wait, write_file,
 }
-import ./day { outbox_notices }
-import ./meanings
-import ./model { summary }
-import ./renames
 import ./samples { dictionary_json, submission }
-
-fn with_site(scene: fn()) {
-  scenarios.run(main, autostart: false, files: [("site/dictionary.json", dictionary_json)], scene)
+import ./scenes/site {
+  attempt, command, delivered, files_in, launch_worker, outbox_notices, outbox_summaries, refusal,
+  simulate_worker, start_worker, stop, submit, terminate, with_site,
 }
-
-fn start_worker(options: Str = "") -> HostProcess {
-  process = start_command("site work {options}")
-  wait(2s)
-  process
-}
-
-fn stop(process: HostProcess) {
-  process.signal(:term)
-  expect process.wait_for_exit(5s) == 0
-}
-
-fn submit(lines: Str) {
-  write_file("site/inbox/new.jsonl", lines)
-  wait(2s)
-}
+import ./scenes/day_model
+import ./scenes/meanings_model
+import ./scenes/renames_model
 
 // These write a folder's state as the first release of the program saved it.
 fn write_desk(on_duty: [Text] = ["aki"], open: [Text] = [], answers: [Text] = []) {
@@ -90,19 +73,6 @@ fn saved_notice(revision: Int, name: Str, amount: Str, grams: Int, version: Int?
     + "\"ingredient\":\"{name}\",\"grams\":{grams}.00}],\"answers\":[{cited}]}}\n"
 }
 
-// Returns each notice in the outbox as its id and revision, and the weight of its first line.
-fn delivered() -> List<Text> {
-  outbox_notices().map(notice => {
-    weight = match notice.recipe?.ingredients.first() {
-      some(:weighed(weighed)) => weighed.grams.text().without_trailing_zeros()
-      some(:unmeasurable(_)) => "-"
-      none => "withdrawn"
-    }
-
-    "{notice.id}{notice.revision} {weight}"
-  })
-}
-
 test "a known recipe comes out with weights, and an unknown one is parked" with scenarios {
   with_site(() => {
     process = start_worker()
@@ -129,7 +99,7 @@ test "a restart reissues only what a new dictionary changes" with scenarios {
 test "a second worker, or one with no dictionary, refuses to start" with scenarios {
   with_site(() => {
     process = start_worker()
-    expect run_command("site work") == CommandResult {
+    expect attempt("work") == CommandResult {
       exit_code: 1,
       stderr: "ingredients: another worker is using this folder\n",
     }
@@ -138,14 +108,6 @@ test "a second worker, or one with no dictionary, refuses to start" with scenari
     expect missing.exit_code == 1 and missing.stderr.contains("dictionary.json")
     stop(process)
   })
-}
-
-// Runs an editor's command that has to succeed, and gives the worker time to react.
-fn command(words: Str) -> Text {
-  outcome = run_command("site {words}")
-  expect outcome.stderr == "" and outcome.exit_code == 0
-  wait(1s)
-  outcome.stdout
 }
 
 test "answers release every waiting recipe, and a correction reissues those that used it"
@@ -188,7 +150,7 @@ test "an unanswered question is taken back on time, even across a restart" with 
 
     wait(16s)
     expect command("questions aki") == "" and command("questions ben").starts_with("2. ")
-    late = run_command("site answer aki 1 --is 卵")
+    late = attempt("answer aki 1 --is 卵")
     expect late.exit_code == 1 and late.stderr.contains("taken back")
 
     _ = command("skip ben 2")
@@ -256,7 +218,7 @@ test "a saved desk's aki and ａｋｉ are one editor, who keeps the questions o
     write_accepted([("しめじ", "1袋"), ("しめじ", "1株")])
     expect command("questions aki") == "1. 1袋? (overdue)\n2. 1株? (overdue)\n"
     expect command("off ＡＫＩ") == ""
-    outcome = run_command("site questions aki")
+    outcome = attempt("questions aki")
     expect outcome.exit_code == 1 and outcome.stdout == "" and outcome.stderr.contains("duty")
   })
 }
@@ -299,7 +261,7 @@ fn transcript(saved: [Saved; 6], orders: [(Order, Editor, Typed)]) -> List<Comma
   write_accepted([("しめじ", "1袋"), ("しめじ", "1株")])
   orders.flat_map(((order, editor, pick)) => {
     lines: List<Text> = [order.words, "questions #", "answers", "waiting"]
-    lines.map(words => run_command("site {words.replace("#", editor.spelled(pick))}"))
+    lines.map(words => attempt("{words.replace("#", editor.spelled(pick))}"))
   })
 }
 
@@ -318,12 +280,12 @@ test "a mistaken answer is refused, and a cook's control characters aren't print
   with_site(() => {
     process = start_worker()
     submit(submission("a", "ケール\u{1b}[2J", "30g"))
-    expect run_command("site questions aki").exit_code == 1
+    expect attempt("questions aki").exit_code == 1
     _ = command("on aki")
-    expect run_command("site answer aki 1 --is ケール").stderr.contains("use --new")
-    expect run_command("site answer aki 1 --grams 5").stderr.contains("a name takes an ingredient")
+    expect attempt("answer aki 1 --is ケール").stderr.contains("use --new")
+    expect attempt("answer aki 1 --grams 5").stderr.contains("a name takes an ingredient")
     for reply in ["", "--is 卵 --unmeasurable", "--grams 0", "--grams -1", "--grams 1000001"] {
-      expect run_command("site answer aki 1 {reply}").exit_code == 2
+      expect attempt("answer aki 1 {reply}").exit_code == 2
     }
 
     expect command("questions aki").starts_with("1. Which ingredient is 「ケール\u{fffd}[2J」?")
@@ -377,7 +339,7 @@ test "a correction can't put one question to two editors under two spellings" wi
     _ = command("answer aki 1 --new ケール")
     _ = command("answer ben 2 --unmeasurable")
 
-    correction = run_command("site correct ben 2 --new けーる")
+    correction = attempt("correct ben 2 --new けーる")
     wait(1s)
     expect command("questions aki").starts_with("3. How many grams is ケール 「1枚」?")
     expect command("questions ben") == ""
@@ -394,7 +356,7 @@ test "a correction can't lose what an ingredient weighs by respelling it" with s
       _ = command(words)
     }
 
-    correction = run_command("site correct aki 1 --new ケール")
+    correction = attempt("correct aki 1 --new ケール")
     wait(1s)
     expect delivered() == ["a1 5"] and command("questions aki") == ""
     expect correction.exit_code == 1
@@ -441,7 +403,7 @@ test "a renamed ingredient keeps its weights, and a correction still reaches the
     process = start_worker()
     expect command("questions aki") == ""
     _ = command("correct aki 1 --grams 90")
-    expect outbox_notices().map(notice => summary(notice)) == [
+    expect outbox_summaries() == [
       `a1 ["しめじ=200"] [(1, 1)]`,
       `a2 ["ぶなしめじ=200"] [(1, 1)]`,
       `a3 ["ぶなしめじ=180"] [(1, 2)]`,
@@ -555,20 +517,11 @@ test "of a saved desk's questions that differ in kana, only the first stays, unl
     )
     write_accepted([("みそ", "2びん"), ("みそ", "1ビン")])
     expect command("questions aki").starts_with("2. ") and command("questions ben") == ""
-    expect run_command("site answer ben 3 --grams 200").stderr.contains("taken back")
+    expect attempt("answer ben 3 --grams 200").stderr.contains("taken back")
     _ = command("answer aki 2 --grams 150")
     stop(start_worker())
     expect delivered() == ["11 300", "21 150"]
   })
-}
-
-// Runs an editor's command that has to fail and leave the desk as it was. Returns its message.
-fn refusal(words: Str, exit_code: Int = 1) -> Text {
-  before = read_file("site/state/desk.json")
-  outcome = run_command("site {words}")
-  expect outcome.exit_code == exit_code and outcome.stdout == ""
-  expect read_file("site/state/desk.json") == before
-  outcome.stderr
 }
 
 test "a recipe waits for the measure that's meant, and follows a correction at either step"
@@ -591,7 +544,7 @@ test "a recipe waits for the measure that's meant, and follows a correction at e
       _ = command("correct ben {reply}")
     }
 
-    expect outbox_notices().map(notice => summary(notice)) == [
+    expect outbox_summaries() == [
       `a1 ["しめじ=600"] [(1, 1), (2, 1)]`,
       `a2 ["しめじ=540"] [(1, 1), (2, 2)]`,
       `a3 ["しめじ=150"] [(1, 2)]`,
@@ -1011,13 +964,12 @@ test "a taught measure, however it's written, comes out as if it had been asked 
     _ = command("on aki")
     stop(start_worker("--per-editor 1"))
     expect command("questions aki").starts_with("1. How many grams is 味噌")
-    exit_code = run_command("site answer aki 1 {reply}").exit_code
+    exit_code = attempt("answer aki 1 {reply}").exit_code
     _ = command("off aki")
     exit_code
   })
 
-  expect aftermath(amount, () => run_command("site teach aki みそ \"{amount}\" {reply}").exit_code)
-    == asked
+  expect aftermath(amount, () => attempt("teach aki みそ \"{amount}\" {reply}").exit_code) == asked
 }
 
 test "a shortened range waits for an editor, who can teach it" with scenarios {
@@ -1170,7 +1122,7 @@ test "a damaged record stops the worker, before it can reuse a number or a revis
     )
     saved = read_file("site/state/{name}") else panic("the worker has saved it")
     write_file("site/state/{name}", saved.replace(right, wrong))
-    outcome = run_command("site work")
+    outcome = attempt("work")
     expect outcome.exit_code == 1 and outcome.stderr.contains("state/{name} is damaged")
   })
 }
@@ -1178,7 +1130,7 @@ test "a damaged record stops the worker, before it can reuse a number or a revis
 // Runs a worker that has to refuse to start, and issue nothing. Returns its message.
 fn refusal_to_start() -> Text {
   before = delivered()
-  process = start_command("site work {each("", "--trust-desk")}")
+  process = launch_worker(each("", "--trust-desk"))
   expect process.wait_for_exit(5s) == 1 and delivered() == before
   process.stderr()
 }
@@ -1215,11 +1167,11 @@ test "an earlier release's batches are covered from the first start, and again o
     }
 
     stop(start_worker())
-    for filed in day.filed_batches() { day.check_loss_is_noticed(filed, 0) }
+    for filed in day_model.filed_batches() { day_model.check_loss_is_noticed(filed, 0) }
     write_file("site/{path}", whole)
     stop(start_worker())
     expect delivered() == ["11 50", "21 100"]
-    day.check_loss_is_noticed(path, u16(whole.size - 1))
+    day_model.check_loss_is_noticed(path, u16(whole.size - 1))
   })
 }
 
@@ -1232,7 +1184,7 @@ test "a list of sizes that's torn or removed is made again from the batches" wit
     }
 
     stop(start_worker())
-    for path in day.filed_batches() { day.check_loss_is_noticed(path, 20) }
+    for path in day_model.filed_batches() { day_model.check_loss_is_noticed(path, 20) }
   })
 }
 
@@ -1240,12 +1192,12 @@ test "an older state/ doesn't overwrite a batch that's still in the outbox" with
   with_site(() => {
     write_accepted([("卵", "1個")])
     stop(start_worker())
-    backup = day.files_in("state")
+    backup = files_in("state")
     process = start_worker()
     submit(submission("1", "卵", "2個") + submission("2", "卵", "1個"))
     stop(process)
 
-    day.replace_state(backup)
+    day_model.replace_state(backup)
     submit(submission("1", "卵", "3個"))
     expect refusal_to_start().contains("outbox/00000002.jsonl")
 
@@ -1292,7 +1244,7 @@ test "an older desk, or none, stops the worker before it can undo a correction" 
       write_file("site/state/desk.json", earlier)
     }
 
-    if not is_running { process = start_command("site work") }
+    if not is_running { process = launch_worker() }
     wait(2s)
     expect delivered() == ["a1 2000", "a2 200"]
     expect process.wait_for_exit(5s) == 1 and process.stderr().contains("desk.json")
@@ -1336,14 +1288,13 @@ test "however soon after a correction the desk loses it, no version gets two mea
 
     // A slow disk leaves time between the worker's reading a correction and saving its notices.
     scenarios.set_disk_fault(:slow(20ms))
-    expect run_command("site correct aki 1 --grams 90").exit_code == 0
+    expect attempt("correct aki 1 --grams 90").exit_code == 0
     wait(Duration.from_ms(25 * each(0..30)))
     write_file("site/state/desk.json", earlier)
-    is_refused = run_command("site correct aki 1 --grams 6").stderr.contains("desk.json")
+    is_refused = attempt("correct aki 1 --grams 6").stderr.contains("desk.json")
     wait(5s)
     expect delivered() == ["a1 100", if is_refused { "a2 90" } else { "a2 6" }]
-    process.signal(:term)
-    expect process.wait_for_exit(5s) == if is_refused { 1 } else { 0 }
+    expect terminate(process) == if is_refused { 1 } else { 0 }
   })
 }
 
@@ -1355,16 +1306,11 @@ test "whatever befalls --trust-desk, editors can carry on exactly once its notic
     earlier = correct_a_slip()
     stop(first)
     write_file("site/state/desk.json", earlier)
-    simulate(() => {
-      process = start_command("site work --trust-desk")
-      wait(2s)
-      process.signal(:term)
-      _ = process.wait_for_exit(1m)
-    })
+    simulate_worker("--trust-desk")
 
-    exit_code = run_command("site correct aki 1 --grams 6").exit_code
+    exit_code = attempt("correct aki 1 --grams 6").exit_code
     power_loss()
-    is_on_record = day.files_in("state").any((path, _) => path.ends_with("/00000003.jsonl"))
+    is_on_record = files_in("state").any((path, _) => path.ends_with("/00000003.jsonl"))
     expect exit_code == if is_on_record { 0 } else { 1 }
   })
 }
@@ -1436,7 +1382,7 @@ test "a notice counts against the desk even if it's half delivered, or its recip
       write_file("site/state/sending/00000002.jsonl", batch)
     }
 
-    outcome = run_command("site work")
+    outcome = attempt("work")
     expect outcome.exit_code == 1 and outcome.stdout == "" and outcome.stderr.contains("desk.json")
     expect refusal("correct aki 1 --grams 6").contains("desk.json")
     stop(start_worker("--trust-desk"))
@@ -1557,12 +1503,7 @@ test "whatever befalls the worker, each notice is delivered and none ever change
       "oops\n" + submission("c", "しめじ", "2パック") + submission("d", "卵", ""),
     )
 
-    simulate(() => {
-      process = start_command("site work")
-      wait(2s)
-      process.signal(:term)
-      _ = process.wait_for_exit(1m)
-    })
+    simulate_worker()
 
     seen = delivered()
     _ = command("teach aki 味噌 1袋 --grams 500")
@@ -1581,90 +1522,87 @@ test "whatever befalls the worker, whole batches aren't refused and cut ones are
   with_site(() => {
     expect command("waiting") == ""
     write_file("site/inbox/new", submission("a", "卵", "1個") + submission("b", "謎", "1個"))
-    simulate(() => {
-      process = start_command("site work")
-      wait(2s)
-      process.signal(:term)
-      _ = process.wait_for_exit(1m)
-    })
+    simulate_worker()
 
     _ = command("waiting")
-    for path in day.filed_batches() { day.check_loss_is_noticed(path, 0) }
+    for path in day_model.filed_batches() { day_model.check_loss_is_noticed(path, 0) }
     stop(start_worker())
     expect delivered() == ["a1 50"] and command("waiting") == "b: 「謎」\n"
   })
 }
 
 test "through a day of answers, corrections and outages, the outbox has just what it should" (
-  events: day.Events,
+  events: day_model.Events,
 ) with scenarios {
   set_time_limit(120s)
-  with_site(() => day.check_day(events))
+  with_site(() => day_model.check_day(events))
 }
 
 test "the worker stops for exactly the desks that are behind its notices" (
-  events: day.Events,
+  events: day_model.Events,
   pick: u8,
 ) with scenarios {
   set_time_limit(120s)
-  with_site(() => day.check_restore(events, pick))
+  with_site(() => day_model.check_restore(events, pick))
 }
 
 test "whatever is lost from any batch, nothing is issued until it's back" (
-  events: day.Events,
-  outage: day.Outage,
+  events: day_model.Events,
+  outage: day_model.Outage,
   pick: u8,
   kept: u16?,
 ) with scenarios {
   set_time_limit(120s)
-  with_site(() => day.check_cut(events, outage, pick, kept))
+  with_site(() => day_model.check_cut(events, outage, pick, kept))
 }
 
 test "the worker stops for exactly the backups of state/ that are older than the outbox" (
-  events: day.Events,
+  events: day_model.Events,
   pick: u8,
   removed: u8,
 ) with scenarios {
   set_time_limit(120s)
-  with_site(() => day.check_rollback(events, pick, removed))
+  with_site(() => day_model.check_rollback(events, pick, removed))
 }
 
 test "a day of many lapses" with scenarios {
-  lapses = List.filled(7, day.Event.lapse)
-  with_site(() => day.check_day(lapses + [day.Event.send(:a, :shimeji, none)] + lapses[..4]))
+  lapses = List.filled(7, day_model.Event.lapse)
+  with_site(
+    () => day_model.check_day(lapses + [day_model.Event.send(:a, :shimeji, none)] + lapses[..4])
+  )
 }
 
 test "whatever the dictionary calls an ingredient, its weights reach its recipes" (
-  events: renames.Events,
+  events: renames_model.Events,
 ) with scenarios {
   set_time_limit(120s)
-  with_site(() => renames.check_renames(events))
+  with_site(() => renames_model.check_renames(events))
 }
 
 test "weights follow an ingredient from any dictionary to any other, and back" with scenarios {
   set_time_limit(120s)
-  (one, another) = (each(renames.Edition.all), each(renames.Edition.all))
-  answers: List<renames.Event> = [:weigh(0), :weigh(0), :amend(1)]
+  (one, another) = (each(renames_model.Edition.all), each(renames_model.Edition.all))
+  answers: List<renames_model.Event> = [:weigh(0), :weigh(0), :amend(1)]
   with_site(() => {
-    renames.check_renames(
+    renames_model.check_renames(
       [:publish(one)] + answers + [:publish(another)] + answers + [:publish(one)]
     )
   })
 }
 
 test "through drawn meanings, teaching and corrections, the notices and questions are the model's" (
-  opening: [(u8, meanings.Reply); 6],
-  events: meanings.Events,
+  opening: [(u8, meanings_model.Reply); 6],
+  events: meanings_model.Events,
 ) with scenarios {
   set_time_limit(120s)
-  answers = opening.map(((pick, reply)) => meanings.Event.answer(pick, reply))
-  with_site(() => meanings.check_meanings(answers + events))
+  answers = opening.map(((pick, reply)) => meanings_model.Event.answer(pick, reply))
+  with_site(() => meanings_model.check_meanings(answers + events))
 }
 
 test "a taught answer comes before a shared meaning, and follows its ingredient" with scenarios {
   set_time_limit(120s)
-  reply: meanings.Reply = each(:grams(9), :means(:two, :box), :shares(:third, :gram))
-  with_site(() => meanings.check_meanings([
+  reply: meanings_model.Reply = each(:grams(9), :means(:two, :box), :shares(:third, :gram))
+  with_site(() => meanings_model.check_meanings([
     :teach(:miso, :bag, :shares(:thousand, :gram)),
     :teach(:buna, :bag, reply),
     :stop,
@@ -1680,8 +1618,8 @@ test "a taught answer comes before a shared meaning, and follows its ingredient"
 test "an own answer that's given after a shared meaning comes first, and may close a circle"
     with scenarios {
   set_time_limit(120s)
-  late: meanings.Reply = each(:grams(9), :means(:third, :bag), :shares(:thousand, :box))
-  with_site(() => meanings.check_meanings([
+  late: meanings_model.Reply = each(:grams(9), :means(:third, :bag), :shares(:thousand, :box))
+  with_site(() => meanings_model.check_meanings([
     :stop,
     :answer(0, :shares(:two, :pack)),
     :answer(3, late),

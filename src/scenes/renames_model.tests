@@ -2,10 +2,9 @@
 // corrections, with measures in either kana. What it should say is worked out afresh after each,
 // from the rules in NOTES.md.
 import json
-import server/scenarios { HostProcess, run_command, start_command, wait, write_file }
-import ./day { outbox_notices }
-import ./model { summary }
-import ./samples { submission }
+import server/scenarios { HostProcess, wait, write_file }
+import ../samples { submission }
+import ./site { launch_worker, open_questions, outbox_summaries, output_of, stop }
 
 // Each word is an ingredient: its name, and then its spellings.
 pub table Edition | entries: Str {
@@ -98,21 +97,11 @@ fn Site.listing(self, weight: Weight) -> Text {
     + if counted == weight.number { "" } else { " (replaced by {counted})" }
 }
 
-fn open_questions() -> List<(Int, Measure)> {
-  command("questions aki").lines().map(line => {
-    [number, _, _, _, _, ingredient, measure, ..] =
-      line.words().list() else panic("it asks how many grams a measure is")
-    (
-      number.trim_suffix(".").to_int() else panic("a question begins with its number"),
-      Measure { ingredient, unit: measure.trim_prefix("「1").trim_suffix("」?") },
-    )
+fn open_measures() -> List<(Int, Measure)> {
+  open_questions("aki").map(((number, question)) => {
+    :measure(ingredient, measure) = question else panic("it asks how many grams a measure is")
+    (number, Measure { ingredient, unit: measure.trim_prefix("1") })
   })
-}
-
-fn command(words: Str) -> Text {
-  outcome = run_command("site {words}")
-  expect outcome.exit_code == 0
-  outcome.stdout
 }
 
 fn Site.check(edit self) {
@@ -125,20 +114,19 @@ fn Site.check(edit self) {
     @expected.push("r{at}-{@recipes[at].revision} {verdict}")
   }
 
-  expect outbox_notices().map(notice => summary(notice)) == @expected
-  expect command("answers").cut('\n').1 == @weights.map(weight => @listing(weight) + "\n").join("")
+  expect outbox_summaries() == @expected
+  expect output_of("answers").cut('\n').1
+    == @weights.map(weight => @listing(weight) + "\n").join("")
 
   // Each measure that's still lacking is open once, and no other is.
   lacking = @recipes.map(recipe => @measure_in(recipe)).filter(each => @weight_of(each) is none)
-  open = open_questions().map(((_, measure)) => @meaning(measure))
+  open = open_measures().map(((_, measure)) => @meaning(measure))
   expect Set.of(open) == Set.of(lacking) and open.size == Set.of(open).size
-  expect command("waiting").lines().size == lacking.size
+  expect output_of("waiting").lines().size == lacking.size
 }
 
 fn Site.stop(edit self) {
-  process = @worker.take() else return
-  process.signal(:term)
-  expect process.wait_for_exit(5s) == 0
+  if @worker.take() is some(process) { stop(process) }
 }
 
 fn Site.live(edit self, event: Event) {
@@ -148,23 +136,23 @@ fn Site.live(edit self, event: Event) {
       @recipes.push(Sent { food, unit })
     }
     :weigh(pick) => {
-      open = open_questions()
+      open = open_measures()
       if open.is_empty() { return }
       (number, measure) = open[Int(pick) % open.size]
-      _ = command("answer aki {number} --grams {100 * number}")
+      _ = output_of("answer aki {number} --grams {100 * number}")
       @weights.push(Weight { number, measure, grams: 100 * number })
     }
     :amend(pick) => if not @weights.is_empty() {
       edit weight = @weights[Int(pick) % @weights.size]
       weight.grams += 1
       weight.version += 1
-      _ = command("correct aki {weight.number} --grams {weight.grams}")
+      _ = output_of("correct aki {weight.number} --grams {weight.grams}")
     }
     :publish(edition) => {
       @stop()
       @edition = edition
       write_file("site/dictionary.json", edition.json())
-      @worker = start_command("site work --per-editor 99")
+      @worker = launch_worker("--per-editor 99")
     }
   }
 }
@@ -174,10 +162,10 @@ pub fn check_renames(events: [Event]) {
 
   // Answer 1 adds けーる, which the first dictionary lacks.
   site.live(:publish(:first))
-  _ = command("on aki")
+  _ = output_of("on aki")
   site.live(:send(:kale, :pack))
   wait(2s)
-  _ = command("answer aki 1 --new けーる")
+  _ = output_of("answer aki 1 --new けーる")
   site.check()
 
   opening: List<Event> = [

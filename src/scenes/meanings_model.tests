@@ -1,10 +1,9 @@
 // Takes the whole program through drawn meanings, teaching, corrections and dictionaries. What it
 // should say is worked out afresh after each, from the rules in NOTES.md.
-import server/scenarios { HostProcess, run_command, start_command, wait, write_file }
-import ./day { outbox_notices }
-import ./dictionary { Weight }
-import ./model { summary }
-import ./samples { submission }
+import server/scenarios { HostProcess, wait, write_file }
+import ../dictionary { Weight }
+import ../samples { submission }
+import ./site { attempt, launch_worker, open_questions, outbox_summaries, output_of, stop }
 
 pub table Edition | entries: Str {
   apart           | `{"name":"しめじ"},{"name":"ぶなしめじ"},{"name":"味噌"}`
@@ -128,7 +127,7 @@ fn Site.refuses_reply(self, given: Given) -> Bool {
 // Runs the command, and says whether it was accepted.
 fn Site.send(self, verb: Str, given: Given) -> Bool {
   is_refused = @refuses_reply(given)
-  expect run_command("site {verb} aki {given.number} {given.reply.words()}").exit_code
+  expect attempt("{verb} aki {given.number} {given.reply.words()}").exit_code
     == if is_refused { 1 } else { 0 }
   not is_refused
 }
@@ -137,7 +136,7 @@ fn Site.teach(edit self, typed: Measure, reply: Reply) {
   measure = @current(typed)
   given = Given { number: @last_number + 1, measure, reply }
   unit = measure.unit.written
-  outcome = run_command("site teach ben {typed.food.written} 1{unit} {reply.words()}")
+  outcome = attempt("teach ben {typed.food.written} 1{unit} {reply.words()}")
   if @listed_grams(measure) is not none or @own(measure) is not none or @refuses_reply(given) {
     expect outcome.exit_code == 1 and outcome.stdout == ""
     if @listed_grams(measure) is none and @own(measure) is some(earlier) {
@@ -149,23 +148,18 @@ fn Site.teach(edit self, typed: Measure, reply: Reply) {
 
   expect outcome.exit_code == 0
   expect outcome.stdout.starts_with("{given.number}. {measure.food.written} 「1{unit}」 = ")
-  expect run_command("site answers").stdout.ends_with(outcome.stdout)
-  expect open_questions().all(question => question.1 != measure)
+  expect output_of("answers").ends_with(outcome.stdout)
+  expect open_measures().all(question => question.1 != measure)
   @answers.push(given)
   @last_number += 1
 }
 
-fn open_questions() -> List<(Int, Measure)> {
-  run_command("site questions aki").stdout.lines().map(line => {
-    [number, _, _, _, _, name, measure, ..] = line.words().list() else panic("it's about a measure")
-    (
-      number.trim_suffix(".").to_int() else panic("a question begins with its number"),
-      Measure {
-        food: Food.all.first_where(food => food.written == name) else panic("it's a food"),
-        unit: Unit.all.first_where(unit => measure == "「1{unit.written}」?")
-          else panic("it's a unit"),
-      },
-    )
+fn open_measures() -> List<(Int, Measure)> {
+  open_questions("aki").map(((number, question)) => {
+    :measure(name, measure) = question else panic("it's about a measure")
+    food = Food.all.first_where(each => each.written == name) else panic("it's a food")
+    unit = Unit.all.first_where(each => measure == "1{each.written}") else panic("it's a unit")
+    (number, Measure { food, unit })
   })
 }
 
@@ -197,9 +191,9 @@ fn Site.check(edit self) {
     @expected.push("r{at}-{@recipes[at].revision} {said}")
   }
 
-  expect outbox_notices().map(notice => summary(notice)) == @expected
-  expect run_command("site waiting").stdout.lines().map(line => copy line) == waiting
-  open = open_questions()
+  expect outbox_summaries() == @expected
+  expect output_of("waiting").lines().map(line => copy line) == waiting
+  open = open_measures()
   expect Set.of(open.map(question => question.1)) == asked and open.size == asked.size
   for (number, _) in open { @last_number = max(@last_number, number) }
 }
@@ -207,7 +201,7 @@ fn Site.check(edit self) {
 fn Site.live(edit self, event: Event) {
   match event {
     :answer(pick, reply) => {
-      open = open_questions()
+      open = open_measures()
       if open.is_empty() { return }
       (number, measure) = open[Int(pick) % open.size]
       given = Given { number, measure, reply }
@@ -223,12 +217,9 @@ fn Site.live(edit self, event: Event) {
       @live(:stop)
       @edition = edition
       write_file("site/dictionary.json", "\{\"ingredients\":[{edition.entries}]}")
-      @worker = start_command("site work --per-editor 99")
+      @worker = launch_worker("--per-editor 99")
     }
-    :stop => if @worker.take() is some(process) {
-      process.signal(:term)
-      expect process.wait_for_exit(5s) == 0
-    }
+    :stop => if @worker.take() is some(process) { stop(process) }
   }
 }
 
@@ -243,7 +234,7 @@ pub fn check_meanings(events: [Event]) {
   }
 
   write_file("site/state/accepted/00000001.jsonl", batch)
-  expect run_command("site on aki").exit_code == 0
+  _ = output_of("on aki")
   for event in [Event.publish(:apart)] + events + [Event.publish(:joined), Event.publish(:listed)] {
     site.live(event)
     site.check()

@@ -1,12 +1,15 @@
 // Takes the whole program through a drawn day at work, and compares it with the model.
 import json
 import server/scenarios {
-  HostProcess, main_host, power_loss, read_file, read_file_bytes, remove_file, run_command,
-  start_command, wait, write_file,
+  HostProcess, power_loss, read_file, read_file_bytes, remove_file, wait, write_file,
 }
-import ./model { Choice, Decision, Dish, Item, Model, summary }
-import ./recipes { Notice }
-import ./workspace { batch_name }
+import ../model { Choice, Decision, Dish, Item, Model }
+import ../questions { Question }
+import ../workspace { batch_name }
+import ./site {
+  Files, attempt, files_in, launch_worker, open_questions, outbox_notices, outbox_summaries,
+  output_of, stop,
+}
 
 type Editor = aki | ben
 pub type Outage = signal | kill | power_cut
@@ -37,16 +40,6 @@ type Day {
   expected: List<Text> = [],
 }
 
-pub fn outbox_notices() -> List<Notice> {
-  var found = List<Notice>(), number = 1
-  while read_file("site/outbox/{batch_name(number)}") is some(batch) {
-    for line in batch.lines() { found.push(json.decode<Notice>(line)) }
-    number += 1
-  }
-
-  found
-}
-
 fn reply_words(item: Item, choice: Choice) -> Text {
   (some(ingredient), some(grams)) = (choice.ingredient, choice.grams) else return "--unmeasurable"
   if item.is_name() { "--is {ingredient.written}" } else { "--grams {grams}" }
@@ -58,15 +51,13 @@ fn order(dish: Dish, items: [Item]) -> Text {
   "\{\"id\":\"{dish.name}\",\"ingredients\":[{lines.join(",")}]}\n"
 }
 
-fn subject(item: Item) -> Text {
-  if item.is_name() { "「{item.written}」" } else { "{item.written} 「{item.amount}」" }
+fn question_about(item: Item) -> Question {
+  if item.is_name() { :name(item.written) } else { :measure(item.written, item.amount) }
 }
 
 fn open_with(editor: Editor) -> List<Asked> {
-  run_command("site questions {editor.name}").stdout.lines().map(line => {
-    number = line.cut('.').0.to_int() else panic("a question begins with its number")
-    asking = line.cut('?').0
-    item = Item.all.first_where(each => asking.ends_with(subject(each)))
+  open_questions(editor.name).map(((number, question)) => {
+    item = Item.all.first_where(each => question_about(each) == question)
       else panic("a question is about one of the items")
     Asked { number, item, editor }
   })
@@ -83,10 +74,10 @@ fn Day.pick_asked(self, pick: u8) -> Asked? {
 }
 
 fn Day.reply(edit self, asked: Asked, choice: Choice) {
-  words = "site answer {asked.editor.name} {asked.number} {reply_words(asked.item, choice)}"
+  words = "answer {asked.editor.name} {asked.number} {reply_words(asked.item, choice)}"
   is_repeat = @model.decisions.get(asked.item)
     == Decision { number: asked.number, version: 1, choice }
-  expect run_command(words).exit_code == if @open.has(asked) or is_repeat { 0 } else { 1 }
+  expect attempt(words).exit_code == if @open.has(asked) or is_repeat { 0 } else { 1 }
   if @open.has(asked) { @model.decide(asked.item, asked.number, choice) }
 }
 
@@ -94,7 +85,7 @@ fn Day.amend(edit self, pick: u8, choice: Choice) {
   if @model.decisions.is_empty() { return }
   item = @model.decisions.keys()[Int(pick) % @model.decisions.size]
   earlier = @model.decisions[item]
-  expect run_command("site correct cho {earlier.number} {reply_words(item, choice)}").exit_code == 0
+  expect attempt("correct cho {earlier.number} {reply_words(item, choice)}").exit_code == 0
   if choice != earlier.choice { @model.decide(item, earlier.number, choice) }
 }
 
@@ -108,7 +99,7 @@ fn Day.stop(edit self, outage: Outage) {
   if outage is :power_cut and @unread.is_empty() { power_loss() }
 }
 
-fn Day.start(edit self) { @worker = start_command("site work --timeout {timeout}") }
+fn Day.start(edit self) { @worker = launch_worker("--timeout {timeout}") }
 
 fn Day.check(edit self) {
   if @worker is not none {
@@ -120,7 +111,7 @@ fn Day.check(edit self) {
     }
   }
 
-  expect outbox_notices().map(notice => summary(notice)) == @expected
+  expect outbox_summaries() == @expected
 
   @open = Editor.all.flat_map(editor => open_with(editor))
   for asked in @open {
@@ -139,7 +130,7 @@ fn Day.live(edit self, event: Event) {
     :reply(pick, choice) => if @pick_asked(pick) is some(asked) { @reply(asked, choice) }
     :amend(pick, choice) => @amend(pick, choice)
     :pass(pick) => if @pick_asked(pick) is some(asked) {
-      outcome = run_command("site skip {asked.editor.name} {asked.number}")
+      outcome = attempt("skip {asked.editor.name} {asked.number}")
       expect outcome.exit_code == if @open.has(asked) { 0 } else { 1 }
     }
     :lapse => if @worker is not none {
@@ -160,7 +151,7 @@ fn Day.live(edit self, event: Event) {
 
 fn Day.begin() -> Day {
   var day = Day {}
-  for editor in Editor.all { expect run_command("site on {editor.name}").exit_code == 0 }
+  for editor in Editor.all { _ = output_of("on {editor.name}") }
   day.send(:a, [:shimeji, :egg])
   day.send(:b, [:x])
   day.send(:c, [:pork, :y])
@@ -184,7 +175,7 @@ pub fn check_day(events: [Event]) {
     }
   }
 
-  expect day.model.parked_count() == 0 and run_command("site waiting").stdout == ""
+  expect day.model.parked_count() == 0 and output_of("waiting") == ""
   day.stop(:signal)
 }
 
@@ -219,18 +210,22 @@ const doomed = ["answer aki 999", "correct aki 999", "teach aki 卵 1個"]
 
 fn check_editors(backup: Backup, is_behind: Bool) {
   for words in doomed {
-    expect run_command("site {words} --grams 7").stderr.contains("desk.json") == is_behind
+    expect attempt("{words} --grams 7").stderr.contains("desk.json") == is_behind
   }
 
   if not is_behind { return }
   var commands: List<Text> = ["teach aki 卵 1箱"]
   for number, _ in backup.versions { commands.push("correct aki {number}") }
-  for editor in Editor.all {
-    for asked in open_with(editor) { commands.push("answer {editor.name} {asked.number}") }
+
+  // A lost desk has nobody on duty, and so no questions to list.
+  if backup.contents is not none {
+    for asked in Editor.all.flat_map(editor => open_with(editor)) {
+      commands.push("answer {asked.editor.name} {asked.number}")
+    }
   }
 
   for words in commands {
-    outcome = run_command("site {words} --unmeasurable")
+    outcome = attempt("{words} --unmeasurable")
     expect outcome.exit_code == 1 and outcome.stderr.contains("desk.json")
   }
 
@@ -257,7 +252,7 @@ pub fn check_restore(events: [Event], pick: u8) {
   if is_behind {
     expect worker.stderr().contains("desk.json")
     check_editors(backup, is_behind)
-    expect outbox_notices().map(notice => summary(notice)) == day.expected
+    expect outbox_summaries() == day.expected
 
     // With the right desk back, the day goes on as if nothing had happened.
     backups[backups.size - 1].put_back()
@@ -293,12 +288,12 @@ pub fn check_loss_is_noticed(path: Str, kept: u16?) {
   }
 
   for options in ["", "--trust-desk"] {
-    worker = start_command("site work {options}")
+    worker = launch_worker(options)
     expect worker.wait_for_exit(5s) == 1 and worker.stderr().contains(path)
   }
 
   if path.contains("accepted") {
-    listing = run_command("site waiting")
+    listing = attempt("waiting")
     expect listing.exit_code == 1 and listing.stdout == "" and listing.stderr.contains(path)
   }
 
@@ -315,13 +310,6 @@ pub fn check_cut(events: [Event], outage: Outage, pick: u8, kept: u16?) {
   check_loss_is_noticed(paths[Int(pick) % paths.size], kept)
   day.live(:restart(:signal))
   day.stop(:signal)
-}
-
-// The contents of each file below one of the site's folders, by its path.
-pub type Files = Map<Text, List<u8>>
-
-pub fn files_in(folder: Str) -> Files {
-  main_host().edit_disk(disk => disk.files.filter((path, _) => path.starts_with("site/{folder}/")))
 }
 
 pub fn replace_state(backup: Files) {
@@ -343,13 +331,13 @@ pub fn check_rollback(events: [Event], pick: u8, removed: u8) {
   (latest, unread) = (files_in("state"), files_in("outbox"))
   (state, sent_by_then) = backups[Int(pick) % backups.size]
   replace_state(state)
-  worker = start_command("site work {each("", "--trust-desk")}")
+  worker = launch_worker(each("", "--trust-desk"))
   exit_code = worker.wait_for_exit(5s)
   for path, contents in unread { expect read_file_bytes(path) == contents }
 
   first_unknown = unread.keys().filter(path => not sent_by_then.has(path)).min() else {
-    worker.signal(:term)
-    expect exit_code is none and worker.wait_for_exit(5s) == 0
+    expect exit_code is none
+    stop(worker)
     return
   }
 
