@@ -12,66 +12,13 @@ import ./scenes/site {
   attempt, command, delivered, files_in, launch_worker, outbox_notices, outbox_summaries, refusal,
   simulate_worker, start_worker, stop, submit, terminate, with_site,
 }
+import ./scenes/state_files {
+  check_loss_is_noticed, filed_batches, replace_state, saved_meaning, saved_name,
+  saved_name_question, saved_notice, saved_question, saved_weight, write_accepted, write_desk,
+}
 import ./scenes/day_model
 import ./scenes/meanings_model
 import ./scenes/renames_model
-
-// These write a folder's state as the first release of the program saved it.
-fn write_desk(on_duty: [Text] = ["aki"], open: [Text] = [], answers: [Text] = []) {
-  write_file(
-    "site/state/desk.json",
-    "\{\"on_duty\":{json.encode(copy on_duty)},\"open\":[{open.join(",")}],"
-      + "\"answers\":[{answers.join(",")}],\"passes\":[],\"last_number\":{open.size + answers.size}}",
-  )
-}
-
-fn saved_weight(
-  number: Int,
-  ingredient: Str,
-  measure: Str,
-  grams: Int,
-  editor: Str = "aki",
-) -> Text {
-  "[\{\"measure\":[\"{ingredient}\",\"{measure}\"]},"
-    + "\{\"number\":{number},\"version\":1,\"ruling\":\{\"grams\":{grams}},\"editor\":\"{editor}\"}]"
-}
-
-fn saved_meaning(
-  number: Int,
-  ingredient: Str,
-  measure: Str,
-  written: Str,
-  is_shared: Bool = false,
-) -> Text {
-  "[\{\"measure\":[\"{ingredient}\",\"{measure}\"]},\{\"number\":{number},\"version\":1,\"ruling\":"
-    + "\{\"means\":\{\"written\":\"{written}\",\"is_shared\":{is_shared}}},\"editor\":\"aki\"}]"
-}
-
-fn saved_name_question(number: Int, name: Str) -> Text {
-  "\{\"number\":{number},\"question\":\{\"name\":\"{name}\"},"
-    + "\"wording\":\"?\",\"editor\":\"aki\",\"due\":\"2020-01-01T00:00:00Z\"}"
-}
-
-// This question has been overdue for years.
-fn saved_question(number: Int, ingredient: Str, measure: Str, editor: Str) -> Text {
-  "\{\"number\":{number},\"question\":\{\"measure\":[\"{ingredient}\",\"{measure}\"]},"
-    + "\"wording\":\"{measure}?\",\"editor\":\"{editor}\",\"due\":\"2020-01-01T00:00:00Z\"}"
-}
-
-// Each line is a recipe of its own, and their ids count from 1.
-fn write_accepted(lines: [(Str, Str)]) {
-  var batch = ""
-  for at, (name, amount) in lines { batch.add(submission("{at + 1}", name, amount)) }
-  write_file("site/state/accepted/00000001.jsonl", batch)
-}
-
-// This is about recipe 1, and cites answer 1 if it's given a `version` of that.
-fn saved_notice(revision: Int, name: Str, amount: Str, grams: Int, version: Int? = none) -> Text {
-  cited = version.map(number => "\{\"question\":1,\"version\":{number}}") else ""
-  "\{\"id\":\"1\",\"revision\":{revision},\"recipe\":\{\"title\":\"\",\"ingredients\":["
-    + "\{\"status\":\"weighed\",\"name\":\"{name}\",\"amount\":\"{amount}\","
-    + "\"ingredient\":\"{name}\",\"grams\":{grams}.00}],\"answers\":[{cited}]}}\n"
-}
 
 test "a known recipe comes out with weights, and an unknown one is parked" with scenarios {
   with_site(() => {
@@ -420,7 +367,7 @@ test "nothing waits for a measure that was weighed under an earlier name" with s
     )
     write_desk(answers: [
       saved_weight(1, "しめじ", "1パック", 100),
-      `[{"name":"けーる"},{"number":2,"version":1,"ruling":{"ingredient":"けーる"},"editor":"aki"}]`,
+      saved_name(2, "けーる", "けーる"),
       saved_weight(3, "けーる", "1枚", 30),
     ])
     write_accepted([("しめじ", "2パック"), ("しめじ", "1袋"), ("けーる", "2枚")])
@@ -628,7 +575,7 @@ test "a dictionary that joins two ingredients into a circle parks its lines unti
       saved_weight(2, "しめじ", "1袋", 100),
       saved_weight(3, "しめじ", "1パック", 100),
       saved_weight(4, "しめじ", "1箱", 100),
-      `[{"name":"ぶなぴー"},{"number":5,"version":1,"ruling":{"ingredient":"しめじ"},"editor":"aki"}]`,
+      saved_name(5, "ぶなぴー", "しめじ"),
     ])
     write_accepted([("しめじ", "3袋"), ("ブナピー", "1箱")])
     for reply in ["1 --means 1/2袋", "2 --means 2パック", "4 --means 3袋"] {
@@ -798,12 +745,11 @@ fn write_potatoes() {
       + `{"name":"じゃがいも","spellings":["じゃが芋"],"grams":{"1個":150,"1カップ":130}},`
       + `{"name":"しめじ"},{"name":"味噌"}]}`,
   )
-  write_file(
-    "site/state/desk.json",
-    `{"on_duty":["aki","ben"],"open":[`
-      + saved_question(2, "味噌", "大さじ1", "ben")
-      + `],"answers":[[{"measure":["醤油","大1"]},{"number":1,"version":1,"ruling":`
-      + `{"means":{"written":"大さじ1","is_shared":true}},"editor":"aki"}]],"passes":[],"last_number":4}`,
+  write_desk(
+    ["aki", "ben"],
+    open: [saved_question(2, "味噌", "大さじ1", "ben")],
+    answers: [saved_meaning(1, "醤油", "大1", "大さじ1", is_shared: true)],
+    last_number: 4,
   )
   write_accepted([
     ("じゃがいも", "大2"),
@@ -915,28 +861,6 @@ test "what was asked or answered under an earlier name counts when a measure is 
     stop(start_worker())
     expect delivered() == ["11 340"]
   })
-}
-
-table Written | amount: Str {
-  blank       | ""
-  wide        | "大１"
-  spoon       | "大匙１杯"
-  jar         | "1ビン"
-  hedged      | "約1びんくらい"
-  bare        | "200"
-  half        | "半分"
-  size        | "5cm角"
-  marked      | "①袋"
-  dash        | "-"
-}
-
-table Said     | words: Str {
-  grams        | "--grams 12.5"
-  unmeasurable | "--unmeasurable"
-  weight       | "--means 30g"
-  unknown      | "--means 2箱"
-  circle       | "--means 2ビン"
-  shared       | "--means 1/2個 --for-all"
 }
 
 // Sets up a new site, where `give` returns the exit code of a reply about this amount of miso.
@@ -1167,11 +1091,11 @@ test "an earlier release's batches are covered from the first start, and again o
     }
 
     stop(start_worker())
-    for filed in day_model.filed_batches() { day_model.check_loss_is_noticed(filed, 0) }
+    for filed in filed_batches() { check_loss_is_noticed(filed, 0) }
     write_file("site/{path}", whole)
     stop(start_worker())
     expect delivered() == ["11 50", "21 100"]
-    day_model.check_loss_is_noticed(path, u16(whole.size - 1))
+    check_loss_is_noticed(path, u16(whole.size - 1))
   })
 }
 
@@ -1184,7 +1108,7 @@ test "a list of sizes that's torn or removed is made again from the batches" wit
     }
 
     stop(start_worker())
-    for path in day_model.filed_batches() { day_model.check_loss_is_noticed(path, 20) }
+    for path in filed_batches() { check_loss_is_noticed(path, 20) }
   })
 }
 
@@ -1197,7 +1121,7 @@ test "an older state/ doesn't overwrite a batch that's still in the outbox" with
     submit(submission("1", "卵", "2個") + submission("2", "卵", "1個"))
     stop(process)
 
-    day_model.replace_state(backup)
+    replace_state(backup)
     submit(submission("1", "卵", "3個"))
     expect refusal_to_start().contains("outbox/00000002.jsonl")
 
@@ -1525,7 +1449,7 @@ test "whatever befalls the worker, whole batches aren't refused and cut ones are
     simulate_worker()
 
     _ = command("waiting")
-    for path in day_model.filed_batches() { day_model.check_loss_is_noticed(path, 0) }
+    for path in filed_batches() { check_loss_is_noticed(path, 0) }
     stop(start_worker())
     expect delivered() == ["a1 50"] and command("waiting") == "b: 「謎」\n"
   })

@@ -10,6 +10,7 @@ import ./site {
   Files, attempt, files_in, launch_worker, open_questions, outbox_notices, outbox_summaries,
   output_of, stop,
 }
+import ./state_files { check_loss_is_noticed, filed_batches, replace_state }
 
 type Editor = aki | ben
 pub type Outage = signal | kill | power_cut
@@ -262,45 +263,6 @@ pub fn check_restore(events: [Event], pick: u8) {
   day.stop(:signal)
 }
 
-// Returns the batches in state/, by their paths below the site.
-pub fn filed_batches() -> List<Text> {
-  var paths = List<Text>()
-  for folder in ["state/accepted", "state/issued"] {
-    var number = 1
-    while read_file_bytes("site/{folder}/{batch_name(number)}") is not none {
-      paths.push("{folder}/{batch_name(number)}")
-      number += 1
-    }
-  }
-
-  paths
-}
-
-// Cuts a batch to fewer bytes, or removes it if `kept` is none. That has to be refused, and then
-// the batch is put back.
-pub fn check_loss_is_noticed(path: Str, kept: u16?) {
-  notices = outbox_notices()
-  whole = read_file_bytes("site/{path}") else panic("the batch is there")
-  if kept is some(size) {
-    write_file("site/{path}", whole[..Int(size) % whole.size])
-  } else {
-    remove_file("site/{path}")
-  }
-
-  for options in ["", "--trust-desk"] {
-    worker = launch_worker(options)
-    expect worker.wait_for_exit(5s) == 1 and worker.stderr().contains(path)
-  }
-
-  if path.contains("accepted") {
-    listing = attempt("waiting")
-    expect listing.exit_code == 1 and listing.stdout == "" and listing.stderr.contains(path)
-  }
-
-  expect outbox_notices() == notices
-  write_file("site/{path}", whole)
-}
-
 // Ends the day with part of any one batch lost.
 pub fn check_cut(events: [Event], outage: Outage, pick: u8, kept: u16?) {
   var day = Day.begin()
@@ -310,11 +272,6 @@ pub fn check_cut(events: [Event], outage: Outage, pick: u8, kept: u16?) {
   check_loss_is_noticed(paths[Int(pick) % paths.size], kept)
   day.live(:restart(:signal))
   day.stop(:signal)
-}
-
-pub fn replace_state(backup: Files) {
-  for path, _ in files_in("state") { remove_file(path) }
-  for path, contents in backup { write_file(path, contents) }
 }
 
 // Puts back all of state/ from some point in the day, once the reader has removed a few batches.
