@@ -16,9 +16,6 @@ import ./scenes/state_files {
   check_loss_is_noticed, filed_batches, replace_state, saved_meaning, saved_name,
   saved_name_question, saved_notice, saved_question, saved_weight, write_accepted, write_desk,
 }
-import ./scenes/day_model
-import ./scenes/meanings_model
-import ./scenes/renames_model
 
 test "a known recipe comes out with weights, and an unknown one is parked" with scenarios {
   with_site(() => {
@@ -1453,106 +1450,4 @@ test "whatever befalls the worker, whole batches aren't refused and cut ones are
     stop(start_worker())
     expect delivered() == ["a1 50"] and command("waiting") == "b: 「謎」\n"
   })
-}
-
-test "through a day of answers, corrections and outages, the outbox has just what it should" (
-  events: day_model.Events,
-) with scenarios {
-  set_time_limit(120s)
-  with_site(() => day_model.check_day(events))
-}
-
-test "the worker stops for exactly the desks that are behind its notices" (
-  events: day_model.Events,
-  pick: u8,
-) with scenarios {
-  set_time_limit(120s)
-  with_site(() => day_model.check_restore(events, pick))
-}
-
-test "whatever is lost from any batch, nothing is issued until it's back" (
-  events: day_model.Events,
-  outage: day_model.Outage,
-  pick: u8,
-  kept: u16?,
-) with scenarios {
-  set_time_limit(120s)
-  with_site(() => day_model.check_cut(events, outage, pick, kept))
-}
-
-test "the worker stops for exactly the backups of state/ that are older than the outbox" (
-  events: day_model.Events,
-  pick: u8,
-  removed: u8,
-) with scenarios {
-  set_time_limit(120s)
-  with_site(() => day_model.check_rollback(events, pick, removed))
-}
-
-test "a day of many lapses" with scenarios {
-  lapses = List.filled(7, day_model.Event.lapse)
-  with_site(
-    () => day_model.check_day(lapses + [day_model.Event.send(:a, :shimeji, none)] + lapses[..4])
-  )
-}
-
-test "whatever the dictionary calls an ingredient, its weights reach its recipes" (
-  events: renames_model.Events,
-) with scenarios {
-  set_time_limit(120s)
-  with_site(() => renames_model.check_renames(events))
-}
-
-test "weights follow an ingredient from any dictionary to any other, and back" with scenarios {
-  set_time_limit(120s)
-  (one, another) = (each(renames_model.Edition.all), each(renames_model.Edition.all))
-  answers: List<renames_model.Event> = [:weigh(0), :weigh(0), :amend(1)]
-  with_site(() => {
-    renames_model.check_renames(
-      [:publish(one)] + answers + [:publish(another)] + answers + [:publish(one)]
-    )
-  })
-}
-
-test "through drawn meanings, teaching and corrections, the notices and questions are the model's" (
-  opening: [(u8, meanings_model.Reply); 6],
-  events: meanings_model.Events,
-) with scenarios {
-  set_time_limit(120s)
-  answers = opening.map(((pick, reply)) => meanings_model.Event.answer(pick, reply))
-  with_site(() => meanings_model.check_meanings(answers + events))
-}
-
-test "a taught answer comes before a shared meaning, and follows its ingredient" with scenarios {
-  set_time_limit(120s)
-  reply: meanings_model.Reply = each(:grams(9), :means(:two, :box), :shares(:third, :gram))
-  with_site(() => meanings_model.check_meanings([
-    :teach(:miso, :bag, :shares(:thousand, :gram)),
-    :teach(:buna, :bag, reply),
-    :stop,
-    :teach(:shimeji, :pack, reply),
-    :teach(:shimeji, :box, :means(:two, :pack)),
-    :publish(:joined),
-    :teach(:buna, :box, :grams(4)),
-    :teach(:shimeji, :bag, :grams(4)),
-    :correct(1, :grams(19)),
-  ]))
-}
-
-test "an own answer that's given after a shared meaning comes first, and may close a circle"
-    with scenarios {
-  set_time_limit(120s)
-  late: meanings_model.Reply = each(:grams(9), :means(:third, :bag), :shares(:thousand, :box))
-  with_site(() => meanings_model.check_meanings([
-    :stop,
-    :answer(0, :shares(:two, :pack)),
-    :answer(3, late),
-    :answer(5, :grams(99)),
-    :publish(:apart),
-    :answer(0, :means(:thousand, :box)),
-    :correct(2, :shares(:thousand, :gram)),
-    :stop,
-    :correct(0, :shares(:third, :gram)),
-    :answer(0, :unmeasurable),
-  ]))
 }

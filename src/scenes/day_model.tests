@@ -8,15 +8,15 @@ import ../questions { Question }
 import ../workspace { batch_name }
 import ./site {
   Files, attempt, files_in, launch_worker, open_questions, outbox_notices, outbox_summaries,
-  output_of, stop,
+  output_of, stop, with_site,
 }
 import ./state_files { check_loss_is_noticed, filed_batches, replace_state }
 
 type Editor = aki | ben
-pub type Outage = signal | kill | power_cut
+type Outage = signal | kill | power_cut
 
 // A u8 picks one of the questions that have been asked or answered so far.
-pub type Event =
+type Event =
   | send(Dish, Item, Item?)
   | reply(u8, Choice)
   | amend(u8, Choice)
@@ -25,7 +25,7 @@ pub type Event =
   | restart(Outage)
   | stop(Outage)
 
-pub type Events = List<Event> where it.size <= 12
+type Events = List<Event> where it.size <= 12
 
 // This is longer than all the rest of a day takes, so a question only runs out during a lapse.
 const timeout = 5m
@@ -161,7 +161,7 @@ fn Day.begin() -> Day {
   day
 }
 
-pub fn check_day(events: [Event]) {
+fn check_day(events: [Event]) {
   var day = Day.begin()
   for event in events { day.live(event) }
 
@@ -234,7 +234,7 @@ fn check_editors(backup: Backup, is_behind: Bool) {
 }
 
 // Puts back the desk from some point in the day, whether or not the worker is running by then.
-pub fn check_restore(events: [Event], pick: u8) {
+fn check_restore(events: [Event], pick: u8) {
   var day = Day.begin()
   var backups: List<Backup> = [Backup { contents: none, versions: Map() }, day.backup()]
   opening: List<Event> = [:reply(0, :first), :reply(1, :first), :amend(0, :second)]
@@ -264,7 +264,7 @@ pub fn check_restore(events: [Event], pick: u8) {
 }
 
 // Ends the day with part of any one batch lost.
-pub fn check_cut(events: [Event], outage: Outage, pick: u8, kept: u16?) {
+fn check_cut(events: [Event], outage: Outage, pick: u8, kept: u16?) {
   var day = Day.begin()
   for event in events { day.live(event) }
   day.stop(outage)
@@ -275,7 +275,7 @@ pub fn check_cut(events: [Event], outage: Outage, pick: u8, kept: u16?) {
 }
 
 // Puts back all of state/ from some point in the day, once the reader has removed a few batches.
-pub fn check_rollback(events: [Event], pick: u8, removed: u8) {
+fn check_rollback(events: [Event], pick: u8, removed: u8) {
   var day = Day.begin()
   var backups: List<(Files, Files)> = [(Map(), Map()), (files_in("state"), files_in("outbox"))]
   for event in [Event.send(:a, :egg, none)] + events {
@@ -304,4 +304,41 @@ pub fn check_rollback(events: [Event], pick: u8, removed: u8) {
   day.start()
   expect day.worker?.wait_for_exit(5s) is none
   day.stop(:signal)
+}
+
+test "through a day of answers, corrections and outages, the outbox has just what it should" (
+  events: Events,
+) with scenarios {
+  set_time_limit(120s)
+  with_site(() => check_day(events))
+}
+
+test "the worker stops for exactly the desks that are behind its notices" (events: Events, pick: u8)
+    with scenarios {
+  set_time_limit(120s)
+  with_site(() => check_restore(events, pick))
+}
+
+test "whatever is lost from any batch, nothing is issued until it's back" (
+  events: Events,
+  outage: Outage,
+  pick: u8,
+  kept: u16?,
+) with scenarios {
+  set_time_limit(120s)
+  with_site(() => check_cut(events, outage, pick, kept))
+}
+
+test "the worker stops for exactly the backups of state/ that are older than the outbox" (
+  events: Events,
+  pick: u8,
+  removed: u8,
+) with scenarios {
+  set_time_limit(120s)
+  with_site(() => check_rollback(events, pick, removed))
+}
+
+test "a day of many lapses" with scenarios {
+  lapses = List.filled(7, Event.lapse)
+  with_site(() => check_day(lapses + [Event.send(:a, :shimeji, none)] + lapses[..4]))
 }

@@ -3,45 +3,47 @@
 import server/scenarios { HostProcess, wait, write_file }
 import ../dictionary { Weight }
 import ../samples { submission }
-import ./site { attempt, launch_worker, open_questions, outbox_summaries, output_of, stop }
-
-pub table Edition | entries: Str {
-  apart           | `{"name":"しめじ"},{"name":"ぶなしめじ"},{"name":"味噌"}`
-  joined          | `{"name":"しめじ","spellings":["ぶなしめじ"]},{"name":"味噌"}`
-  listed          | `{"name":"しめじ","grams":{"1袋":500}},{"name":"ぶなしめじ"},{"name":"味噌"}`
+import ./site {
+  attempt, launch_worker, open_questions, outbox_summaries, output_of, stop, with_site,
 }
 
-pub table Food | written: Str {
-  shimeji      | "しめじ"
-  buna         | "ぶなしめじ"
-  miso         | "味噌"
+table Edition | entries: Str {
+  apart       | `{"name":"しめじ"},{"name":"ぶなしめじ"},{"name":"味噌"}`
+  joined      | `{"name":"しめじ","spellings":["ぶなしめじ"]},{"name":"味噌"}`
+  listed      | `{"name":"しめじ","grams":{"1袋":500}},{"name":"ぶなしめじ"},{"name":"味噌"}`
 }
 
-pub table Unit | written: Str {
-  bag          | "袋"
-  pack         | "パック"
-  box          | "箱"
-  gram         | "g"
+table Food | written: Str {
+  shimeji  | "しめじ"
+  buna     | "ぶなしめじ"
+  miso     | "味噌"
 }
 
-pub table Factor | written: Str | millionths: Int {
-  third          | "1/3"        | 333_333
-  two            | "2"          | 2_000_000
-  thousand       | "1000"       | 1_000_000_000
+table Unit | written: Str {
+  bag      | "袋"
+  pack     | "パック"
+  box      | "箱"
+  gram     | "g"
 }
 
-pub type Reply = grams(u8) | unmeasurable | means(Factor, Unit) | shares(Factor, Unit)
+table Factor | written: Str | millionths: Int {
+  third      | "1/3"        | 333_333
+  two        | "2"          | 2_000_000
+  thousand   | "1000"       | 1_000_000_000
+}
+
+type Reply = grams(u8) | unmeasurable | means(Factor, Unit) | shares(Factor, Unit)
 
 // A u8 picks one of the open questions, or one of the answers. While the worker is stopped, an
 // editor can answer a question that a shared meaning has settled.
-pub type Event =
+type Event =
   | answer(u8, Reply)
   | correct(u8, Reply)
   | teach(Food, Unit, Reply)
   | publish(Edition)
   | stop
 
-pub type Events = List<Event> where it.size <= 14
+type Events = List<Event> where it.size <= 14
 
 data Measure { food: Food, unit: Unit }
 data Given { number: Int, measure: Measure, reply: Reply, version: Int = 1 }
@@ -224,7 +226,7 @@ fn Site.live(edit self, event: Event) {
 }
 
 // There's a recipe for two of each unit of each food, and the questions start in that order.
-pub fn check_meanings(events: [Event]) {
+fn check_meanings(events: [Event]) {
   var site = Site {}, batch = ""
   for food in Food.all {
     for unit in [Unit.bag, Unit.pack, Unit.box] {
@@ -241,4 +243,47 @@ pub fn check_meanings(events: [Event]) {
   }
 
   site.live(:stop)
+}
+
+test "through drawn meanings, teaching and corrections, the notices and questions are the model's" (
+  opening: [(u8, Reply); 6],
+  events: Events,
+) with scenarios {
+  set_time_limit(120s)
+  answers = opening.map(((pick, reply)) => Event.answer(pick, reply))
+  with_site(() => check_meanings(answers + events))
+}
+
+test "a taught answer comes before a shared meaning, and follows its ingredient" with scenarios {
+  set_time_limit(120s)
+  reply: Reply = each(:grams(9), :means(:two, :box), :shares(:third, :gram))
+  with_site(() => check_meanings([
+    :teach(:miso, :bag, :shares(:thousand, :gram)),
+    :teach(:buna, :bag, reply),
+    :stop,
+    :teach(:shimeji, :pack, reply),
+    :teach(:shimeji, :box, :means(:two, :pack)),
+    :publish(:joined),
+    :teach(:buna, :box, :grams(4)),
+    :teach(:shimeji, :bag, :grams(4)),
+    :correct(1, :grams(19)),
+  ]))
+}
+
+test "an own answer that's given after a shared meaning comes first, and may close a circle"
+    with scenarios {
+  set_time_limit(120s)
+  late: Reply = each(:grams(9), :means(:third, :bag), :shares(:thousand, :box))
+  with_site(() => check_meanings([
+    :stop,
+    :answer(0, :shares(:two, :pack)),
+    :answer(3, late),
+    :answer(5, :grams(99)),
+    :publish(:apart),
+    :answer(0, :means(:thousand, :box)),
+    :correct(2, :shares(:thousand, :gram)),
+    :stop,
+    :correct(0, :shares(:third, :gram)),
+    :answer(0, :unmeasurable),
+  ]))
 }

@@ -4,15 +4,15 @@
 import json
 import server/scenarios { HostProcess, wait, write_file }
 import ../samples { submission }
-import ./site { launch_worker, open_questions, outbox_summaries, output_of, stop }
+import ./site { launch_worker, open_questions, outbox_summaries, output_of, stop, with_site }
 
 // Each word is an ingredient: its name, and then its spellings.
-pub table Edition | entries: Str {
-  first           | "しめじ ぶなしめじ"
-  joined          | "ぶなしめじ=しめじ ケール"
-  reversed        | "しめじ=ぶなしめじ 羽衣甘藍=ケール"
-  moved           | "シメジ ぶなしめじ=けーる"
-  all_one         | "きのこ=しめじ=ぶなしめじ=けーる=羽衣甘藍"
+table Edition | entries: Str {
+  first       | "しめじ ぶなしめじ"
+  joined      | "ぶなしめじ=しめじ ケール"
+  reversed    | "しめじ=ぶなしめじ 羽衣甘藍=ケール"
+  moved       | "シメジ ぶなしめじ=けーる"
+  all_one     | "きのこ=しめじ=ぶなしめじ=けーる=羽衣甘藍"
 }
 
 fn Edition.ingredients(self) -> List<List<Text>> {
@@ -39,13 +39,13 @@ fn plain(text: Str) -> Text {
     .replace("ン", "ん")
 }
 
-pub table Food | written: Str {
-  shimeji      | "しめじ"
-  buna         | "ぶなしめじ"
-  kale         | "けーる"
+table Food | written: Str {
+  shimeji  | "しめじ"
+  buna     | "ぶなしめじ"
+  kale     | "けーる"
 }
 
-pub table Unit | written: Str {
+table Unit     | written: Str {
   pack         | "パック"
   bag          | "袋"
   jar          | "びん"
@@ -54,8 +54,8 @@ pub table Unit | written: Str {
 }
 
 // A u8 picks one of the open questions, or one of the weights that have been given.
-pub type Event = send(Food, Unit) | weigh(u8) | amend(u8) | publish(Edition)
-pub type Events = List<Event> where it.size <= 10
+type Event = send(Food, Unit) | weigh(u8) | amend(u8) | publish(Edition)
+type Events = List<Event> where it.size <= 10
 
 data Measure { ingredient: Text, unit: Text }
 data Weight { number: Int, measure: Measure, grams: Int, version: Int = 1 }
@@ -157,7 +157,7 @@ fn Site.live(edit self, event: Event) {
   }
 }
 
-pub fn check_renames(events: [Event]) {
+fn check_renames(events: [Event]) {
   var site = Site {}
 
   // Answer 1 adds けーる, which the first dictionary lacks.
@@ -182,4 +182,19 @@ pub fn check_renames(events: [Event]) {
   }
 
   site.stop()
+}
+
+test "whatever the dictionary calls an ingredient, its weights reach its recipes" (events: Events)
+    with scenarios {
+  set_time_limit(120s)
+  with_site(() => check_renames(events))
+}
+
+test "weights follow an ingredient from any dictionary to any other, and back" with scenarios {
+  set_time_limit(120s)
+  (one, another) = (each(Edition.all), each(Edition.all))
+  answers: List<Event> = [:weigh(0), :weigh(0), :amend(1)]
+  with_site(() => {
+    check_renames([:publish(one)] + answers + [:publish(another)] + answers + [:publish(one)])
+  })
 }
