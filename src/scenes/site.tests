@@ -7,7 +7,7 @@ import ../main
 import ../model { summary }
 import ../questions { Question }
 import ../recipes { Notice }
-import ../samples { dictionary_json }
+import ../samples { dictionary_json, submission }
 import ../workspace { batch_name }
 
 // The site starts with the demo's dictionary, and nothing else.
@@ -87,6 +87,14 @@ pub fn open_questions(editor: Str) -> List<(Int, Question)> {
 
 fn unquoted(text: Str) -> Str {
   text.strip_prefix("「")?.strip_suffix("」") else panic("a question quotes what it asks about")
+}
+
+// Aki has question 1, about recipe a, and Ben has question 2, about b.
+pub fn start_with_open_questions() -> HostProcess {
+  process = start_worker("--timeout 10s")
+  for editor in ["aki", "ben"] { _ = command("on {editor}") }
+  submit(submission("a", "しめじ", "1パック") + submission("b", "豚肉", "1枚"))
+  process
 }
 
 pub fn outbox_notices() -> List<Notice> {
