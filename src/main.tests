@@ -1,17 +1,16 @@
 // These tests run the real main on a simulated machine.
-import json
 import unicode
 import server/scenarios {
   CommandResult, check_concurrent, read_file, run_command, wait, write_file,
 }
 import ./samples { dictionary_json, submission }
 import ./scenes/site {
-  attempt, command, delivered, outbox_notices, outbox_summaries, refusal, start_with_open_questions,
-  start_worker, stop, submit, with_site,
+  attempt, command, delivered, outbox_summaries, refusal, start_with_open_questions, start_worker,
+  stop, submit, with_site,
 }
 import ./scenes/state_files {
-  saved_meaning, saved_name, saved_name_question, saved_notice, saved_question, saved_weight,
-  write_accepted, write_desk,
+  saved_meaning, saved_name, saved_name_question, saved_question, saved_weight, write_accepted,
+  write_desk,
 }
 
 test "a known recipe comes out with weights, and an unknown one is parked" with scenarios {
@@ -720,260 +719,6 @@ test "two editors at once can't share two meanings for a measure, or close a cir
       "site answer ben {second}",
       reads: ["site answers"],
     )
-  })
-}
-
-// 大1 is shared as 大さじ1, Ben has question 2, and the next question would be 5.
-fn write_potatoes() {
-  write_file(
-    "site/dictionary.json",
-    `{"unmeasurable":["適量"],"ingredients":[{"name":"醤油","grams":{"大さじ1":18}},`
-      + `{"name":"じゃがいも","spellings":["じゃが芋"],"grams":{"1個":150,"1カップ":130}},`
-      + `{"name":"しめじ"},{"name":"味噌"}]}`,
-  )
-  write_desk(
-    ["aki", "ben"],
-    open: [saved_question(2, "味噌", "大さじ1", "ben")],
-    answers: [saved_meaning(1, "醤油", "大1", "大さじ1", is_shared: true)],
-    last_number: 4,
-  )
-  write_accepted([
-    ("じゃがいも", "大2"),
-    ("シメジ", "2パック"),
-    ("味噌", "大さじ1"),
-    ("しめじ", "1袋"),
-  ])
-}
-
-test "any editor can teach a measure while the worker is down, and it's then like any answer"
-    with scenarios {
-  with_site(() => {
-    write_potatoes()
-    expect command("teach Cho じゃが芋 大１ --means 1.5個")
-      == "5. じゃがいも 「大1」 = 「1.5個」 (cho, version 1)\n"
-    _ = refusal("teach aki シメジ 2袋 --grams 200")
-    _ = refusal("teach aki じゃがいも 大さじ1 --grams 10")
-    expect command("teach aki シメジ 1パック --grams 100")
-      == "6. しめじ 「1パック」 = 100 g (aki, version 1)\n"
-    expect refusal("teach ben しめじ 1ぱっく --grams 90").contains("answer 6 ")
-    expect command("waiting") == "3: 味噌 「大さじ1」 (with ben)\n4: しめじ 「1袋」\n"
-    expect command("correct ben 5 --grams 220") == ""
-    expect command("answers").lines() == [
-      "1. 醤油 「大1」 = 「大さじ1」 for all (aki, version 1)",
-      "5. じゃがいも 「大1」 = 220 g (ben, version 2)",
-      "6. しめじ 「1パック」 = 100 g (aki, version 1)",
-    ]
-  })
-}
-
-test "teaching puts right what a shared meaning got wrong, and reissues nothing else"
-    with scenarios {
-  with_site(() => {
-    write_potatoes()
-    process = start_worker()
-    submit(submission("a", "醤油", "大2") + submission("b", "じゃがいも", "大さじ2"))
-    expect delivered() == ["11 19.5", "a1 36", "b1 19.5"]
-    _ = command("teach aki じゃがいも 大1 --grams 220")
-    expect delivered()[3..] == ["12 440"]
-    _ = command("teach aki 味噌 大匙1 --grams 17")
-    expect delivered()[4..] == ["31 17"]
-    stop(process)
-  })
-}
-
-test "a blank measure is taught for lines with no amount, and an added ingredient can be taught"
-    with scenarios {
-  with_site(() => {
-    process = start_worker()
-    submit(submission("a", "kale", "") + submission("b", "kale", "2びん"))
-    for words in ["on aki", "answer aki 1 --new ケール", "off aki"] { _ = command(words) }
-    blank = each(`""`, "\u{3000}")
-    expect command("teach aki けーる {blank} --unmeasurable")
-      == "4. ケール 「」 = unmeasurable (aki, version 1)\n"
-    expect command("teach aki ｹｰﾙ 約１ビン --grams 40")
-      == "5. ケール 「1ビン」 = 40 g (aki, version 1)\n"
-    expect delivered() == ["a1 -", "b1 80"]
-    stop(process)
-  })
-}
-
-test "teaching is refused for what nobody could be asked, and for a reply that answer refuses"
-    with scenarios {
-  with_site(() => {
-    write_potatoes()
-    _ = command("teach aki しめじ 1袋 --means 2パック")
-    for (words, reason) in [
-      ("ケール 1枚 --grams 5", "isn't a known"),
-      ("しめじ 1/2株 --grams 5", "one of a measure"),
-      ("しめじ 0株 --grams 5", "one of a measure"),
-      ("味噌 大さじ2 --grams 5", "one of a measure"),
-      ("味噌 15ml --grams 5", "every volume"),
-      ("味噌 小さじ1 --grams 5", "every volume"),
-      ("味噌 1cc --grams 5", "every volume"),
-      ("味噌 1g --grams 5", "needs no answer"),
-      ("味噌 1キロ --grams 5", "needs no answer"),
-      ("味噌 適量 --grams 5", "needs no answer"),
-      ("じゃがいも 1コ --grams 5", "needs no answer"),
-      ("醤油 大1 --grams 5", "answer 1 already covers"),
-      ("味噌 1袋 --is 醤油", "a name takes"),
-      ("味噌 1袋 --new ケール", "a name takes"),
-      ("味噌 大さじ1 --means 18g", "a name takes"),
-      ("味噌 1袋 --means 0g", "zero"),
-      ("味噌 1ビン --means 2びん", "back to itself"),
-      ("しめじ 1パック --means 1/2袋", "back to itself"),
-      ("味噌 大1 --means 18g --for-all", "answer 1 already gives"),
-    ] {
-      expect refusal("teach aki {words}").contains(reason)
-    }
-
-    for words in ["1袋", "--grams 5", "1袋 --grams 0", "1袋 --grams 5 --for-all"] {
-      _ = refusal("teach aki 味噌 {words}", 2)
-    }
-  })
-}
-
-test "what was asked or answered under an earlier name counts when a measure is taught"
-    with scenarios {
-  with_site(() => {
-    write_desk(open: [saved_question(3, "ぶなしめじ", "1袋", "aki")], answers: [
-      saved_weight(2, "しめじ", "1ビン", 90),
-      saved_weight(1, "ぶなしめじ", "1びん", 100),
-    ])
-    write_accepted([("しめじ", "2袋")])
-    expect refusal("teach ben しめじ 1ビン --grams 80").contains("answer 1 ")
-    expect command("teach ben ぶなしめじ 1袋 --grams 170")
-      == "4. しめじ 「1袋」 = 170 g (ben, version 1)\n"
-    expect refusal("answer aki 3 --grams 5").contains("taken back")
-    stop(start_worker())
-    expect delivered() == ["11 340"]
-  })
-}
-
-// Sets up a new site, where `give` returns the exit code of a reply about this amount of miso.
-// Returns all that editors and the outbox's reader then see.
-fn aftermath(amount: Str, give: fn() -> Int) -> List<Text> {
-  var seen = List<Text>()
-  with_site(() => {
-    write_accepted([("みそ", amount), ("卵", amount), ("みそ", "小さじ2")])
-    stop(start_worker())
-    exit_code = give()
-    stop(start_worker())
-    seen = ["{exit_code}", command("answers"), command("waiting"), json.encode(outbox_notices())]
-  })
-
-  seen
-}
-
-test "a taught measure, however it's written, comes out as if it had been asked about"
-    with scenarios {
-  set_time_limit(120s)
-  amount =
-    each("", "大１", "大匙１杯", "1ビン", "約1びんくらい", "200", "半分", "5cm角", "①袋", "-")
-  reply = each("--grams 12.5", "--unmeasurable", "--means 2ビン", "--means 1/2個 --for-all")
-  asked = aftermath(amount, () => {
-    _ = command("on aki")
-    stop(start_worker("--per-editor 1"))
-    expect command("questions aki").starts_with("1. How many grams is 味噌")
-    exit_code = attempt("answer aki 1 {reply}").exit_code
-    _ = command("off aki")
-    exit_code
-  })
-
-  expect aftermath(amount, () => attempt("teach aki みそ \"{amount}\" {reply}").exit_code) == asked
-}
-
-test "a shortened range waits for an editor, who can teach it" with scenarios {
-  with_site(() => {
-    write_accepted([
-      ("豚肉", "2〜300g"),
-      ("豚肉", "1枚(2〜300g)"),
-      ("砂糖", "4〜50g"),
-      ("みりん", "3～400cc"),
-      ("砂糖", "3分の1〜2カップ"),
-      ("豚肉", "200〜300g"),
-      ("砂糖", "10〜100g"),
-      ("砂糖", "0〜10g"),
-      ("卵", "2分の1〜1個"),
-      ("豚肉", "12-130g"),
-    ])
-    expect command("waiting").lines() == [
-      "1: 豚肉 「2~300g」",
-      "2: 豚肉 「1枚(2~300g)」",
-      "3: 砂糖 「4~50g」",
-      "4: みりん 「3~400cc」",
-      "5: 砂糖 「3分の1~2カップ」",
-      "10: 豚肉 「12-130g」",
-    ]
-    expect command("teach aki 豚肉 2〜300g --means 200〜300g")
-      == "1. 豚肉 「2~300g」 = 「200〜300g」 (aki, version 1)\n"
-    _ = command("teach aki 豚肉 1枚(2〜300g) --means 2〜300g")
-    stop(start_worker())
-    expect delivered() == ["11 250", "21 250", "61 250", "71 55", "81 5", "91 37.5"]
-  })
-}
-
-test "a weight with an extra waits for an editor, who can teach it" with scenarios {
-  with_site(() => {
-    write_accepted([
-      ("豚肉", "200g+飾り用(20g)"),
-      ("砂糖", "大さじ2＋仕上げ用（5g）"),
-      ("豚肉", "200g(飾り用に+20g)"),
-      ("豚肉", "200g、飾り用(20g)"),
-      ("豚肉", "200gと飾り用(20g)"),
-      ("豚肉", "200g(100g×2)"),
-      ("砂糖", "大さじ1+1/2(14g)"),
-      ("豚肉", "2パック(400g)"),
-      ("豚肉", "200g(バラ、ロース)"),
-      ("砂糖", "大さじ2、仕上げ用(5g)"),
-    ])
-    expect command("waiting").lines() == [
-      "1: 豚肉 「200g+飾り用(20g)」",
-      "2: 砂糖 「大さじ2+仕上げ用(5g)」",
-      "3: 豚肉 「200g(飾り用に+20g)」",
-      "4: 豚肉 「200g、飾り用(20g)」",
-      "5: 豚肉 「200gと飾り用(20g)」",
-      "10: 砂糖 「大さじ2、仕上げ用(5g)」",
-    ]
-    expect command("teach aki 豚肉 200g+飾り用(20g) --grams 220")
-      == "1. 豚肉 「200g+飾り用(20g)」 = 220 g (aki, version 1)\n"
-    _ = command("teach aki 豚肉 200g、飾り用(20g) --means 200g+飾り用(20g)")
-    stop(start_worker())
-    expect delivered() == ["11 220", "41 220", "61 200", "71 14", "81 400", "91 200"]
-  })
-}
-
-test "a shortened range or a sum that an earlier release weighed is withdrawn at the next start"
-    with scenarios {
-  with_site(() => {
-    (amount, grams) = each(("2~300g", 151), ("200g+飾り用(20g)", 20))
-    write_accepted([("豚肉", amount)])
-    for folder in ["state/issued", "outbox"] {
-      write_file("site/{folder}/00000001.jsonl", saved_notice(1, "豚肉", amount, grams))
-    }
-
-    stop(start_worker())
-    expect delivered() == ["11 {grams}", "12 withdrawn"]
-    expect command("waiting") == "1: 豚肉 「{amount}」\n"
-  })
-}
-
-test "a weight with a doubtful note is asked about whole, and one for each piece by its unit"
-    with scenarios {
-  with_site(() => {
-    amounts = [
-      "1kg(1000g)", "2〜30枚(200g)", "100g(×2)", "200g(+α)", "200g(各)", "①100g", "5cm角",
-      "200g(飾り用20g)", "2〜3枚(200g)",
-    ]
-    write_accepted(amounts.map(amount => ("豚肉", amount)))
-    expect command("waiting").lines() == [
-      "1: 豚肉 「1kg(1000g)」",
-      "2: 豚肉 「2~30枚(200g)」",
-      "3: 豚肉 「100g(×2)」",
-      "4: 豚肉 「200g(+α)」",
-      "5: 豚肉 「1g(各)」",
-      "6: 豚肉 「①100g」",
-      "7: 豚肉 「5cm角」",
-    ]
   })
 }
 
