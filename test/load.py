@@ -2,45 +2,21 @@
 """Runs $PROGRAM on many recipes, while three editors answer at once and the worker is killed.
 
 The optional argument is the number of recipes."""
-import glob
-import json
-import os
 import random
 import re
-import subprocess
-import sys
-import time
 from concurrent.futures import ThreadPoolExecutor
 
-COMMAND = [os.environ["PROGRAM"], "site"]
-RECIPES = int(sys.argv[1]) if len(sys.argv) > 1 else 20_000
-FOODS = [f"食材{number}" for number in range(5_000)]
-
-
-def run(*words):
-    return subprocess.check_output(COMMAND + list(words), encoding="utf-8", timeout=120)
-
-
-def wait_for(condition):
-    deadline = time.monotonic() + 120
-    while not (found := condition()):
-        assert time.monotonic() < deadline, "gave up waiting for the worker"
-        time.sleep(0.1)
-    return found
+from harness import FOODS, RECIPES, run, start_worker, stop, take_notices, wait_for, write_site
 
 
 def write_inputs():
     """Returns the foods that each recipe measures in packs, which the dictionary lacks."""
-    os.makedirs("site/inbox")
-    with open("site/dictionary.json", "w") as file:
-        json.dump({"ingredients": [{"name": food, "grams": {"大さじ1": 15}} for food in FOODS]}, file)
-    rng, packs = random.Random(1), {}
-    with open("site/inbox/all", "w", encoding="utf-8") as file:
-        for id in map(str, range(RECIPES)):
-            packs[id] = [FOODS[int(len(FOODS) ** rng.random())] for _ in range(rng.randrange(4))]
-            lines = [{"name": food, "amount": "2パック"} for food in packs[id]]
-            lines += [{"name": rng.choice(FOODS), "amount": "小さじ１と1/2"} for _ in range(8)]
-            print(json.dumps({"id": id, "ingredients": lines}, ensure_ascii=False), file=file)
+    rng, packs, recipes = random.Random(1), {}, []
+    for id in map(str, range(RECIPES)):
+        packs[id] = [FOODS[int(len(FOODS) ** rng.random())] for _ in range(rng.randrange(4))]
+        spoons = [(rng.choice(FOODS), "小さじ１と1/2") for _ in range(8)]
+        recipes.append([(food, "2パック") for food in packs[id]] + spoons)
+    write_site(recipes)
     return packs
 
 
@@ -56,17 +32,13 @@ def answer_five(editor):
 
 def collect(notices):
     """Empties the outbox into `notices`, keeping each one's total weight."""
-    for path in sorted(glob.glob("site/outbox/*.jsonl")):
-        with open(path, encoding="utf-8") as file:
-            for notice in map(json.loads, file):
-                total = sum(line["grams"] for line in notice["recipe"]["ingredients"])
-                assert notices.setdefault((notice["id"], notice["revision"]), total) == total
-        os.remove(path)
+    for id, revision, total in take_notices():
+        assert notices.setdefault((id, revision), total) == total
     return notices
 
 
 packs, notices = write_inputs(), {}
-worker = subprocess.Popen(COMMAND + ["work"])
+worker = start_worker()
 try:
     with ThreadPoolExecutor() as pool:
         numbers = dict(sum(pool.map(answer_five, ["aki", "ben", "cho"]), []))
@@ -76,7 +48,7 @@ try:
 
     worker.kill()
     worker.wait()
-    worker = subprocess.Popen(COMMAND + ["work"])
+    worker = start_worker()
     wait_for(lambda: len(collect(notices)) >= len(expected))
     assert notices == expected
 
@@ -87,8 +59,7 @@ try:
             expected[id, 2] = expected[id, 1] - 20 * foods.count(food)
     wait_for(lambda: len(collect(notices)) >= len(expected))
 
-    worker.terminate()
-    assert worker.wait(30) == 0
+    stop(worker)
     assert collect(notices) == expected
 finally:
     worker.kill()

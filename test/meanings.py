@@ -4,38 +4,14 @@ exception to it.
 
 The optional argument is the number of recipes."""
 import glob
-import json
-import os
-import subprocess
-import sys
-import time
 
-COMMAND = [os.environ["PROGRAM"], "site"]
-RECIPES = int(sys.argv[1]) if len(sys.argv) > 1 else 20_000
-FOODS = [f"食材{number}" for number in range(5_000)]
+from harness import FOODS, RECIPES, run, start_worker, stop, take_notices, wait_for, write_site
 
 
-def run(*words):
-    return subprocess.check_output(COMMAND + list(words), encoding="utf-8", timeout=120)
-
-
-def wait_for(condition):
-    deadline = time.monotonic() + 120
-    while not condition():
-        assert time.monotonic() < deadline, "gave up waiting for the worker"
-        time.sleep(0.1)
-
-
-def write_inputs():
+def recipe(id):
     """The even recipes have ten lines of 大2, each of another food, and the odd ones have none."""
-    os.makedirs("site/inbox")
-    with open("site/dictionary.json", "w") as file:
-        json.dump({"ingredients": [{"name": food, "grams": {"大さじ1": 15}} for food in FOODS]}, file)
-    with open("site/inbox/all", "w", encoding="utf-8") as file:
-        for id in range(RECIPES):
-            amount = "大さじ2" if id % 2 else "大2"
-            lines = [{"name": FOODS[(id + at) % len(FOODS)], "amount": amount} for at in range(10)]
-            print(json.dumps({"id": str(id), "ingredients": lines}, ensure_ascii=False), file=file)
+    amount = "大さじ2" if id % 2 else "大2"
+    return [(FOODS[(id + at) % len(FOODS)], amount) for at in range(10)]
 
 
 def expect_notices(ids, revision, total):
@@ -43,22 +19,16 @@ def expect_notices(ids, revision, total):
     found = []
 
     def collect():
-        for path in sorted(glob.glob("site/outbox/*.jsonl")):
-            with open(path, encoding="utf-8") as file:
-                for notice in map(json.loads, file):
-                    recipe = notice["recipe"]
-                    grams = recipe and sum(line["grams"] for line in recipe["ingredients"])
-                    found.append((int(notice["id"]), notice["revision"], grams))
-            os.remove(path)
+        found.extend(take_notices())
         return len(found) >= len(ids)
 
     wait_for(collect)
-    assert found == [(id, revision, total) for id in ids]
+    assert found == [(str(id), revision, total) for id in ids]
 
 
-write_inputs()
+write_site(map(recipe, range(RECIPES)))
 even, odd = range(0, RECIPES, 2), range(1, RECIPES, 2)
-worker = subprocess.Popen(COMMAND + ["work", "--per-editor", "1"])
+worker = start_worker("--per-editor", "1")
 try:
     expect_notices(odd, 1, 300)
     run("on", "aki")
@@ -78,8 +48,7 @@ try:
     run("teach", "ben", FOODS[9], "大1", "--grams", "220")
     expect_notices([id for id in even if id % len(FOODS) <= 9], 5, 710)
 
-    worker.terminate()
-    assert worker.wait(30) == 0
+    stop(worker)
     assert not glob.glob("site/outbox/*.jsonl")
 finally:
     worker.kill()
