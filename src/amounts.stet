@@ -44,10 +44,22 @@ pub table scale(measure: Str) -> Scale {
 pub const tablespoon = "大さじ1"
 pub const tablespoon_milliliters = 15
 
+// Each way to write a unit of weight, in hiragana, with its standard measure.
+const weight_units = [
+  ("g", "1g"),
+  ("ぐらむ", "1g"),
+  ("kg", "1kg"),
+  ("きろ", "1kg"),
+  ("きろぐらむ", "1kg"),
+]
+
+fn standard_weight(in_hiragana: Str) -> Str? {
+  unit = try in_hiragana.strip_prefix("1")
+  weight_units.first_where(((written, _)) => written == unit)?.1
+}
+
 // "大1" isn't here, since it's a tablespoon of sugar but one large onion.
 table standard_measure(in_hiragana: Str) -> Str? {
-  "1ぐらむ"                             => "1g"
-  "1きろ" or "1きろぐらむ"              => "1kg"
   "1cc" or "1みりりっとる"              => "1ml"
   "1りっとる"                           => "1l"
   "小さじ1" or "小さじ1杯" or "小匙1" or "小匙1杯" or "こさじ1" => "小さじ1"
@@ -57,7 +69,7 @@ table standard_measure(in_hiragana: Str) -> Str? {
   "1ぱっく"                             => "1パック"
   "1かけ" or "1片"                      => "1かけ"
   "1切" or "1きれ"                      => "1切れ"
-  else                                  => none
+  else                                  => standard_weight(in_hiragana)
 }
 
 // Two measures are the same if their keys are, which ignores the choice of kana. A standard measure
@@ -92,28 +104,57 @@ const kanji_digits = ["一", "二", "三", "四", "五", "六", "七", "八", "�
 // An amount that isn't plainly one number and a unit is never guessed at. The whole phrase becomes
 // a measure of its own, which an editor can weigh.
 pub fn parse(written: Str) -> Amount {
-  if written.chars.any(c => passes_for_digit(c)) {
-    return Amount { count: 1, measure: unicode.trim(written) }
-  }
+  if written.chars.any(c => passes_for_digit(c)) { return whole_phrase(unicode.trim(written)) }
 
   text = tidy(written)
-  noted_weight(text) else parse_plain(text)
+  noted = find_noted_weight(text) else return parse_plain(text)
+  match noted.effect(text) {
+    :keeps_weight => noted.weight
+    :scales_weight => parse_plain(text)
+    :casts_doubt => whole_phrase(bare_phrase(text).0)
+  }
 }
 
-// Reads a weight that has one note, as in "2パック(400g)" or "400g(2パック)".
-fn noted_weight(text: Str) -> Amount? {
+fn whole_phrase(phrase: Str) -> Amount { Amount { count: 1, measure: phrase } }
+
+// A weight with one note, as in "2パック(400g)" or "400g(2パック)".
+data NotedWeight { weight: Amount, note: Str, is_in_brackets: Bool }
+
+// If both sides of the bracket are weights, the one outside is taken for the note.
+fn find_noted_weight(text: Str) -> NotedWeight? {
   (outside, some(inside)) = (try text.strip_suffix(")")).cut('(') else return none
   if inside.contains(")") { return none }
-  for (piece, note, is_in_brackets) in [(inside, outside, true), (outside, inside, false)] {
-    amount = parse_plain(piece)
-    if scale(amount.measure) is not :grams(_) { continue }
-    folded = spelling.hiragana(note)
-    may_be_extra = is_in_brackets and (note.contains("、") or has_weight(folded))
-    if may_be_extra or has_sum(text) or has_shortened_range(note) { return whole_phrase(text) }
-    if not changes_total(folded) { return amount }
+  if parse_weight(inside) is some(weight) {
+    return NotedWeight { weight, note: outside, is_in_brackets: true }
   }
 
-  none
+  NotedWeight { weight: try parse_weight(outside), note: inside, is_in_brackets: false }
+}
+
+fn parse_weight(text: Str) -> Amount? {
+  amount = parse_plain(text)
+  if scale(amount.measure) is :grams(_) { amount } else { none }
+}
+
+// What a note does to the weight beside it. Unless it keeps the weight, an editor is asked.
+type Effect =
+  // The weight is the whole line's, as in "200g(バラ)".
+  | keeps_weight
+  // The line is some multiple of the weight, so the note is read as part of the unit. "200g(各)" is
+  // 200 of "1g(各)", and one answer about that covers "300g(各)" too.
+  | scales_weight
+  // The line may have more than the weight, as in "200g(+α)", or has a shortened range. No answer
+  // could carry over to another number, so it's a whole phrase.
+  | casts_doubt
+
+// `text` is the whole amount.
+fn NotedWeight.effect(self, text: Str) -> Effect {
+  folded = spelling.hiragana(@note)
+
+  // In "200g、飾り用(20g)", the weight in brackets is only that of an extra.
+  may_be_extra = @is_in_brackets and (@note.contains("、") or has_weight(folded))
+  if may_be_extra or has_sum(text) or has_shortened_range(@note) { return :casts_doubt }
+  if is_scaling(folded) { :scales_weight } else { :keeps_weight }
 }
 
 // A + between two digits is part of a number, as in "1+1/2".
@@ -127,22 +168,20 @@ fn has_sum(text: Str) -> Bool {
 
 fn is_digit_at(text: Str, at: Int) -> Bool { text.get(at) is some(byte) and byte.is_digit() }
 
-const weight_units = ["g", "kg", "ぐらむ", "きろ"]
-
 fn has_weight(in_hiragana: Str) -> Bool {
   for (at, c) in unicode.char_indices(in_hiragana) {
     rest = in_hiragana[at + c.utf8_size()..]
-    if is_numeral(c) and weight_units.any(unit => rest.starts_with(unit)) { return true }
+    if is_numeral(c) and weight_units.any(((unit, _)) => rest.starts_with(unit)) { return true }
   }
 
   false
 }
 
-const operators = ["×", "✕", "✖", "x", "*", "+", "~"]
+const operators = ["×", "✕", "✖", "x", "*", "~"]
 const words_for_each = ["各", "ずつ", "づつ", "あたり", "当たり", "当り", "につき"]
 
 // A × inside a note, as in "200g(100g×2)", only says how the total is made up.
-fn changes_total(note: Str) -> Bool {
+fn is_scaling(note: Str) -> Bool {
   operators.any(operator => note.starts_with(operator) or note.ends_with(operator))
     or words_for_each.any(word => note.contains(word))
 }
@@ -174,10 +213,8 @@ fn tidy(written: Str) -> Text {
 
 fn parse_plain(text: Str) -> Amount {
   (phrase, folded) = bare_phrase(text)
-  parse_counted(phrase, folded) else Amount { count: 1, measure: phrase }
+  parse_counted(phrase, folded) else whole_phrase(phrase)
 }
-
-fn whole_phrase(text: Str) -> Amount { Amount { count: 1, measure: bare_phrase(text).0 } }
 
 // Returns the text without its words for "about", and then in hiragana from the same place on.
 fn bare_phrase(text: Str) -> (Str, Text) {
