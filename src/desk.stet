@@ -158,6 +158,13 @@ spec fn suits(question: Question, ruling: Ruling, answers: Answers) -> Bool {
   fits(question, ruling) and not is_second_share(question, ruling, answers)
 }
 
+fn refuse_unsuited(question: Question, ruling: Ruling, answers: Answers) {
+  claim succeeds == suits(question, ruling, answers)
+
+  if not fits(question, ruling) { fail Refusal.wrong_kind }
+  refuse_second_share(question, ruling, answers)
+}
+
 pub fn Desk.new() -> Desk { Desk {} }
 
 pub fn Desk.has_sound_counters(self) -> Bool {
@@ -172,8 +179,7 @@ pub fn Desk.sign_off(edit self, editor: Str) {
   claim @open == (old @open).filter(assignment => assignment.editor != editor)
 
   @on_duty.retain(other => other != editor)
-  @open.retain(assignment => assignment.editor != editor)
-  prove every one in @open { @open.count(other => other.question == one.question) == 1 }
+  keep_open(edit @open, assignment => assignment.editor != editor)
 }
 
 pub fn Desk.load_of(self, editor: Str) -> Int {
@@ -257,12 +263,9 @@ pub fn Desk.answer(edit self, editor: Str, number: Int, ruling: Ruling) {
   if @answers.any((_, earlier) => earlier == answer) { return }
 
   question = @question_held(editor, number)
-  if not fits(question, ruling) { fail Refusal.wrong_kind }
-  refuse_second_share(question, ruling, @answers)
-  @open.retain(assignment => assignment.question != question)
-  prove every one in @open { @open.count(other => other.question == one.question) == 1 }
-  @answers[question] = answer
-  _ = @passes.swap_remove(question.key())
+  refuse_unsuited(question, ruling, @answers)
+  keep_open(edit @open, assignment => assignment.question != question)
+  file_answer(edit @answers, edit @passes, question, answer)
 }
 
 // Answers a question without its being asked, under the number that the next one would have had.
@@ -300,16 +303,13 @@ pub fn Desk.teach(
     fail AlreadyAnswered { number: earlier.number }
   }
 
-  if not fits(question, ruling) { fail Refusal.wrong_kind }
-  refuse_second_share(question, ruling, @answers)
+  refuse_unsuited(question, ruling, @answers)
 
   // Left open under an earlier name, it could get an answer whose lower number would replace this.
-  @open.retain(assignment => assignment.question.current(dictionary) != taught)
-  prove every one in @open { @open.count(other => other.question == one.question) == 1 }
+  keep_open(edit @open, assignment => assignment.question.current(dictionary) != taught)
   @last_number += 1
   answer = Answer { number: @last_number, version: 1, ruling, editor }
-  @answers[question] = answer
-  _ = @passes.swap_remove(question.key())
+  file_answer(edit @answers, edit @passes, question, answer)
   answer
 }
 
@@ -344,8 +344,7 @@ pub fn Desk.correct(edit self, editor: Str, number: Int, ruling: Ruling) {
 
   question = @answers.keys().first_where(each => @answers[each].number == number)
     else fail Refusal.not_answered
-  if not fits(question, ruling) { fail Refusal.wrong_kind }
-  refuse_second_share(question, ruling, @answers)
+  refuse_unsuited(question, ruling, @answers)
   earlier = @answers[question]
   if earlier.ruling.is_same_as(ruling) { return }
   @answers[question] = Answer { number, version: earlier.version + 1, ruling, editor }
@@ -360,8 +359,7 @@ pub fn Desk.skip(edit self, editor: Str, number: Int, now: Moment) {
   }
 
   question = @question_held(editor, number)
-  @open.retain(assignment => assignment.question != question)
-  prove every one in @open { @open.count(other => other.question == one.question) == 1 }
+  keep_open(edit @open, assignment => assignment.question != question)
   note_pass(edit @passes, question, editor, now)
 }
 
@@ -369,8 +367,7 @@ pub fn Desk.skip(edit self, editor: Str, number: Int, now: Moment) {
 pub fn Desk.drop_unneeded(edit self, needed: Set<Question>) {
   claim @open == (old @open).filter(assignment => needed.has(assignment.question.key()))
 
-  @open.retain(assignment => needed.has(assignment.question.key()))
-  prove every one in @open { @open.count(other => other.question == one.question) == 1 }
+  keep_open(edit @open, assignment => needed.has(assignment.question.key()))
 }
 
 // Takes back each question whose time is up.
@@ -381,7 +378,7 @@ pub fn Desk.take_back(edit self, now: Moment) {
     if late.due <= now { note_pass(edit @passes, late.question, late.editor, now) }
   }
 
-  @open.retain(assignment => assignment.due > now)
+  keep_open(edit @open, assignment => assignment.due > now)
 }
 
 // Once everyone on duty has passed on a question, it rests and then goes round again. Waiting for
@@ -397,6 +394,37 @@ pub fn Desk.next_timer(self, now: Moment, rest: Duration) -> Moment? {
 
   rests = @passes.map((_, passes) => passes.latest + rest).filter(end => end > now)
   (@open.map(assignment => assignment.due) + rests).min()
+}
+
+// These helpers take just the fields that they change, since a desk's claims needn't hold until the
+// method that calls them returns.
+
+// Closes every question but those that `stays` picks.
+fn keep_open(edit open: List<Assignment>, stays: fn(Assignment) -> Bool) {
+  claim open == (old open).filter(stays)
+
+  // Closing questions can't leave one open twice. The prover has to be told so, for the desk's
+  // first claim.
+  claim if every one in old open {
+    (old open).count(other => other.question == one.question) == 1
+  } {
+    every one in open { open.count(other => other.question == one.question) == 1 }
+  }
+
+  open.retain(stays)
+}
+
+// An answered question is never asked again, so it no longer matters who passed on it.
+fn file_answer(
+  edit answers: Answers,
+  edit passes: Map<Question, Passes>,
+  question: Question,
+  answer: Answer,
+) {
+  claim answers.get(question) == answer and same_except(question, old answers, answers)
+
+  answers[question] = answer
+  _ = passes.swap_remove(question.key())
 }
 
 fn note_pass(edit all: Map<Question, Passes>, question: Question, editor: Str, now: Moment) {
