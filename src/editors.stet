@@ -4,18 +4,17 @@ import error
 import printf
 import unicode
 import ./amounts { Amount, tablespoon }
+import ./backing
 import ./desk { Desk }
 import ./desk_file
 import ./dictionary { Dictionary, Grams }
 import ./inbox
-import ./outbox
 import ./questions { Answer, Answers, InForce, Meaning, Question, Ruling, in_force }
-import ./recipes
+import ./recipes { Recipe }
 import ./sizes
 import ./spelling
-import ./weighing { Reading, leads_back, needs_no_answer, read_line }
+import ./weighing { Line, Reading, leads_back, needs_no_answer, read_line }
 import ./workspace { Workspace }
-import ./backing
 
 pub type Name = Text where not unicode.trim(it).is_empty(), "can't be blank"
 
@@ -40,7 +39,8 @@ pub Reply is cli.Cli {
   known as "--is NAME", new as "--new NAME", grams as "--grams GRAMS", means as "--means AMOUNT"
 }
 
-fn Reply.ruling(self, dictionary: Dictionary, desk: Desk) -> Ruling {
+// `corrected` is the number of the answer that this reply would replace.
+fn Reply.ruling(self, dictionary: Dictionary, desk: Desk, corrected: Int? = none) -> Ruling {
   if @grams is some(grams) { return :grams(grams) }
   if @means is some(written) {
     meaning = Meaning { written, is_shared: @for_all }
@@ -48,34 +48,33 @@ fn Reply.ruling(self, dictionary: Dictionary, desk: Desk) -> Ruling {
     return :means(meaning)
   }
 
-  name = (@known else @new) else return :unmeasurable
-  if find_ingredient(name, dictionary, desk.answers) is some(standard) {
-    return :ingredient(standard)
+  if @new is some(name) {
+    return :ingredient(new_ingredient(name, dictionary, desk, corrected))
   }
+
+  name = @known else return :unmeasurable
 
   // Without this, a slip of the keyboard would become an ingredient.
-  if @new is none {
-    fail error.other("{name} isn't a known ingredient; to add it, use --new")
-  }
-
-  :ingredient(other_spelling(name, desk) else unicode.trim(name))
+  known = find_ingredient(name, dictionary, desk.answers)
+    else fail error.other("{name} isn't a known ingredient; to add it, use --new")
+  :ingredient(known)
 }
 
-// The spelling of a new ingredient may be the very thing that's being corrected, so it's taken as
-// it was typed, or else refused.
-fn Reply.correction(self, dictionary: Dictionary, desk: Desk, number: Int) -> Ruling {
-  name = @new else return @ruling(dictionary, desk)
-  if dictionary.standard_name(spelling.key(name)) is some(standard) { return :ingredient(standard) }
-  if other_spelling(name, desk, ignored: number) is some(used) {
-    fail error.other("{name} is already in use as {used}; only the dictionary can respell it")
-  }
+// Returns the spelling that an ingredient given by --new is filed under. An answer takes the one
+// that's in use. In a correction the spelling may be the very thing that's being corrected, so it's
+// taken as it was typed, or else refused.
+fn new_ingredient(name: Str, dictionary: Dictionary, desk: Desk, corrected: Int?) -> Text {
+  if dictionary.standard_name(spelling.key(name)) is some(standard) { return standard }
+  if corrected is none and find_added(name, desk.answers) is some(added) { return added }
 
-  :ingredient(unicode.trim(name))
+  used = other_spelling(name, desk, ignored: corrected) else return unicode.trim(name)
+  if corrected is none { return used }
+  fail error.other("{name} is already in use as {used}; only the dictionary can respell it")
 }
 
 // Finds another spelling of an ingredient on the desk, apart from in the answer that's `ignored`.
 // Measures are asked and filed by the spelling, so with two of them each would be asked twice.
-fn other_spelling(name: Str, desk: Desk, ignored: Int? = none) -> Text? {
+fn other_spelling(name: Str, desk: Desk, ignored: Int?) -> Text? {
   var in_use = List<Text>()
   for question, given in desk.answers {
     if given.ruling is :ingredient(added) and given.number != ignored { in_use.push(added) }
@@ -91,8 +90,12 @@ fn other_spelling(name: Str, desk: Desk, ignored: Int? = none) -> Text? {
 }
 
 fn find_ingredient(name: Str, dictionary: Dictionary, answers: Answers) -> Text? {
+  dictionary.standard_name(spelling.key(name)) else find_added(name, answers)
+}
+
+// Finds an ingredient that an editor has named in an answer.
+fn find_added(name: Str, answers: Answers) -> Text? {
   key = spelling.key(name)
-  if dictionary.standard_name(key) is some(standard) { return standard }
   for _, answer in answers {
     if answer.ruling is :ingredient(added) and spelling.key(added) == key { return added }
   }
@@ -119,7 +122,7 @@ pub fn answer(workspace: Workspace, editor: Str, number: Int, reply: Reply) {
 pub fn correct(workspace: Workspace, editor: Str, number: Int, reply: Reply) {
   _ = desk_file.update(workspace, (edit desk) => {
     backing.stop_editor_if_behind(workspace, desk.answers)
-    desk.correct(editor, number, reply.correction(workspace.dictionary, desk, number))
+    desk.correct(editor, number, reply.ruling(workspace.dictionary, desk, corrected: number))
     refuse_circle(desk.answers, number, workspace.dictionary)
   })
 }
@@ -219,25 +222,48 @@ pub fn list_waiting(workspace: Workspace) {
   answers = in_force(desk.answers, workspace.dictionary)
   holders = Map.of(desk.open, held => (held.question.current(workspace.dictionary), held.editor))
   for recipe in inbox.accepted_recipes(workspace) {
-    var listed = Set<(Question, Text)>(), needs = List<Text>()
-    for line in recipe.ingredients {
-      reading = read_line(line, workspace.dictionary, answers)
-      (question, note): (Question, Text) = match reading.outcome {
-        :resolved(_) => continue
-        :unknown(key) => (
-          line.need(reading, answers).question,
-          holders.get(key).map(editor => " (with {editor})") else "",
-        )
-        :stuck(ingredient) => (
-          :measure(ingredient, amounts.parse(line.amount).measure),
-          " (check answers {meanings_followed(reading, answers).join(", ")})",
-        )
-      }
+    delays = delays_of(recipe, workspace.dictionary, answers, holders)
+    if delays.is_empty() { continue }
+    print("{recipe.id}: {delays.map(delay => "{subject(delay.question)}{delay.note}").join(", ")}")
+  }
+}
 
-      if listed.add((question.key(), note)) { needs.push("{subject(question)}{note}") }
+// What a line is held up by. `note` says who has that question, or which answers to check.
+data Delay { question: Question, note: Text }
+
+// Returns each delay once, in the kana of the first line that has it. `holders` has the editor of
+// each open question.
+fn delays_of(
+  recipe: Recipe,
+  dictionary: Dictionary,
+  answers: InForce,
+  holders: Map<Question, Text>,
+) -> List<Delay> {
+  var listed = Set<(Question, Text)>(), delays = List<Delay>()
+  for line in recipe.ingredients {
+    delay = delay_of(line, read_line(line, dictionary, answers), answers, holders) else continue
+    if listed.add((delay.question.key(), delay.note)) { delays.push(delay) }
+  }
+
+  delays
+}
+
+fn delay_of(
+  line: Line,
+  reading: Reading,
+  answers: InForce,
+  holders: Map<Question, Text>,
+) -> Delay? {
+  match reading.outcome {
+    :resolved(_) => none
+    :unknown(key) => Delay {
+      question: line.need(reading, answers).question,
+      note: holders.get(key).map(editor => " (with {editor})") else "",
     }
-
-    if not needs.is_empty() { print("{recipe.id}: {needs.join(", ")}") }
+    :stuck(ingredient) => Delay {
+      question: :measure(ingredient, amounts.parse(line.amount).measure),
+      note: " (check answers {meanings_followed(reading, answers).join(", ")})",
+    }
   }
 }
 
