@@ -1,11 +1,11 @@
 // Every recipe, waiting or released, kept up to date with the editors' answers.
+import ./backing
 import ./dictionary { Dictionary }
 import ./questions {
   Answers, InForce, Question, are_numbered_apart, in_step, is_newly_answered, only_adds,
 }
 import ./recipes { Citation, Notice, Recipe, Release, describes }
 import ./weighing { Need, Reading, read_line, reads_as }
-import ./backing
 
 data Entry { recipe: Recipe, readings: List<Reading> }
 
@@ -285,15 +285,15 @@ pub fn Catalog.unbacked_recipes(self, given: Answers) -> List<Text> {
 pub fn Catalog.citations(self) -> Set<Citation> { backing.cited_by(@history.latest) }
 
 // A recipe that has a stuck line won't be released by answers to its questions.
-pub data Waiting { id: Text, questions: List<Question>, is_stuck: Bool = false }
+pub data Waiting { id: Text, questions: List<Question>, has_stuck_line: Bool = false }
 
 // Returns the parked recipes, oldest first.
 pub fn Catalog.waiting(self) -> List<Waiting> {
   @entries.filter_map(entry => {
     unknowns = recipes.unknowns(entry.readings)
-    is_stuck = entry.readings.any(reading => reading.outcome is :stuck(_))
-    if unknowns.is_empty() and not is_stuck { return none }
-    Waiting { id: entry.recipe.id, questions: unknowns, is_stuck }
+    has_stuck_line = entry.readings.any(reading => reading.outcome is :stuck(_))
+    if unknowns.is_empty() and not has_stuck_line { return none }
+    Waiting { id: entry.recipe.id, questions: unknowns, has_stuck_line }
   })
 }
 

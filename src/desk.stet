@@ -2,6 +2,7 @@
 part older_desks
 
 import json { Json }
+import ./counters
 import ./dictionary { Dictionary }
 import ./questions {
   Answer, Answers, Question, Ruling, are_numbered_apart, fits, follows, in_force, only_adds,
@@ -168,8 +169,7 @@ fn refuse_unsuited(question: Question, ruling: Ruling, answers: Answers) {
 pub fn Desk.new() -> Desk { Desk {} }
 
 pub fn Desk.has_sound_counters(self) -> Bool {
-  questions.is_countable(@last_number)
-    and @answers.all((_, answer) => questions.is_countable(answer.version))
+  counters.is_sound(@last_number) and @answers.all((_, answer) => counters.is_sound(answer.version))
 }
 
 pub fn Desk.sign_on(edit self, editor: Str) { @on_duty.add(editor) }

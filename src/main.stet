@@ -2,15 +2,14 @@
 import cli
 import io
 import sockets
+import ./backing
 import ./catalog
 import ./desk { Desk }
 import ./editors { Name, Reply }
 import ./outbox
-import ./recipes
 import ./spelling { editor_key }
 import ./worker
 import ./workspace { Workspace }
-import ./backing
 
 // Notices only go from the catalog to the outbox, by one task.
 claim never uses outbox.Outbox.send except [worker.send_out]

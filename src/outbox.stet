@@ -4,7 +4,7 @@ import error
 import io
 import json
 import system
-import ./questions
+import ./counters
 import ./recipes { Notice }
 import ./sizes
 import ./workspace { Workspace, batch_name }
@@ -73,7 +73,7 @@ pub fn issued_notices(workspace: Workspace) -> Map<Text, Notice> {
         fail error.other("state/issued/{name} is damaged: {e}")
       }
 
-      if not questions.is_countable(notice.revision) {
+      if not counters.is_sound(notice.revision) {
         fail error.other("state/issued/{name} is damaged: a revision is out of range")
       }
 

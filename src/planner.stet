@@ -40,8 +40,9 @@ pub fn free_editors(desk: Desk, max_load: Load) -> List<Text> {
   desk.on_duty.keys().filter(editor => desk.load_of(editor) < max_load)
 }
 
-// A question is stuck if every editor on duty has passed on it.
-data Candidate { question: Question, is_stuck: Bool, recipes: Int = 0 }
+// Once every editor on duty has passed on a question, no group that has it counts as releasing any
+// recipes.
+data Candidate { question: Question, is_passed_by_all: Bool, recipes: Int = 0 }
 
 // `candidates` are oldest first. A group is a sorted list of positions there, with a count of the
 // recipes that those answers would release.
@@ -56,15 +57,15 @@ fn Backlog.new(waiting: [Waiting], desk: Desk) -> Backlog {
       if taken.has(question) { continue }
       position = positions.get_or_insert(question, backlog.candidates.size)
       if position == backlog.candidates.size {
-        is_stuck = desk.on_duty.all(editor => desk.has_passed(editor, question))
-        backlog.candidates.push(Candidate { question, is_stuck })
+        is_passed_by_all = desk.on_duty.all(editor => desk.has_passed(editor, question))
+        backlog.candidates.push(Candidate { question, is_passed_by_all })
       }
 
       backlog.candidates[position].recipes += 1
       group.push(position)
     }
 
-    backlog.groups.get_or_insert(group.sorted(), 0) += if recipe.is_stuck { 0 } else { 1 }
+    backlog.groups.get_or_insert(group.sorted(), 0) += if recipe.has_stuck_line { 0 } else { 1 }
   }
 
   backlog
@@ -77,7 +78,12 @@ Rank is Ordered
 fn Backlog.best(self, can_ask: fn(Question) -> Bool) -> Size? {
   var best: (Rank, Size)? = none
   for group, recipes in @groups {
-    released = if group.any(position => @candidates[position].is_stuck) { 0 } else { recipes }
+    released = if group.any(position => @candidates[position].is_passed_by_all) {
+      0
+    } else {
+      recipes
+    }
+
     for position in group {
       candidate = @candidates[position]
       rank = Rank {

@@ -4,7 +4,7 @@ fn waiting(recipes: Str) -> List<Waiting> {
   recipes.words().map(word => Waiting {
     id: word,
     questions: word.trim_suffix("!").chars.map(c => Question.name("{c}")),
-    is_stuck: word.ends_with("!"),
+    has_stuck_line: word.ends_with("!"),
   })
 }
 
@@ -140,9 +140,14 @@ fn model_deal(edit desk: Desk, recipes: [Waiting], max_load: Int) {
     // Every group's size divides 12, so the recipes for each answer are counted in twelfths.
     var options = List<((Int, Int, Int, Int, Int), Question, Text)>()
     for group in lacking {
-      is_stuck =
+      is_passed_by_all =
         group.any(question => desk.on_duty.all(editor => desk.has_passed(editor, question)))
-      released = if is_stuck { 0 } else { lacking.count(other => Set.of(other) == Set.of(group)) }
+      released = if is_passed_by_all {
+        0
+      } else {
+        lacking.count(other => Set.of(other) == Set.of(group))
+      }
+
       for question in group {
         commonness = lacking.count(other => other.has(question))
         arrival = lacking.flat_map(other => other).find(question) else panic("it's in this group")

@@ -233,10 +233,6 @@ pub spec fn in_step(earlier: InForce, later: InForce) -> Bool {
   }
 }
 
-// Counting never gets near the end of an Int, so a saved number, version or revision that has is
-// damaged, and would overflow.
-pub fn is_countable(counter: Int) -> Bool { 0 <= counter <= Int.max_value() / 2 }
-
 pub spec fn are_numbered_apart(answers: Answers) -> Bool {
   every question: Question {
     every other, answer in answers {

@@ -1,6 +1,6 @@
 // A recipe as it arrives, and as it goes out.
 import json { Json }
-import ./questions { Answer, Answers, InForce, Question, are_numbered_apart }
+import ./questions { Answer, InForce, Question }
 import ./weighing { Line, Reading, Resolved }
 
 pub type Id = Text where not it.is_blank(), "can't be blank"

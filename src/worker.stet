@@ -27,7 +27,7 @@ pub data Settings {
 pub Settings is cli.Cli
 pub type Timeout = Duration where 1s <= it <= 8760h, "must be from a second to a year"
 
-shared port Recipes = Catalog {
+shared port SharedCatalog = Catalog {
   submit,
   submission_count,
   unbacked_recipes,
@@ -65,7 +65,7 @@ pub fn run(workspace: Workspace, settings: Settings) {
   outbox.refuse_if_unrecorded(workspace)
   inbox.recover(workspace)
   outbox.recover(workspace)
-  with Recipes = start_up(workspace, settings) {
+  with SharedCatalog = start_up(workspace, settings) {
     Log.line("ready")
     _ = tasks.all(() => take_in(workspace), () => hold_rounds(workspace, settings))
   }
@@ -119,7 +119,7 @@ fn take_in(workspace: Workspace) {
   while tasks.sleep(poll_interval) is :woke {
     for name in incoming.settled_files(workspace) {
       for recipe in take incoming.collect(workspace, name) {
-        Recipes.submit(recipe)
+        SharedCatalog.submit(recipe)
 
         // A large file mustn't hold up the other tasks. It's already saved, so it's safe to stop.
         if not tasks.yield_now() { return }
@@ -134,7 +134,7 @@ data Seen { desk: List<u8>?, submissions: Int, timer: Moment? }
 // Says whether a question's time is up, a recipe has arrived or an editor has acted.
 fn Seen.is_outdated(self, workspace: Workspace) -> Bool {
   (@timer is some(time) and time <= Clock.now())
-    or Recipes.submission_count() != @submissions
+    or SharedCatalog.submission_count() != @submissions
     or desk_file.contents(workspace) != @desk
 }
 
@@ -165,16 +165,16 @@ fn read_answers(workspace: Workspace, edit keeper: Keeper, last_batch: Int) -> U
 
 fn learn(given: Answers, dictionary: Dictionary) {
   // The catalog only learns from a desk that has just been found to back all of its notices.
-  claim before Recipes.learn(answers) {
-    last Recipes.unbacked_recipes(checked) returned unbacked
+  claim before SharedCatalog.learn(answers) {
+    last SharedCatalog.unbacked_recipes(checked) returned unbacked
       and unbacked.is_empty()
       and last in_force(used, _) returned counted
       and identical(used, checked)
       and identical(counted, answers)
   }
 
-  backing.stop_worker_if_behind(Recipes.unbacked_recipes(given))
-  Recipes.learn(in_force(given, dictionary))
+  backing.stop_worker_if_behind(SharedCatalog.unbacked_recipes(given))
+  SharedCatalog.learn(in_force(given, dictionary))
 }
 
 // `learned` has the answers that this round began with, and the desk's contents at that time.
@@ -184,7 +184,7 @@ fn update_questions(workspace: Workspace, settings: Settings, learned: Updated<A
     assign_questions(edit desk, settings, now)
     (
       desk.answers != learned.value,
-      Recipes.submission_count(),
+      SharedCatalog.submission_count(),
       desk.next_timer(now, settings.timeout),
     )
   })
@@ -201,17 +201,17 @@ fn update_questions(workspace: Workspace, settings: Settings, learned: Updated<A
 
 // Nothing here waits, so no other task changes the catalog meanwhile.
 fn assign_questions(edit desk: Desk, settings: Settings, now: Moment) {
-  desk.drop_unneeded(Recipes.needed_answers())
+  desk.drop_unneeded(SharedCatalog.needed_answers())
   desk.take_back(now)
   desk.forget_passes(now, settings.timeout)
   if planner.free_editors(desk, settings.per_editor).is_empty() { return }
   planner.hand_out(
     edit desk,
-    Recipes.waiting(),
+    SharedCatalog.waiting(),
     settings.per_editor,
     now + settings.timeout,
     question => {
-      Recipes.wording(question) else panic("only a waiting recipe's questions are asked")
+      SharedCatalog.wording(question) else panic("only a waiting recipe's questions are asked")
     },
   )
 }
@@ -220,10 +220,10 @@ fn send_out(workspace: Workspace, edit outgoing: Outbox, edit keeper: Keeper) {
   // What's sent is what the catalog has just handed over. Nothing that it hands over is dropped,
   // unless the summary can't be saved, which stops the worker.
   claim before Outbox.send(_, _, notices) {
-    last Recipes.take_notices returned taken and taken == notices
+    last SharedCatalog.take_notices returned taken and taken == notices
   }
 
-  claim after Recipes.take_notices returned taken {
+  claim after SharedCatalog.take_notices returned taken {
     taken.is_empty() or Outbox.send(notices: taken) called or Keeper.prepare failed _
   }
 
@@ -233,8 +233,8 @@ fn send_out(workspace: Workspace, edit outgoing: Outbox, edit keeper: Keeper) {
   claim before Outbox.send(_, _, _) { Keeper.prepare returned _ }
 
   // There mustn't be a wait between these two, or the citations could miss a notice.
-  cited = Recipes.citations()
-  notices = Recipes.take_notices()
+  cited = SharedCatalog.citations()
+  notices = SharedCatalog.take_notices()
   if notices.is_empty() {
     keeper.settle(workspace, outgoing.last_batch, cited)
   } else {
