@@ -175,7 +175,7 @@ pub fn Desk.has_sound_counters(self) -> Bool {
 pub fn Desk.sign_on(edit self, editor: Str) { @on_duty.add(editor) }
 
 pub fn Desk.sign_off(edit self, editor: Str) {
-  claim every assignment in @open { assignment.editor != editor }
+  // Their questions are freed, and nobody else's.
   claim @open == (old @open).filter(assignment => assignment.editor != editor)
 
   @on_duty.retain(other => other != editor)

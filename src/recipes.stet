@@ -54,14 +54,6 @@ pub spec fn describes(said: Release?, title: Str, readings: [Reading], answers: 
 
 // `readings` has one item for each of the recipe's lines.
 pub fn release(title: Str, readings: [Reading], answers: InForce) -> Release? {
-  // A recipe is released exactly when all of its lines are resolved, and none is left out.
-  claim (result is not none) == readings.all(reading => reading.outcome is :resolved(_))
-  claim if result is some(released) {
-    released.ingredients.size == readings.size and every at, reading in readings {
-      reading.outcome is :resolved(line) and released.ingredients[at] == line
-    }
-  }
-
   claim describes(result, title, readings, answers)
 
   var ingredients = List<Resolved>()
