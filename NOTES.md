@@ -54,7 +54,7 @@ These are the ones that neither SPEC.md nor README.md gives.
 ### Meanings
 - At each meaning the two counts are multiplied and kept to six places, with a half going up, and the weight is rounded once, at the end. The question about a meant measure may be answered with a meaning too. The notice keeps the cook's words, and cites every answer that was followed.
 - A meaning's refusals go for a correction too, even one that repeats a meaning or is to a replaced answer. Only the ingredient's own answers can lead a measure back to itself, and they don't if the way passes a measure that the dictionary now lists.
-- A line is stuck if its count goes above a million at any step, or round a circle. `waiting` gives the cook's measure, and the meanings' numbers from the lowest. The recipe's other lines are still asked about, but it doesn't count among the recipes that those answers would release.
+- A count above a million at any step of an ingredient's own meanings leaves the line stuck. For a stuck line, `waiting` gives the cook's measure, and the meanings' numbers from the lowest. The recipe's other lines are still asked about, but it doesn't count among the recipes that those answers would release.
 - A shared meaning applies even if its answer is replaced for its own ingredient. A second one for that measure, in any kana, is refused with the first one's number. Where a shared meaning leads nowhere, the line waits for the first measure on its way that its ingredient has no answer of its own for. An own answer that's given later reissues the recipes that used the shared meaning in its place.
 
 ### Questions

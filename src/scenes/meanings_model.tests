@@ -1,5 +1,5 @@
 // Takes the whole program through drawn meanings, teaching, corrections and dictionaries. What it
-// should say is worked out afresh after each, from the rules in NOTES.md.
+// should say is worked out afresh after each, from the rules in README.md and NOTES.md.
 import server/scenarios { HostProcess, wait, write_file }
 import ../dictionary { Weight }
 import ../samples { submission }

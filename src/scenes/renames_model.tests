@@ -1,6 +1,6 @@
 // Takes the whole program through drawn changes to the dictionary, among recipes, answers and
 // corrections, with measures in either kana. What it should say is worked out afresh after each,
-// from the rules in NOTES.md.
+// from the rules in README.md and NOTES.md.
 import json
 import server/scenarios { HostProcess, wait, write_file }
 import ../samples { submission }
